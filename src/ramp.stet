@@ -1,0 +1,33 @@
+// How far and how often a setpoint may move.
+
+// A temperature in °C. The range only keeps out nonsense: each substation has its own limits.
+pub type Celsius = Degrees where -273.15 <= it <= 1000
+
+// The largest change in one write, in K.
+pub type Step = Degrees where 0 < it <= 2, "must be above 0 and at most 2"
+
+pub type Degrees = Decimal(2)
+
+// The least time between two writes to one controller.
+pub const min_interval = 10m
+
+// The setpoints that a substation may be sent, and the one that it should end at.
+pub data Goal { min: Celsius, max: Celsius, target: Celsius }
+  where min <= target <= max, "target must be between min and max"
+
+// Returns the setpoint to write to a controller that is at `current`. Returns none if it's at its
+// target, or so far outside its limits that one step wouldn't bring it inside.
+pub fn Goal.next_setpoint(self, current: Celsius, step: Step) -> Celsius? {
+  claim if result is some(next) { -2 <= next - current <= 2 and @min <= next <= @max }
+
+  // It never moves away from the target or past it, and only the last step is a short one.
+  claim if result is some(next) { current < next <= @target or @target <= next < current }
+  claim if result is some(next) { next == @target or (next - current).abs() == step }
+  claim (result is not none) == (current != @target and @min - step <= current <= @max + step)
+
+  next = @target.clamp(current - step, current + step)
+  if next != current and @min <= next <= @max { next } else { none }
+}
+
+// Formats a temperature for people, as in "68" or "68.5".
+pub fn show(temperature: Degrees) -> Text { temperature.text().without_trailing_zeros() }

@@ -1,0 +1,82 @@
+// The engineer's plan file: the schedule, the gateways, and the substations behind each.
+import format
+import json { Json }
+import settings
+import system
+import time
+import web
+import ./ramp
+
+pub data Plan { schedule: Schedule, gateways: List<Gateway> }
+pub Plan is Json
+
+pub data Schedule {
+  start: Moment? = none,  // at once, if there's none
+  duration_minutes: Positive,
+  step_kelvin: ramp.Step = 2,
+  step_minutes: StepMinutes = 10,
+}
+
+// A gateway accepts at most `max_requests` in any period of `window_seconds`.
+pub data Gateway {
+  url: system.Setting,
+  max_requests: RequestCount,
+  window_seconds: Window = 1s,
+  substations: List<Substation>,
+}
+
+pub data Substation { id: Id, goal: format.Flat<ramp.Goal> }
+
+pub type Id = Text where is_id(it), "must be a name with no spaces or slashes"
+
+type Positive = Int where it >= 1
+type StepMinutes = Int where it >= 10
+
+// These are the ranges that rate_limit accepts.
+type RequestCount = Int where 1 <= it <= 0x7fff_ffff
+type Window = time.Seconds where 0s < it <= 31_622_400s, "must be above 0 and at most a year"
+
+pub type Invalid { message: LogLine }
+
+Invalid is Shown {
+  fn text(self) -> LogLine { @message }
+}
+
+// An id is one segment of a URL's path, and one word in the report.
+fn is_id(text: Str) -> Bool {
+  text is not ("" | "." | "..")
+    and text.chars.all(c => not (c.is_space() or c.is_unsafe_to_print() or c is '/' | '\\'))
+}
+
+pub fn Schedule.interval(self) -> Duration { 1m * @step_minutes }
+
+pub fn Schedule.duration(self) -> Duration { 1m * @duration_minutes }
+
+pub fn Gateway.site(self) -> web.Site {
+  url = settings.parse_url(@url) else fail Invalid { message: "{@url} isn't an http or https URL" }
+  web.site(url) catch e { fail Invalid { message: "can't use the URL {@url}: {e}" } }
+}
+
+// Refuses a plan that names anything twice, since each mention would get its own rate limit or its
+// own ten minutes.
+pub fn Plan.check(self) {
+  var addresses = Set<Text>(), ids = Set<Text>()
+  for gateway in @gateways {
+    if not addresses.add(normalized_address(gateway.site())) {
+      fail Invalid { message: "the gateway {gateway.url} is listed twice" }
+    }
+
+    for substation in gateway.substations {
+      if not ids.add(substation.id) {
+        fail Invalid { message: "the substation {substation.id} is listed twice" }
+      }
+    }
+  }
+
+  if ids.is_empty() { fail Invalid { message: "the plan has no substations" } }
+}
+
+fn normalized_address(site: web.Site) -> Text {
+  to = site.destination() else panic("a site that was made from a URL has a destination")
+  "{Str(to.host).lower_ascii()}:{to.port}{to.path_and_query.trim_suffix("/")}"
+}

@@ -1,0 +1,89 @@
+import client
+import fake_net
+import test_peers { with_peers }
+
+with fake_net, Http = client.new_pool(quiet: true)
+
+fn reply(status: Int, headers: Str = "", body: Str = "") -> List<test_peers.Step> {
+  text = "HTTP/1.1 {status} X\r\n{headers}content-length: {body.size}\r\n\r\n{body}"
+  [test_peers.send(20, text)]
+}
+
+// Makes calls to a gateway that follows one script for each request. Returns the requests too.
+fn against<R: Owned + Copy>(
+  scripts: [List<test_peers.Step>],
+  calls: concurrent fn(HttpGateway) -> R,
+) -> (R, List<Text>) {
+  north = HttpGateway { site: web.site("http://north:80/api"), window: 3s }
+  var requests = List<Text>()
+  outcome = with_peers(
+    1m,
+    [test_peers.Server { port: 80 }],
+    [],
+    (_, received) => {
+      requests.push(test_peers.read_http_message(edit received) else return [])
+      scripts[requests.size - 1]
+    },
+    () => calls(north),
+  )
+
+  (outcome.result else panic("the calls didn't end"), requests)
+}
+
+fn write_failure(script: List<test_peers.Step>) -> Failure {
+  (answer, requests) = against([script], north => north.write("N1", 68))
+  expect requests.size == 1
+  :failed(failure) = answer else panic("the write was accepted")
+  failure
+}
+
+test "a read asks for one controller's setpoint" {
+  script = reply(200, body: `{"setpoint": 71.5, "mode": "auto"}`)
+  (answer, requests) = against([script], north => north.read("N#1"))
+  expect answer == :setpoint(71.5)
+  expect requests[0].starts_with("GET /api/controllers/N%231/setpoint ")
+}
+
+test "an answer that isn't a temperature is no reading" {
+  body = each("<html>", `{}`, `{"setpoint": null}`, `{"setpoint": 1e30}`, `{"setpoint": 70.001}`)
+  (answer, _) = against([reply(200, body: body)], north => north.read("N1"))
+  expect answer is :failed(Failure { kind: :in_doubt, .. })
+}
+
+test "a write sends the setpoint" {
+  (answer, requests) = against([reply(204)], north => north.write("N1", 68.5))
+  expect answer == :accepted
+  expect requests[0].starts_with("PUT /api/controllers/N1/setpoint ")
+  expect requests[0].ends_with(`{"setpoint":68.50}`)
+}
+
+test "a throttled write waits as long as it's told, or else for one window" {
+  expect write_failure(reply(429, "retry-after: 7\r\n"))
+    == Failure { kind: :undelivered, reason: "status 429", retry_after: 7s }
+  expect write_failure(reply(429)).retry_after == 3s
+}
+
+test "a write that gets another 4xx is refused" {
+  expect write_failure(reply(each(400, 403, 404, 409, 422))).kind == :refused
+}
+
+test "a write with an error, a hang-up or no answer may have happened" {
+  hang_up: List<test_peers.Step> = [test_peers.Step { action: :close }]
+  script = each(reply(500), reply(503), reply(408), reply(307), hang_up, [])
+  expect write_failure(script).kind == :in_doubt
+}
+
+test "a write to a gateway that's down isn't delivered" {
+  down = HttpGateway { site: web.site("http://north:81"), window: 1s }
+  (answer, _) = against([], _ => down.write("N1", 68))
+  expect answer is :failed(Failure { kind: :undelivered, .. })
+}
+
+test "a read isn't repeated when a connection that was left open closes" {
+  hang_up: List<test_peers.Step> = [test_peers.Step { action: :close }]
+  (_, requests) = against(
+    [reply(200, body: `{"setpoint": 70}`), hang_up],
+    north => (north.read("N1"), north.read("N1")),
+  )
+  expect requests.size == 2
+}

@@ -1,0 +1,131 @@
+// What is known about one controller, and what to ask of it next. A step is a read, a write and a
+// read-back. Nothing here does any I/O: the caller passes in the answers and the time.
+import ./gateway { Failure }
+import ./ramp { Celsius }
+
+// A write that got no clear answer is taken to reach its controller within this time, or never.
+pub const late_write_allowance = 1m
+
+// A request that fails is tried again at once, this many times in a row.
+const quick_retries = 3
+
+// A write is only based on a reading that is at most `max_reading_age` old.
+pub data Pace { step: ramp.Step, interval: Duration, max_reading_age: Duration }
+  where interval >= ramp.min_interval
+
+pub data Reading { setpoint: Celsius, at: MonotonicTime }
+
+pub type Request = read | write(Celsius)
+
+// Why a controller gets no more requests.
+pub type Stop = refused(reason: Text) | drifted(from: Celsius) | out_of_range
+
+pub type Controller {
+  pub readonly id: Text,
+  pub readonly goal: ramp.Goal,
+  pub readonly pace: Pace,
+  pub readonly confirmed: Reading? = none,    // the latest reading
+  pub readonly unconfirmed: Celsius? = none,  // a write that no reading has shown yet
+  pub readonly awaits_read_back: Bool = false,
+  pub readonly writable_at: MonotonicTime,
+  pub readonly due: MonotonicTime,  // when it next wants a turn
+  pub readonly stop: Stop? = none,
+  pub readonly last_failure: Text? = none,  // cleared once it's been put right
+  failed_reads: Size = 0,                   // in a row
+  undelivered_writes: Size = 0,             // in a row
+}
+
+pub fn Controller.new(id: Str, goal: ramp.Goal, pace: Pace, now: MonotonicTime) -> Controller {
+  Controller { id, goal, pace, writable_at: now, due: now }
+}
+
+pub fn Controller.is_on_target(self) -> Bool {
+  @stop is none and @confirmed?.setpoint == @goal.target and @unconfirmed is none
+}
+
+// Whether there's nothing more to write.
+pub fn Controller.is_settled(self) -> Bool { @stop is not none or @is_on_target() }
+
+pub fn Controller.next_request(self, now: MonotonicTime) -> Request {
+  reading = @confirmed else return :read
+  is_fresh = not @awaits_read_back and now - reading.at <= @pace.max_reading_age
+  if not is_fresh or now < @writable_at { return :read }
+
+  :write(@goal.next_setpoint(reading.setpoint, @pace.step) else return :read)
+}
+
+// Whether the last write failed: it wasn't delivered, or its read-back didn't show it.
+pub fn Controller.is_retrying(self) -> Bool {
+  @undelivered_writes > 0 or (@unconfirmed is not none and not @awaits_read_back)
+}
+
+// Whether so many reads in a row have failed that it's now only tried once in a while.
+pub fn Controller.is_unresponsive(self) -> Bool { @failed_reads > quick_retries }
+
+// ## Recording answers
+// Each takes the time at which the answer came, which is never before the request arrived.
+
+pub fn Controller.record_reading(edit self, setpoint: Celsius, now: MonotonicTime) {
+  if @confirmed is some(last) and not is_between(setpoint, last.setpoint, @unconfirmed) {
+    @stop = :drifted(@unconfirmed else last.setpoint)
+  } else if setpoint != @goal.target and @goal.next_setpoint(setpoint, @pace.step) is none {
+    @stop = :out_of_range
+  }
+
+  @confirmed = Reading { setpoint, at: now }
+  if @unconfirmed == setpoint { (@unconfirmed, @undelivered_writes) = (none, 0) }
+  @awaits_read_back = false
+  @failed_reads = 0
+  if not @is_retrying() { @last_failure = none }
+
+  // One that has arrived is still read at each interval, to notice if it drifts.
+  @due = if setpoint == @goal.target { now + @pace.interval } else { max(now, @writable_at) }
+}
+
+pub fn Controller.record_failed_read(edit self, failure: Failure, now: MonotonicTime) {
+  @last_failure = failure.reason
+  @failed_reads += 1
+  @due = now + retry_delay(@failed_reads)
+  if failure.kind is :refused { @stop = :refused("{failure.reason} on a read") }
+}
+
+pub fn Controller.record_write(edit self, setpoint: Celsius, now: MonotonicTime) {
+  @last_failure = none
+  @unconfirmed = setpoint
+  @awaits_read_back = true
+  @undelivered_writes = 0
+  @writable_at = now + @pace.interval
+  @due = now
+}
+
+pub fn Controller.record_failed_write(
+  edit self,
+  setpoint: Celsius,
+  failure: Failure,
+  now: MonotonicTime,
+) {
+  match failure.kind {
+    :undelivered => {
+      @undelivered_writes += 1
+      @due = now + retry_delay(@undelivered_writes)
+    }
+    :in_doubt => {
+      @record_write(setpoint, now)
+      @writable_at += late_write_allowance
+    }
+    :refused => @stop = :refused("{failure.reason} on writing {ramp.show(setpoint)}")
+  }
+
+  @last_failure = failure.reason
+}
+
+// Whether a reading can be explained by the last one, and by a write that may be partway done.
+fn is_between(setpoint: Celsius, last: Celsius, written: Celsius?) -> Bool {
+  end = written else last
+  min(last, end) <= setpoint <= max(last, end)
+}
+
+// Backs off, so that a controller which keeps failing can't use up its gateway's turns.
+fn retry_delay(failures: Size) -> Duration {
+  if failures <= quick_retries { 0s } else if failures <= 2 * quick_retries { 1m } else { 10m }
+}

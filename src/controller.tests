@@ -1,0 +1,103 @@
+const start = MonotonicTime.distant_past() + 1h
+const pace = Pace { step: 2, interval: 10m, max_reading_age: 1m }
+
+fn read_as(setpoint: Celsius) -> Controller {
+  var controller = Controller("N1", ramp.Goal { min: 55, max: 85, target: 65 }, pace, start)
+  expect controller.next_request(start) == :read
+  controller.record_reading(setpoint, start)
+  controller
+}
+
+// A controller that was read as 70, and has accepted a write of 68.
+fn written() -> Controller {
+  var controller = read_as(70)
+  expect controller.next_request(start) == :write(68)
+  controller.record_write(68, start)
+  controller
+}
+
+fn failure(kind: gateway.FailureKind) -> Failure { Failure { kind, reason: "trouble" } }
+
+test "a write is read back, and the next one follows a new reading ten minutes later" {
+  var controller = written()
+  expect controller.due == start and controller.next_request(start) == :read
+
+  controller.record_reading(68, start + 1s)
+  expect controller.due == start + 10m and not controller.is_retrying()
+  expect controller.next_request(start + 2s) == :read
+  expect controller.next_request(start + 10m) == :read
+
+  controller.record_reading(68, start + 10m)
+  expect controller.next_request(start + 10m) == :write(66)
+}
+
+test "a controller is on target only once that's been read" {
+  var controller = read_as(66)
+  controller.record_write(65, start)
+  expect not controller.is_settled()
+  controller.record_reading(65, start)
+  expect controller.is_on_target() and controller.due == start + 10m
+}
+
+test "a controller that lags is retried from where it really is" {
+  (reached, next): (Celsius, Celsius) = each((70, 68), (69, 67))
+  var controller = written()
+  controller.record_reading(reached, start)
+  expect controller.is_retrying() and controller.due == start + 10m
+  controller.record_reading(reached, start + 10m)
+  expect controller.next_request(start + 10m) == :write(next)
+}
+
+test "a write that shows up late is neither retried nor taken for drift" {
+  var controller = written()
+  controller.record_reading(70, start)
+  if each(false, true) {
+    controller.record_failed_write(68, failure(:undelivered), start + 10m)
+  }
+
+  controller.record_reading(68, start + 12m)
+  expect not controller.is_retrying() and controller.stop is none
+}
+
+test "a reading that no write explains is drift" {
+  var controller = written()
+  controller.record_reading(each(70.01, 67.99, 65), start)
+  expect controller.stop == :drifted(68) and not controller.is_on_target()
+}
+
+test "going back after a write was confirmed is drift" {
+  var controller = written()
+  controller.record_reading(68, start)
+  controller.record_reading(70, start + 10m)
+  expect controller.stop == :drifted(68)
+}
+
+test "a controller far outside its limits is left alone" {
+  expect read_as(each(87.01, 52.99)).stop == :out_of_range
+}
+
+test "an undelivered write is retried at once three times, and then less often" {
+  var controller = read_as(70)
+  for delay in [0s, 0s, 0s, 1m, 1m, 1m, 10m, 10m] {
+    controller.record_failed_write(68, failure(:undelivered), start)
+    expect controller.due == start + delay and controller.is_retrying()
+    expect controller.next_request(start) == :write(68)
+  }
+}
+
+test "a write in doubt is read back, and not retried for eleven minutes" {
+  var controller = read_as(70)
+  controller.record_failed_write(68, failure(:in_doubt), start)
+  expect controller.next_request(start + 1h) == :read
+
+  controller.record_reading(70, start)
+  expect controller.is_retrying() and controller.due == start + 11m
+}
+
+test "a refusal stops a controller" {
+  var writing = read_as(70), reading = read_as(70)
+  writing.record_failed_write(68, failure(:refused), start)
+  reading.record_failed_read(failure(:refused), start)
+  expect writing.stop == :refused("trouble on writing 68")
+  expect reading.stop == :refused("trouble on a read")
+}

@@ -1,0 +1,43 @@
+// Which of a gateway's controllers gets its next turn.
+//
+// rate_limit can put retries first too, but it lets a first attempt in after every eight of them.
+import ./controller { Controller }
+
+// The most urgent comes first.
+type Urgency = retried_write | read_for_retry | step_under_way | routine_read
+
+fn urgency(controller: Controller, now: MonotonicTime) -> Urgency {
+  if controller.next_request(now) is :write(_) {
+    return if controller.is_retrying() { :retried_write } else { :step_under_way }
+  }
+
+  if controller.is_unresponsive() { return :routine_read }
+  if controller.is_retrying() { return :read_for_retry }
+  if controller.awaits_read_back { :step_under_way } else { :routine_read }
+}
+
+fn is_waiting(controller: Controller, now: MonotonicTime) -> Bool {
+  controller.stop is none and controller.due <= now
+}
+
+// Returns the position of the most urgent controller that's waiting. Of those that are equally
+// urgent, it's the one that has waited longest.
+pub fn pick(controllers: [Controller], now: MonotonicTime) -> Size? {
+  var best: Size? = none
+  for at, controller in controllers {
+    if not is_waiting(controller, now) { continue }
+    if best is some(other) and not goes_before(controller, controllers[other], now) { continue }
+    best = at
+  }
+
+  best
+}
+
+fn goes_before(a: Controller, b: Controller, now: MonotonicTime) -> Bool {
+  (Int(urgency(a, now)), a.due) < (Int(urgency(b, now)), b.due)
+}
+
+// Returns when a controller will next be waiting, or none if they've all been stopped.
+pub fn next_due(controllers: [Controller]) -> MonotonicTime? {
+  controllers.filter_map(each => if each.stop is none { each.due } else { none }).min()
+}

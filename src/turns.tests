@@ -1,0 +1,48 @@
+import ./controller { Pace }
+import ./gateway { Failure }
+import ./ramp
+
+const now = MonotonicTime.distant_past() + 24h
+
+// These are in the order that they should be served.
+type Situation = throttled | lagging | ready_to_write | unread | silent | resting | refused
+
+fn controller_in(situation: Situation) -> Controller {
+  pace = Pace { step: 2, interval: 10m, max_reading_age: 1m }
+  var made = Controller("N1", ramp.Goal { min: 55, max: 85, target: 65 }, pace, now - 2h)
+  match situation {
+    :throttled => {
+      made.record_reading(70, now)
+      made.record_failed_write(68, Failure { kind: :undelivered, reason: "" }, now)
+    }
+    :lagging | :silent | :resting => {
+      written_at = if situation is :resting { now } else { now - 1h }
+      made.record_reading(70, written_at)
+      made.record_write(68, written_at)
+      made.record_reading(70, written_at)
+      if situation is :silent {
+        for _ in 0..4 {
+          made.record_failed_read(Failure { kind: :in_doubt, reason: "" }, now - 1m)
+        }
+      }
+    }
+    :ready_to_write => made.record_reading(70, now)
+    :unread => {}
+    :refused => made.record_failed_read(Failure { kind: :refused, reason: "" }, now)
+  }
+
+  made
+}
+
+test "retries go first, then steps under way, then whoever has waited longest" (
+  situations: List<Situation>,
+) {
+  first = situations.min_by(situation => Int(situation)) else :refused
+  expected = if first is :resting | :refused { none } else { situations.find(first) }
+  expect pick(situations.map(situation => controller_in(situation)), now) == expected
+}
+
+test "a stopped controller is never due" {
+  expect next_due([controller_in(:refused)]) is none
+  expect next_due([controller_in(:refused), controller_in(:resting)]) == now + 10m
+}

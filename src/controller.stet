@@ -4,7 +4,8 @@ import ./gateway { Failure }
 import ./ramp { Celsius }
 
 // A write that got no clear answer is taken to reach its controller within this time, or never.
-pub const late_write_allowance = 1m
+// TCP alone can deliver one a couple of minutes late.
+pub const late_write_allowance = 5m
 
 // A request that fails is tried again at once, this many times in a row.
 const quick_retries = 3

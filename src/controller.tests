@@ -85,13 +85,13 @@ test "an undelivered write is retried at once three times, and then less often" 
   }
 }
 
-test "a write in doubt is read back, and not retried for eleven minutes" {
+test "a write in doubt is read back, and not retried for fifteen minutes" {
   var controller = read_as(70)
   controller.record_failed_write(68, failure(:in_doubt), start)
   expect controller.next_request(start + 1h) == :read
 
   controller.record_reading(70, start)
-  expect controller.is_retrying() and controller.due == start + 11m
+  expect controller.is_retrying() and controller.due == start + 15m
 }
 
 test "a refusal stops a controller" {

@@ -1,0 +1,120 @@
+// Runs the ramps. Each gateway has one task, which sends it one request at a time.
+import rate_limit { WindowLimit }
+import tasks
+import ./controller { Controller, Pace }
+import ./gateway { Failure, Gateway, HttpGateway }
+import ./plan { Plan }
+import ./ramp { Celsius }
+import ./turns
+
+shared port Limiter = rate_limit.Limiter
+
+// Counts the gateways that still have something to write.
+shared port Ramping = Countdown { count_down }
+
+type Countdown { left: Size }
+
+fn Countdown.count_down(edit self) -> Size {
+  @left -= 1
+  @left
+}
+
+// A gateway, and the controllers behind it.
+type Region { gateway: HttpGateway, limit: WindowLimit, controllers: List<Controller> }
+
+fn Region.new(planned: plan.Gateway, schedule: plan.Schedule, now: MonotonicTime) -> Region {
+  window = planned.window_seconds
+
+  // Even at the slowest gateway, a reading has to stay fresh until the next turn.
+  max_reading_age = 1m + window * 2
+  pace = Pace { step: schedule.step_kelvin, interval: schedule.interval(), max_reading_age }
+  Region {
+    gateway: HttpGateway { site: planned.site(), window },
+    limit: WindowLimit { n: planned.max_requests, per: window },
+    controllers: planned.substations.map(each => Controller(each.id, each.goal.value, pace, now)),
+  }
+}
+
+// Runs until every controller has settled, the time is up or the task is canceled. Returns the
+// controllers in the plan's order.
+pub fn run(planned: Plan, time_limit: Duration) -> List<Controller> {
+  now = Clock.monotonic()
+  var regions = planned.gateways.map(each => Region(each, planned.schedule, now))
+  with Ramping = Countdown { left: regions.size } {
+    _ = tasks.within(time_limit, () => tasks.each(edit regions, (_, region) => {
+      with Gateway = copy region.gateway { drive(edit region.controllers, region.limit) }
+    }))
+  }
+
+  regions.flat_map(region => region.controllers)
+}
+
+fn drive(edit controllers: [Controller], limit: WindowLimit) {
+  with Limiter = rate_limit.Limiter.new(limit) {
+    while not controllers.all(each => each.is_settled()) {
+      if not take_turn(edit controllers, limit) { break }
+    }
+
+    // The last gateway to finish ends the run. Until then, the others watch for drift.
+    if Ramping.count_down() == 0 { return tasks.cancel_siblings() }
+    while take_turn(edit controllers, limit) {}
+  }
+}
+
+// Waits for the gateway's next turn, and makes one request. Returns false if there'll be no more.
+fn take_turn(edit controllers: [Controller], limit: WindowLimit) -> Bool {
+  due = turns.next_due(controllers) else return false
+  if tasks.sleep(due - Clock.monotonic()) is not :woke { return false }
+  rate_limit.wait_for_turn(Limiter) catch _ { return false }
+
+  // The choice comes after the wait, so that a retry which fell due meanwhile still goes first.
+  now = Clock.monotonic()
+  at = turns.pick(controllers, now) else panic("a controller was due before the wait")
+  failure = serve(edit controllers[at], now)
+
+  // The pause counts from the answer, so that delays in the network can't bunch requests together.
+  Limiter.pause(max(spacing(limit), failure?.retry_after else 0s))
+  true
+}
+
+// The gap that spreads a gateway's allowance evenly over its window, since it refuses bursts.
+fn spacing(limit: WindowLimit) -> Duration { 1us * limit.per.micros().ceil_div(limit.n) }
+
+// Makes a controller's next request, and records the answer. Returns the failure, if it failed.
+fn serve(edit controller: Controller, now: MonotonicTime) -> Failure? {
+  match controller.next_request(now) {
+    :read => read_setpoint(edit controller)
+    :write(setpoint) => write_setpoint(edit controller, setpoint)
+  }
+}
+
+fn read_setpoint(edit controller: Controller) -> Failure? {
+  failure = match Gateway.read(controller.id) {
+    :setpoint(setpoint) => {
+      controller.record_reading(setpoint, Clock.monotonic())
+      return none
+    }
+    :failed(cause) => cause
+    :timed_out | :canceled | :malformed => no_answer()
+  }
+
+  // A read that the end of the run cut off says nothing about the controller.
+  if not tasks.is_canceled() { controller.record_failed_read(failure, Clock.monotonic()) }
+  failure
+}
+
+fn write_setpoint(edit controller: Controller, setpoint: Celsius) -> Failure? {
+  failure = match Gateway.write(controller.id, setpoint) {
+    :accepted => {
+      controller.record_write(setpoint, Clock.monotonic())
+      return none
+    }
+    :failed(cause) => cause
+    :timed_out | :canceled | :malformed => no_answer()
+  }
+
+  controller.record_failed_write(setpoint, failure, Clock.monotonic())
+  failure
+}
+
+fn no_answer() -> Failure { Failure { kind: :in_doubt, reason: "no answer" } }

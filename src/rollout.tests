@@ -1,0 +1,91 @@
+// These tests drive one gateway through its port, with any mix of failures.
+import sim
+
+// What the gateway does with one request.
+type Mood = normal | throttle | fail_before | fail_after | ignore_write | slow
+
+shared type FakeGateway {
+  setpoints: Map<Text, Celsius>,
+  moods: Deque<Mood> = Deque(),
+  written_at: Map<Text, MonotonicTime> = Map(),
+}
+
+fn failed(kind: gateway.FailureKind) -> Failure { Failure { kind, reason: "scripted" } }
+
+FakeGateway is Gateway {
+  fn read(edit self, id: Str) -> Gateway.read {
+    match @moods.pop_front() else :normal {
+      :throttle => return :failed(failed(:undelivered))
+      :fail_before | :fail_after => return :failed(failed(:in_doubt))
+      :slow => Sim.delay(9000)
+      :normal | :ignore_write => {}
+    }
+
+    :setpoint(@setpoints.get(id) else panic("unknown controller"))
+  }
+
+  fn write(edit self, id: Str, setpoint: Celsius) -> Gateway.write {
+    mood = @moods.pop_front() else :normal
+    if mood is :throttle { return :failed(failed(:undelivered)) }
+    if mood is :slow { Sim.delay(9000) }
+
+    now = Clock.monotonic()
+    expect @setpoints.get(id) is some(current) and (setpoint - current).abs() <= 2
+    expect 55 <= setpoint <= 85
+    if @written_at.get(id) is some(last) { expect now - last >= 10m }
+    @written_at[id] = now
+
+    if mood is not (:fail_before | :ignore_write) { @setpoints[id] = setpoint }
+    if mood is :fail_before | :fail_after { :failed(failed(:in_doubt)) } else { :accepted }
+  }
+}
+
+with Gateway = FakeGateway { setpoints: Map.of_pairs([("a", 70.5), ("b", 61), ("c", 86)]) }
+
+fn drive_to_target(moods: [Mood]) -> List<Controller> {
+  for mood in moods { Gateway.moods.push_back(mood) }
+  pace = Pace { step: 2, interval: 10m, max_reading_age: 1m }
+  goal = ramp.Goal { min: 55, max: 85, target: 65 }
+  var controllers =
+    Gateway.setpoints.keys().map(id => Controller(id, goal, pace, Clock.monotonic()))
+  with Ramping = Countdown { left: 1 } { drive(edit controllers, WindowLimit { n: 3, per: 1s }) }
+  controllers
+}
+
+// The positions, among all calls, of the writes to a controller that may have reached it.
+fn delivered_writes(id: Str) -> List<Int> {
+  Gateway.write.calls
+    .filter(call => call.args.id == id and call.result != :failed(failed(:undelivered)))
+    .map(call => call.start_index)
+}
+
+fn is_read_back(id: Str) -> Bool {
+  written = delivered_writes(id).last() else -1
+  Gateway.read.calls.any(call => {
+    call.args.id == id and call.start_index > written and call.result is some(:setpoint(_))
+  })
+}
+
+test "each controller takes full steps to its target" {
+  expect drive_to_target([]).all(each => each.is_on_target())
+  writes = Gateway.write.calls.map(call => "{call.args.id}={ramp.show(call.args.setpoint)}")
+  expect writes.join(" ")
+    == "a=68.5 b=63 c=84 a=66.5 b=65 c=82 a=65 c=80 c=78 c=76 c=74 c=72 c=70 c=68 c=66 c=65"
+}
+
+test "whatever fails, each write is read back before the next, and the ramp ends on target" (
+  moods: List<Mood>,
+) {
+  expect drive_to_target(moods).all(each => each.is_on_target())
+  expect Gateway.setpoints.values() == [65, 65, 65]
+  expect before Gateway.write(id, _) { is_read_back(id) }
+}
+
+test "lost, late and slow calls break no rule" {
+  simulate(() => { _ = tasks.within(25m, () => drive_to_target([])) })
+  expect before Gateway.write(id, _) { is_read_back(id) }
+}
+
+test "a write that arrives after its caller gave up is still ten minutes from the next" {
+  simulate(replay: "late_request(Gateway.write, 1, 90s)", () => { _ = drive_to_target([]) })
+}

@@ -1,9 +1,160 @@
-// These tests run the real main on a simulated machine.
-import server/scenarios { CommandResult, run_command, write_file }
+// These tests run the real main against fake gateways, on a simulated machine. Each begins on
+// 2027-03-01 at 09:00 UTC.
+import json
+import server/scenarios {
+  CommandResult, FakeResponse, PeerRequest, Peers, peer_address, run_command, set_peer,
+  start_command, wait, write_file,
+}
+import ./ramp { Celsius }
 
-with scenarios
+// ## The fake gateways
+
+type Habit = obeys | ignores_writes | refuses_writes
+
+data FakeController { setpoint: Celsius, habit: Habit = :obeys, writes: List<Moment> = [] }
+
+shared type Network { controllers: Map<Text, FakeController> = Map() }
+
+Network is Peers {
+  fn respond(edit self, request: PeerRequest) -> FakeResponse {
+    [method, "controllers", id, "setpoint"] = request.route else panic("unknown route")
+    edit found = @controllers.get(id) else return FakeResponse { status: 404 }
+    if method == "GET" {
+      return FakeResponse { body: "\{\"setpoint\": {found.setpoint}}" }
+    }
+
+    setpoint = json.parse(request.body).at("setpoint").decode<Celsius>() catch e { panic("{e}") }
+    expect (setpoint - found.setpoint).abs() <= 2 and 55 <= setpoint <= 85
+    if found.writes.last() is some(last) { expect request.at - last >= 10m }
+    found.writes.push(request.at)
+
+    if found.habit is :obeys { found.setpoint = setpoint }
+    FakeResponse { status: if found.habit is :refuses_writes { 403 } else { 204 } }
+  }
+}
+
+with scenarios, Peers = Network {}
 
 fn with_tool(scene: fn()) { scenarios.run(main, autostart: false, scene) }
+
+fn install(id: Str, setpoint: Celsius, habit: Habit = :obeys) {
+  Peers.controllers[id] = FakeController { setpoint, habit }
+}
+
+fn installed(id: Str) -> FakeController { Peers.controllers.get(id) else panic("not installed") }
+
+// Writes plan.json, in which every substation has limits of 55 and 85, and a target of 65.
+fn write_plan(schedule: Str, north: [Str], south: [Str] = []) {
+  gateways = [gateway_json("north", north), gateway_json("south", south)].join(",")
+  write_file("plan.json", "\{\"schedule\": \{{schedule}}, \"gateways\": [{gateways}]}")
+}
+
+fn gateway_json(name: Str, ids: [Str]) -> Text {
+  substations = ids.map(id => {
+    json.object().put("id", id).put("min", 55).put("max", 85).put("target", 65).finish()
+  })
+
+  json.object()
+    .put("url", peer_address(name))
+    .put("max_requests", 2)
+    .raw_list("substations", substations)
+    .finish()
+}
+
+const one_hour = `"duration_minutes": 60`
+
+// ## Rollouts
+
+test "controllers behind two gateways reach their targets" {
+  with_tool(() => {
+    install("N1", 70)
+    install("N2", 65)
+    install("S1", 62.5)
+    write_plan(one_hour, ["N1", "N2"], ["S1"])
+    began = Clock.now()
+    run = run_command("plan.json")
+    expect run.exit_code == 0
+    expect run.stdout == "3 on target, 0 lagging, 0 refused, 0 drifted, 0 out of range\n"
+    expect ["N1", "N2", "S1"].map(id => installed(id).writes.size) == [3, 0, 2]
+    expect 20m < Clock.now() - began < 21m
+
+    expect run.stderr.lines().filter_map(line => line.cut_text("Z S1 ").1) == [
+      "at 62.5",
+      "at 62.5: sent 64.5, not confirmed",
+      "at 64.5",
+      "at 64.5: sent 65, not confirmed",
+      "at 65, on target",
+    ]
+  })
+}
+
+test "the report names the controllers that lag, refuse or drift" {
+  with_tool(() => {
+    install("good", 70)
+    install("slow", 85)
+    install("stuck", 70, :ignores_writes)
+    install("locked", 70, :refuses_writes)
+    install("changed", 75)
+    install("hot", 95)
+    write_plan(one_hour, ["good", "slow", "stuck", "locked", "changed", "hot", "gone"], ["cut"])
+    set_peer("south", :status(502))
+
+    process = start_command("plan.json")
+    wait(5m)
+    install("changed", 80)
+    expect process.wait_for_exit(56m) == 1
+    expect process.stdout() == """
+      SUBSTATION  STATUS        SETPOINT  TARGET  DETAIL
+      slow        lagging       73        65
+      stuck       lagging       70        65      sent 68, not confirmed
+      locked      refused       70        65      status 403 on writing 68
+      changed     drifted       80        65      expected 73
+      hot         out of range  95        65      over a step outside 55 to 85
+      gone        refused       unknown   65      status 404 on a read
+      cut         lagging       unknown   65      status 502
+
+      1 on target, 3 lagging, 2 refused, 1 drifted, 1 out of range
+
+      """
+    expect ["locked", "changed", "hot"].map(id => installed(id).writes.size) == [1, 0, 0]
+  })
+}
+
+test "a controller that has arrived is watched while another gateway is still ramping" {
+  with_tool(() => {
+    install("N1", 66)
+    install("S1", 71)
+    write_plan(one_hour, ["N1"], ["S1"])
+    process = start_command("plan.json")
+    wait(5m)
+    install("N1", 67)
+    expect process.wait_for_exit(16m) == 1
+    expect process.stdout().contains("N1          drifted  67        65      expected 65")
+  })
+}
+
+test "a gateway that's down for a while only delays its own controllers" {
+  with_tool(() => {
+    install("N1", 68)
+    install("S1", 68)
+    write_plan(one_hour, ["N1"], ["S1"])
+    set_peer("north", :down)
+    process = start_command("plan.json")
+    wait(20m)
+    expect installed("N1").setpoint == 68 and installed("S1").setpoint == 65
+    set_peer("north", :ok)
+    expect process.wait_for_exit(20m) == 0
+  })
+}
+
+test "a schedule may ask for smaller and slower steps" {
+  with_tool(() => {
+    install("N1", 66)
+    write_plan(`"duration_minutes": 60, "step_kelvin": 0.5, "step_minutes": 25`, ["N1"])
+    expect run_command("plan.json").exit_code == 0
+    expect installed("N1").writes is [first, second] and 25m <= second - first < 26m
+  })
+}
 
 // ## Plans that are refused
 

@@ -1,10 +1,12 @@
 // Runs the ramps. Each gateway has one task, which sends it one request at a time.
 import rate_limit { WindowLimit }
+import system
 import tasks
 import ./controller { Controller, Pace }
 import ./gateway { Failure, Gateway, HttpGateway }
 import ./plan { Plan }
 import ./ramp { Celsius }
+import ./report
 import ./turns
 
 shared port Limiter = rate_limit.Limiter
@@ -70,10 +72,15 @@ fn take_turn(edit controllers: [Controller], limit: WindowLimit) -> Bool {
   // The choice comes after the wait, so that a retry which fell due meanwhile still goes first.
   now = Clock.monotonic()
   at = turns.pick(controllers, now) else panic("a controller was due before the wait")
-  failure = serve(edit controllers[at], now)
+  edit chosen = controllers[at]
+  earlier_progress = report.progress(chosen)
+  failure = serve(edit chosen, now)
 
   // The pause counts from the answer, so that delays in the network can't bunch requests together.
   Limiter.pause(max(spacing(limit), failure?.retry_after else 0s))
+
+  progress = report.progress(chosen)
+  if progress != earlier_progress { Log.line("{Clock.now()} {system.unquoted_line(progress)}") }
   true
 }
 

@@ -1,0 +1,69 @@
+// What the engineer is told about each controller.
+import unicode
+import ./controller { Controller }
+import ./ramp { show }
+
+table Status   | label: Str {
+  on_target    | "on target"
+  lagging      | "lagging"
+  refused      | "refused"
+  drifted      | "drifted"
+  out_of_range | "out of range"
+}
+
+fn status(controller: Controller) -> Status {
+  stop = controller.stop else return if controller.is_on_target() { :on_target } else { :lagging }
+  match stop {
+    :refused(_) => :refused
+    :drifted(_) => :drifted
+    :out_of_range => :out_of_range
+  }
+}
+
+// Says what is holding a controller back, if anything is.
+fn explanation(controller: Controller) -> Text {
+  if controller.stop is some(stop) {
+    return match stop {
+      :refused(reason) => reason
+      :drifted(expected) => "expected {show(expected)}"
+      :out_of_range =>
+        "over a step outside {show(controller.goal.min)} to {show(controller.goal.max)}"
+    }
+  }
+
+  var parts = List<Text>()
+  if controller.unconfirmed is some(sent) { parts.push("sent {show(sent)}, not confirmed") }
+  if controller.last_failure is some(reason) { parts.push(reason) }
+  parts.join("; ")
+}
+
+fn last_reading(controller: Controller) -> Text {
+  controller.confirmed.map(reading => show(reading.setpoint)) else "unknown"
+}
+
+// One line for the log, such as "N1 at 70: sent 68, not confirmed".
+pub fn progress(controller: Controller) -> Text {
+  var line = "{controller.id} at {last_reading(controller)}"
+  if controller.is_settled() { line += ", {status(controller).label}" }
+  detail = explanation(controller)
+  if detail.is_empty() { line } else { "{line}: {detail}" }
+}
+
+// A table of the controllers that aren't on target, and then a count of each status.
+pub fn summary(controllers: [Controller]) -> Text {
+  var rows: List<List<Text>> = [["SUBSTATION", "STATUS", "SETPOINT", "TARGET", "DETAIL"]]
+  for controller in controllers {
+    if controller.is_on_target() { continue }
+    rows.push([
+      controller.id,
+      status(controller).label,
+      last_reading(controller),
+      show(controller.goal.target),
+      explanation(controller),
+    ])
+  }
+
+  counts = Status.all.map(kind => "{controllers.count(each => status(each) == kind)} {kind.label}")
+  table = if rows.size > 1 { unicode.format_table(rows, []) + "\n" } else { "" }
+  "{table}{counts.join(", ")}\n"
+}

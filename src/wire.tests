@@ -1,0 +1,158 @@
+// These tests run a rollout against scripted gateways on simulated sockets, and look at the order
+// and timing of the requests that arrive.
+import client
+import fake_net
+import format
+import json
+import test_peers { with_peers }
+import ./controller { Controller }
+import ./plan { Plan }
+import ./ramp { Celsius }
+import ./rollout
+
+with fake_net, Http = client.new_pool(quiet: true)
+
+// A request as a gateway received it. `setpoint` is none for a read.
+data Arrival { at_ms: Int, port: Int, id: Text, setpoint: Celsius? }
+
+// A write is only carried out if its status is 200. A read reports `drift` too much.
+data Reply { status: Int = 200, after_ms: Int = 20, retry_after: Int? = none, drift: Celsius = 0 }
+
+// Each controller is named for its port and its position, and is to go from 70 to 66.
+fn planned_gateway(port: Int, count: Int, max_requests: Int, window: Duration) -> plan.Gateway {
+  goal = format.Flat(ramp.Goal { min: 55, max: 85, target: 66 })
+  plan.Gateway {
+    url: if port == 80 { "http://north:80" } else { "http://south:81" },
+    max_requests,
+    window_seconds: window,
+    substations: List.filled_by(count, i => plan.Substation { id: "{port}-{i}", goal }),
+  }
+}
+
+fn parse_request(event: test_peers.PeerEvent, request: Str) -> Arrival {
+  id = request.split('/').get(2) else panic("no id in the path")
+  body = request.cut_text("\r\n\r\n").1 else panic("no end of headers")
+  setpoint = json.try_decode<Map<Text, Celsius>>(body)?.get("setpoint")
+  Arrival { at_ms: event.at_ms, port: event.port, id, setpoint }
+}
+
+// `script` is given each request and those that came before it, and chooses the reply.
+fn run_against(
+  gateways: [plan.Gateway],
+  script: fn(Arrival, [Arrival]) -> Reply,
+) -> (List<Controller>, List<Arrival>) {
+  planned = Plan { schedule: plan.Schedule { duration_minutes: 120 }, gateways }
+  servers = [test_peers.Server { port: 80 }, test_peers.Server { port: 81 }]
+  var arrivals = List<Arrival>(), setpoints = Map<Text, Celsius>()
+  outcome = with_peers(
+    3h,
+    servers,
+    [],
+    (event, received) => {
+      arrival = parse_request(event, test_peers.read_http_message(edit received) else return [])
+      reply = script(arrival, arrivals)
+      arrivals.push(arrival)
+
+      edit held = setpoints.get_or_insert(arrival.id, 70)
+      if arrival.setpoint is some(written) and reply.status == 200 { held = written }
+      body = "\{\"setpoint\": {held + reply.drift}}"
+      header = reply.retry_after.map(seconds => "retry-after: {seconds}\r\n") else ""
+      text = "HTTP/1.1 {reply.status} X\r\n{header}content-length: {body.size}\r\n\r\n{body}"
+      [test_peers.send(reply.after_ms, text), test_peers.Step { action: :close }]
+    },
+    () => rollout.run(planned, 2h) catch e { panic("{e}") },
+  )
+
+  (outcome.result else panic("the rollout didn't end"), arrivals)
+}
+
+fn check_limit(arrivals: [Arrival], port: Int, max_requests: Int, window_ms: Int) {
+  times = arrivals.filter(each => each.port == port).map(each => each.at_ms)
+  for i in max_requests..times.size { expect times[i] - times[i - max_requests] > window_ms }
+
+  // Nor do they come in bursts.
+  for i in 1..times.size { expect times[i] - times[i - 1] >= window_ms / max_requests }
+}
+
+test "each gateway has its own limit, and is kept busy up to it" {
+  gateways = [planned_gateway(80, 60, 3, 1s), planned_gateway(81, 20, 5, 10s)]
+  (controllers, arrivals) = run_against(gateways, (_, _) => Reply {})
+  expect controllers.all(each => each.is_on_target())
+  check_limit(arrivals, 80, 3, 1000)
+  check_limit(arrivals, 81, 5, 10_000)
+
+  // The first step is 180 requests, which the limit allows in a minute.
+  expect arrivals.count(each => each.port == 80 and each.at_ms < 75_000) == 180
+}
+
+table Answer | status: Int | after_ms: Int {
+  instant    | 200         | 0
+  slow       | 200         | 900
+  never      | 200         | 11_000
+  throttled  | 429         | 0
+  broken     | 500         | 5
+  forbidden  | 403         | 5
+}
+
+test "no mix of answers takes a gateway over its limit" (answers: List<Answer>) {
+  max_requests = each(1, 4)
+  (_, arrivals) = run_against([planned_gateway(80, 3, max_requests, 2s)], (_, earlier) => {
+    answer = answers.get(earlier.size) else :instant
+    Reply { status: answer.status, after_ms: answer.after_ms }
+  })
+
+  check_limit(arrivals, 80, max_requests, 2000)
+}
+
+test "a throttled write is the next request, once the gateway's wait is over" {
+  (controllers, arrivals) = run_against([planned_gateway(80, 10, 3, 1s)], (_, earlier) => {
+    if earlier.size == 4 { Reply { status: 429, retry_after: 5 } } else { Reply {} }
+  })
+
+  expect controllers.all(each => each.is_on_target())
+  for attempt in arrivals[4..6] { expect attempt.id == "80-1" and attempt.setpoint == 68 }
+  expect 5000 <= arrivals[5].at_ms - arrivals[4].at_ms < 5200
+}
+
+test "a dozen retries all go ahead of first attempts that have waited longer" {
+  // The first writes to 80-4 and later fail. The gateway then asks for a wait that outlasts every
+  // controller's interval, so that they all want its next turn.
+  (controllers, arrivals) = run_against([planned_gateway(80, 16, 3, 1s)], (arrival, earlier) => {
+    if earlier.size == 48 { return Reply { status: 429, retry_after: 1200 } }
+    fails_now = arrival.setpoint is not none and 12 <= earlier.size < 48
+    Reply { status: if fails_now { 500 } else { 200 } }
+  })
+
+  expect controllers.all(each => each.is_on_target())
+  writes = arrivals[49..].filter(each => each.setpoint is not none).map(each => each.id)
+  expect writes[..12] == List.filled_by(12, i => "80-{i + 4}")
+}
+
+test "a setpoint that drifts during a long wait is noticed before the retry" {
+  (controllers, arrivals) = run_against([planned_gateway(80, 1, 3, 1s)], (_, earlier) => {
+    match earlier.size {
+      0 => Reply {}
+      1 => Reply { status: 429, retry_after: 300 }
+      else => Reply { drift: 6 }
+    }
+  })
+
+  expect arrivals.map(each => each.setpoint) == [none, 68, none]
+  expect controllers[0].stop == :drifted(70)
+}
+
+test "controllers that refuse, hang or are always throttled don't hold up the rest" {
+  (controllers, _) = run_against([planned_gateway(80, 12, 3, 1s)], (arrival, _) => {
+    is_write = arrival.setpoint is not none
+    match arrival.id {
+      "80-0" if is_write => Reply { status: 409 }
+      "80-1" | "80-2" if is_write => Reply { status: 429 }
+      "80-3" | "80-4" => Reply { after_ms: 11_000 }
+      else => Reply {}
+    }
+  })
+
+  expect controllers[0].stop == :refused("status 409 on writing 68")
+  expect controllers[1..5].all(each => not each.is_settled())
+  expect controllers[5..].all(each => each.is_on_target())
+}

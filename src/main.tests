@@ -156,6 +156,44 @@ test "a schedule may ask for smaller and slower steps" {
   })
 }
 
+// ## Starting and stopping
+
+test "nothing is written outside the schedule" {
+  with_tool(() => {
+    install("N1", 80)
+    write_plan(`"start": "2027-03-02T06:00:00+01:00", "duration_minutes": 25`, ["N1"])
+    process = start_command("plan.json")
+    expect process.wait_for_exit(24h) == 1
+    expect installed("N1").writes.map(at => "{at}".first_bytes(16).replace("2027-03-", ""))
+      == ["02T05:00", "02T05:10", "02T05:20"]
+  })
+}
+
+test "a schedule that began earlier still ends on time" {
+  with_tool(() => {
+    install("N1", 80)
+    write_plan(`"start": "2027-03-01T08:15:00Z", "duration_minutes": 60`, ["N1"])
+    expect run_command("plan.json").exit_code == 1 and installed("N1").setpoint == 76
+
+    expect run_command("plan.json") == CommandResult {
+      exit_code: 2,
+      stderr: "rollout: nothing was sent: the schedule ended at 2027-03-01T09:15:00.000Z\n",
+    }
+  })
+}
+
+test "Ctrl-C stops the rollout and prints the report" {
+  with_tool(() => {
+    install("N1", 80)
+    write_plan(one_hour, ["N1"])
+    process = start_command("plan.json")
+    wait(15m)
+    process.signal(:int)
+    expect process.wait_for_exit(1s) == 130
+    expect process.stdout().contains("N1          lagging  76        65\n")
+  })
+}
+
 // ## Plans that are refused
 
 const valid_plan = """

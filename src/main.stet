@@ -5,7 +5,9 @@ import clock
 import io
 import settings
 import sockets
+import tasks
 import ./controller { Controller }
+import ./handover
 import ./plan { Plan }
 import ./report
 import ./rollout
@@ -27,20 +29,41 @@ fn load_plan() -> Plan {
   loaded
 }
 
-// Waits for the schedule to start, and then runs it.
-fn roll_out(planned: Plan) -> List<Controller> {
-  now = Clock.now()
-  start = planned.schedule.start else now
-  end = start + planned.schedule.duration()
-  if end <= now { fail NotStarted { reason: "the schedule ended at {end}" } }
+// Waits until the schedule has started and an earlier run's writes are old enough. Returns the time
+// that's then left.
+fn wait_to_begin(schedule: plan.Schedule, quiet_until: MonotonicTime) -> Duration {
+  quiet_for = quiet_until - Clock.monotonic()
+  earliest = Clock.now() + max(quiet_for, 0s)
+  start = schedule.start else earliest
+  end = start + schedule.duration()
+  if end <= earliest { fail NotStarted { reason: "the schedule runs out at {end}" } }
 
-  if start > now {
+  if quiet_for > 0s {
+    Log.line("waiting until {earliest}, to keep clear of an earlier run's requests")
+    if tasks.sleep(quiet_for) is not :woke { fail NotStarted { reason: "interrupted" } }
+  }
+
+  if start > earliest {
     Log.line("waiting for the schedule to start at {start}")
     if clock.sleep_until(start) is not :woke { fail NotStarted { reason: "interrupted" } }
   }
 
+  end - Clock.now()
+}
+
+fn roll_out(planned: Plan) -> List<Controller> {
+  held = handover.take_over(planned)
+  time_left = wait_to_begin(planned.schedule, held.quiet_until)
+  held.mark_running()
+
   // The rollout logs its own failures, so the HTTP client needn't.
-  with Http = client.new_pool(quiet: true) { rollout.run(planned, end - Clock.now()) }
+  controllers = with Http = client.new_pool(quiet: true) { rollout.run(planned, time_left) }
+
+  as_cleanup(() => held.mark_finished(planned, controllers)) catch e {
+    Log.line("the next run may wait longer than it needs to: {e}")
+  }
+
+  controllers
 }
 
 fn run_and_report() -> u8 {

@@ -1,9 +1,11 @@
 // These tests run the real main against fake gateways, on a simulated machine. Each begins on
 // 2027-03-01 at 09:00 UTC.
 import json
+import tasks
+import unix
 import server/scenarios {
-  CommandResult, FakeResponse, PeerRequest, Peers, peer_address, run_command, set_peer,
-  start_command, wait, write_file,
+  CommandResult, FakeResponse, PeerRequest, Peers, checkpoint, move_clock, peer_address,
+  run_command, set_peer, start_command, wait, write_file,
 }
 import ./ramp { Celsius }
 
@@ -35,7 +37,9 @@ Network is Peers {
 
 with scenarios, Peers = Network {}
 
-fn with_tool(scene: fn()) { scenarios.run(main, autostart: false, scene) }
+fn with_tool(scene: fn()) {
+  scenarios.run(main, autostart: false, settings: ["HOME=/home"], scene)
+}
 
 fn install(id: Str, setpoint: Celsius, habit: Habit = :obeys) {
   Peers.controllers[id] = FakeController { setpoint, habit }
@@ -177,7 +181,7 @@ test "a schedule that began earlier still ends on time" {
 
     expect run_command("plan.json") == CommandResult {
       exit_code: 2,
-      stderr: "rollout: nothing was sent: the schedule ended at 2027-03-01T09:15:00.000Z\n",
+      stderr: "rollout: nothing was sent: the schedule runs out at 2027-03-01T09:15:00.000Z\n",
     }
   })
 }
@@ -191,6 +195,64 @@ test "Ctrl-C stops the rollout and prints the report" {
     process.signal(:int)
     expect process.wait_for_exit(1s) == 130
     expect process.stdout().contains("N1          lagging  76        65\n")
+  })
+}
+
+// ## More than one run
+// The fake gateways check the ten minutes at every write.
+
+test "a run that follows an interrupted one waits out the interval" {
+  (signal, longest_gap): (unix.SignalKind, Duration) = each((:int, 10m), (:kill, 16m))
+  with_tool(() => {
+    install("N1", 68)
+    write_plan(one_hour, ["N1"])
+    first = start_command("plan.json")
+    wait(1m)
+    first.signal(signal)
+    expect first.wait_for_exit(1s) is not none
+
+    expect start_command("plan.json").wait_for_exit(1h) == 0
+    expect installed("N1").writes is [before, after] and after - before < longest_gap + 5s
+  })
+}
+
+test "a run that follows one with no writes only waits for the rate limit" {
+  with_tool(() => {
+    install("N1", 65)
+    write_plan(one_hour, ["N1"])
+    since = checkpoint()
+    for _ in 0..2 { expect run_command("plan.json").exit_code == 0 }
+    expect since.outgoing_calls("GET") is [first, second] and 1000 < second.at - first.at < 12_000
+  })
+}
+
+test "setting the clock back doesn't prolong the wait" {
+  with_tool(() => {
+    install("N1", 66)
+    write_plan(one_hour, ["N1"])
+    expect run_command("plan.json").exit_code == 0
+    move_clock(-24h)
+    expect start_command("plan.json").wait_for_exit(16m) == 0
+  })
+}
+
+test "of two runs at once, one is turned away" {
+  with_tool(() => {
+    install("N1", 68)
+    write_plan(one_hour, ["N1"])
+    runs = simulate(only: [], () => tasks.map_index(2, _ => run_command("plan.json")))
+    expect runs.count(run => run.exit_code == 0) == 1
+    expect runs.has(CommandResult { exit_code: 2, stderr: "rollout: another rollout is running\n" })
+  })
+}
+
+test "whatever fails, no rule is broken and the next run finishes the job" {
+  with_tool(() => {
+    install("N1", 68)
+    write_plan(`"duration_minutes": 30`, ["N1"])
+    _ = simulate(() => run_command("plan.json"))
+    expect start_command("plan.json").wait_for_exit(1h) == 0
+    expect installed("N1").setpoint == 65
   })
 }
 

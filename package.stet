@@ -5,3 +5,4 @@ limits src/main.stet
   may read $1
   may connect to config
   may edit $XDG_STATE_HOME/rollout, $HOME/.local/state/rollout
+  only src/gateway may use Http.send

@@ -7,10 +7,14 @@ import settings
 import sockets
 import tasks
 import ./controller { Controller }
+import ./gateway
 import ./handover
 import ./plan { Plan }
 import ./report
 import ./rollout
+
+// Every request goes through the function that's proved to keep the rules.
+claim never uses gateway.Gateway except [rollout.serve]
 
 // Ramps substation setpoints to the targets in a plan.
 data Options { plan: cli.File }

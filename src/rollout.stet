@@ -65,6 +65,10 @@ fn drive(edit controllers: [Controller], limit: WindowLimit) {
 
 // Waits for the gateway's next turn, and makes one request. Returns false if there'll be no more.
 fn take_turn(edit controllers: [Controller], limit: WindowLimit) -> Bool {
+  // The one request has had its turn, and is judged by a time that the clock has really reached.
+  claim before serve(_, now) { Clock.monotonic() returned now }
+  claim before serve(_, _) { rate_limit.wait_for_turn returned _ and serve never called }
+
   due = turns.next_due(controllers) else return false
   if tasks.sleep(due - Clock.monotonic()) is not :woke { return false }
   rate_limit.wait_for_turn(Limiter) catch _ { return false }
@@ -89,6 +93,41 @@ fn spacing(limit: WindowLimit) -> Duration { 1us * limit.per.micros().ceil_div(l
 
 // Makes a controller's next request, and records the answer. Returns the failure, if it failed.
 fn serve(edit controller: Controller, now: MonotonicTime) -> Failure? {
+  // One turn is one request.
+  claim Gateway.read.calls.size + Gateway.write.calls.size == 1
+
+  // A write is within 2 K of the confirmed value, within the limits, and neither early nor ahead of
+  // the last one's read-back.
+  claim before Gateway.write(id, setpoint) {
+    id == (old controller).id
+      and (old controller).confirmed is some(reading)
+      and -2 <= setpoint - reading.setpoint <= 2
+      and (old controller).goal.min <= setpoint <= (old controller).goal.max
+      and now >= (old controller).writable_at
+      and not (old controller).awaits_read_back
+  }
+
+  // The confirmed value is always the latest reading, and only a reading counts as a read-back.
+  claim every Gateway.read(id) returned answer {
+    id == controller.id
+      and if answer is :setpoint(value) { controller.confirmed?.setpoint == value }
+  }
+
+  claim if not any Gateway.read(_) returned answer { answer is :setpoint(_) } {
+    controller.confirmed == (old controller).confirmed
+      and (controller.awaits_read_back or not (old controller).awaits_read_back)
+  }
+
+  // A write that may have arrived holds back the next, for ten minutes from its answer.
+  claim after Gateway.write(_, _) returned answer {
+    answer is :failed(Failure { kind: :undelivered | :refused, .. })
+      or (controller.awaits_read_back
+        and any Clock.monotonic() returned answered { controller.writable_at >= answered + 10m })
+  }
+
+  claim if Gateway.write never called { controller.writable_at == (old controller).writable_at }
+  claim controller.id == (old controller).id and controller.goal == (old controller).goal
+
   match controller.next_request(now) {
     :read => read_setpoint(edit controller)
     :write(setpoint) => write_setpoint(edit controller, setpoint)

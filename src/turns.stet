@@ -20,11 +20,31 @@ fn is_waiting(controller: Controller, now: MonotonicTime) -> Bool {
   controller.stop is none and controller.due <= now
 }
 
+spec fn is_ready_to_retry(controller: Controller, now: MonotonicTime) -> Bool {
+  controller.stop is none
+    and controller.due <= now
+    and controller.is_retrying()
+    and controller.next_request(now) is :write(_)
+}
+
 // Returns the position of the most urgent controller that's waiting. Of those that are equally
 // urgent, it's the one that has waited longest.
 pub fn pick(controllers: [Controller], now: MonotonicTime) -> Size? {
+  // A retry that's ready never waits for anything but another retry.
+  claim if controllers.any(each => is_ready_to_retry(each, now)) {
+    result is some(at) and at < controllers.size and is_ready_to_retry(controllers[at], now)
+  }
+
+  // No turn is wasted, and none goes to a controller that was stopped.
+  claim (result is none) == controllers.all(each => each.stop is not none or each.due > now)
+  claim if result is some(at) { at < controllers.size and controllers[at].stop is none }
+
   var best: Size? = none
   for at, controller in controllers {
+    invariant if controllers[..at].any(each => is_ready_to_retry(each, now)) {
+      best is some(found) and found < at and is_ready_to_retry(controllers[found], now)
+    }
+
     if not is_waiting(controller, now) { continue }
     if best is some(other) and not goes_before(controller, controllers[other], now) { continue }
     best = at

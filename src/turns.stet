@@ -41,6 +41,7 @@ pub fn pick(controllers: [Controller], now: MonotonicTime) -> Size? {
 
   var best: Size? = none
   for at, controller in controllers {
+    // Once a retry is the best so far, only another retry can take its place.
     invariant if controllers[..at].any(each => is_ready_to_retry(each, now)) {
       best is some(found) and found < at and is_ready_to_retry(controllers[found], now)
     }

@@ -4,6 +4,7 @@
 - **Does a failed write count toward the ten minutes?** The spec wants ten minutes between writes, and also wants a retry to take the gateway's next turn. Here a write that can't have reached the controller (a 429, or no connection) doesn't count, and is retried at the next turn. Any other counts, so its retry waits out the interval, and then goes first.
 - **What do the gateways speak?** The spec gives no protocol, so README.md defines a small one. It has no sign-in.
 - **Should a controller that drifts be pulled back?** Here it's reported and left alone, since somebody on site may have changed it on purpose.
+- **How late can a request arrive?** No client can stop one that it has given up on. Rule 2 assumes that an unanswered write lands within five minutes or never, and rule 5 that a request reaches its gateway within the ten-second timeout or never. Between runs, both also assume that the machine's clock isn't set forward.
 
 ## Rules that must always hold
 1. No write moves a controller's setpoint more than 2 K from its last confirmed value.
@@ -13,3 +14,15 @@
 5. No gateway ever receives more requests than its limit allows in any window.
 6. Each write is read back before the next write to that controller.
 7. A controller is only reported as on target if its latest reading was the target.
+
+## Other rules
+- A gateway gets one request at a time. The next follows the answer by at least its window divided by `max_requests`, so a slow gateway's ramps take longer.
+- After a failure with Retry-After, a gateway gets nothing for that long, up to a day. After a 429 without one, it gets nothing for one window.
+- A write needs a reading that's at most a minute plus two windows old. If a retry needs a new one, that read goes ahead of first attempts too.
+- A write that was accepted, but that its read-back doesn't show, is retried one interval later from the value that was read. If it got no clear answer, the retry waits five minutes more.
+- A failed read, or a write that wasn't delivered, is tried again at once three times, then three times a minute apart, and then every ten minutes. A controller whose last four reads failed loses its priority until one succeeds.
+- A reading is drift unless it lies between the previous reading and a write that's still unconfirmed. There's no tolerance, and a reading with more than two decimal places counts as a failed read.
+- A controller that has reached its target is read again at each interval until the run ends, to notice drift.
+- A plan is refused if it has an unknown field, no substations, a gateway or an id that appears twice, an id with a space or a slash, or a schedule that runs out before the run could begin.
+- A run holds the lock while it waits for its schedule to start. If a gateway's window is over 15 minutes, the wait between runs can be that long.
+- After a signal, the tool prints its report and then ends by that signal.

@@ -75,9 +75,9 @@ Proved, of the one function that sends requests (`serve` in src/rollout.stet):
 - After a write that may have reached a controller, a run sends it no other until ten minutes have
   passed and it has been read again. Telling from an HTTP answer whether a write may have reached it
   is only tested.
+- A write moves toward the target and never past it, by a whole step unless it reaches the target.
 
 Also proved:
-- A step moves toward the target and never past it, and only the last is a short one.
 - If a retried write is ready when a gateway's turn is given out, the turn goes to a retried write.
   Which writes count as retries, and when they're ready, is only tested.
 
@@ -85,6 +85,7 @@ Only tested, against simulated gateways, and with the built program against 600 
 (test/network.py, and slow/two_steps.sh in real time):
 - No gateway gets more requests than its limit, or a burst.
 - The ten minutes also hold from one run to the next, through kills and power cuts.
+- The plan is read correctly, and so are the setpoints in HTTP requests and answers.
 - Controllers reach their targets, nothing is written outside the schedule, and the report is right.
 
 The plan's limits are checked when it's read. NOTES.md has what these rules assume of the network.

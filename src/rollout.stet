@@ -107,6 +107,13 @@ fn serve(edit controller: Controller, now: MonotonicTime) -> Failure? {
       and not (old controller).awaits_read_back
   }
 
+  // It's also the ramp's next step, which is proved to lead to the target.
+  claim before Gateway.write(_, setpoint) {
+    (old controller).confirmed is some(reading)
+      and (old controller).goal.next_setpoint(reading.setpoint, (old controller).pace.step)
+        == setpoint
+  }
+
   // The confirmed value is always the latest reading, and only a reading counts as a read-back.
   claim every Gateway.read(id) returned answer {
     id == controller.id

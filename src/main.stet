@@ -16,6 +16,13 @@ import ./rollout
 // Every request goes through the function that's proved to keep the rules.
 claim never uses gateway.Gateway except [rollout.serve]
 
+// Every setpoint sent is within the limits that the plan file gives that substation.
+claim before gateway.Gateway.write(id, setpoint) {
+  any settings.read_json<Plan>(_) returned planned {
+    any listed in planned.gateways { listed.allows(id, setpoint) }
+  }
+}
+
 // Ramps substation setpoints to the targets in a plan.
 data Options { plan: cli.File }
 
@@ -56,6 +63,8 @@ fn wait_to_begin(schedule: plan.Schedule, quiet_until: MonotonicTime) -> Duratio
 }
 
 fn roll_out(planned: Plan) -> List<Controller> {
+  proved require plan.are_distinct(planned.substations())
+
   held = handover.take_over(planned)
   time_left = wait_to_begin(planned.schedule, held.quiet_until)
   held.mark_running()

@@ -13,7 +13,15 @@ import ./ramp { Celsius }
 
 type Habit = obeys | ignores_writes | refuses_writes
 
-data FakeController { setpoint: Celsius, habit: Habit = :obeys, writes: List<Moment> = [] }
+// What the plan says of a substation.
+data Limits { min: Celsius = 55, max: Celsius = 85, target: Celsius = 65 }
+
+data FakeController {
+  setpoint: Celsius,
+  habit: Habit = :obeys,
+  limits: Limits = Limits {},
+  writes: List<Moment> = [],
+}
 
 shared type Network { controllers: Map<Text, FakeController> = Map() }
 
@@ -26,7 +34,8 @@ Network is Peers {
     }
 
     setpoint = json.parse(request.body).at("setpoint").decode<Celsius>() catch e { panic("{e}") }
-    expect (setpoint - found.setpoint).abs() <= 2 and 55 <= setpoint <= 85
+    expect (setpoint - found.setpoint).abs() <= 2
+    expect found.limits.min <= setpoint <= found.limits.max
     if found.writes.last() is some(last) { expect request.at - last >= 10m }
     found.writes.push(request.at)
 
@@ -41,13 +50,13 @@ fn with_tool(scene: fn()) {
   scenarios.run(main, autostart: false, settings: ["HOME=/home"], scene)
 }
 
-fn install(id: Str, setpoint: Celsius, habit: Habit = :obeys) {
-  Peers.controllers[id] = FakeController { setpoint, habit }
+fn install(id: Str, setpoint: Celsius, habit: Habit = :obeys, limits: Limits = Limits {}) {
+  Peers.controllers[id] = FakeController { setpoint, habit, limits }
 }
 
 fn installed(id: Str) -> FakeController { Peers.controllers.get(id) else panic("not installed") }
 
-// Writes plan.json, in which every substation has limits of 55 and 85, and a target of 65.
+// Writes plan.json, which gives each substation the limits that it was installed with.
 fn write_plan(schedule: Str, north: [Str], south: [Str] = []) {
   gateways = [gateway_json("north", north), gateway_json("south", south)].join(",")
   write_file("plan.json", "\{\"schedule\": \{{schedule}}, \"gateways\": [{gateways}]}")
@@ -55,7 +64,8 @@ fn write_plan(schedule: Str, north: [Str], south: [Str] = []) {
 
 fn gateway_json(name: Str, ids: [Str]) -> Text {
   substations = ids.map(id => {
-    json.object().put("id", id).put("min", 55).put("max", 85).put("target", 65).finish()
+    Limits { min, max, target } = (Peers.controllers.get(id)?.limits else Limits {})
+    json.object().put("id", id).put("min", min).put("max", max).put("target", target).finish()
   })
 
   json.object()
@@ -89,6 +99,18 @@ test "controllers behind two gateways reach their targets" {
       "at 64.5: sent 65, not confirmed",
       "at 65, on target",
     ]
+  })
+}
+
+test "each substation keeps to its own limits, and ends at its own target" {
+  with_tool(() => {
+    install("N1", 70, limits: Limits { min: 55, max: 75, target: 64 })
+    install("N2", 70, limits: Limits { min: 69, max: 90, target: 73 })
+    install("S1", 62, limits: Limits { min: 60.5, max: 61, target: 60.5 })
+    install("S2", 62, limits: Limits { min: 64, max: 66, target: 66 })
+    write_plan(one_hour, ["N1", "N2"], ["S1", "S2"])
+    expect run_command("plan.json").exit_code == 0
+    expect ["N1", "N2", "S1", "S2"].map(id => installed(id).setpoint) == [64, 73, 60.5, 66]
   })
 }
 

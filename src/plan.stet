@@ -57,19 +57,47 @@ pub fn Gateway.site(self) -> web.Site {
   web.site(url) catch e { fail Invalid { message: "can't use the URL {@url}: {e}" } }
 }
 
+// Whether a substation behind this gateway has this id, and limits that include the setpoint.
+pub spec fn Gateway.allows(self, id: Str, setpoint: ramp.Celsius) -> Bool {
+  any substation in @substations {
+    substation.id == id and substation.goal.value.min <= setpoint <= substation.goal.value.max
+  }
+}
+
+pub spec fn Plan.substations(self) -> [Substation] { @gateways.flat_map(each => each.substations) }
+
+// No two substations have the same id.
+pub spec fn are_distinct(substations: [Substation]) -> Bool {
+  every later in 0..substations.size {
+    every earlier in 0..later { substations[earlier].id != substations[later].id }
+  }
+}
+
 // Refuses a plan that names anything twice, since each mention would get its own rate limit or its
 // own ten minutes.
 pub fn Plan.check(self) {
+  claim if succeeds { are_distinct(@substations()) }
+
   var addresses = Set<Text>(), ids = Set<Text>()
-  for gateway in @gateways {
+  spec var seen: [Substation] = []
+  for done, gateway in @gateways {
+    invariant seen == @gateways[..done].flat_map(each => each.substations)
+    invariant are_distinct(seen) and every each in seen { ids.has(each.id) }
+
     if not addresses.add(normalized_address(gateway.site())) {
       fail Invalid { message: "the gateway {gateway.url} is listed twice" }
     }
 
-    for substation in gateway.substations {
+    spec earlier = seen
+    for at, substation in gateway.substations {
+      invariant seen == earlier + gateway.substations[..at]
+      invariant are_distinct(seen) and every each in seen { ids.has(each.id) }
+
       if not ids.add(substation.id) {
         fail Invalid { message: "the substation {substation.id} is listed twice" }
       }
+
+      spec seen = seen + [substation]
     }
   }
 

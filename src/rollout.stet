@@ -24,7 +24,16 @@ fn Countdown.count_down(edit self) -> Size {
 // A gateway, and the controllers behind it.
 type Region { gateway: HttpGateway, limit: WindowLimit, controllers: List<Controller> }
 
+// Each controller has the id and the goal of the substation in the same position.
+spec fn stand_for(controllers: [Controller], substations: [plan.Substation]) -> Bool {
+  controllers.size == substations.size and every at, substation in substations {
+    controllers[at].id == substation.id and controllers[at].goal == substation.goal.value
+  }
+}
+
 fn Region.new(planned: plan.Gateway, schedule: plan.Schedule, now: MonotonicTime) -> Region {
+  claim if succeeds { stand_for(result.controllers, planned.substations) }
+
   window = planned.window_seconds
 
   // Even at the slowest gateway, a reading has to stay fresh until the next turn.
@@ -40,6 +49,18 @@ fn Region.new(planned: plan.Gateway, schedule: plan.Schedule, now: MonotonicTime
 // Runs until every controller has settled, the time is up or the task is canceled. Returns the
 // controllers in the plan's order.
 pub fn run(planned: Plan, time_limit: Duration) -> List<Controller> {
+  proved require plan.are_distinct(planned.substations())
+
+  // A write goes to the gateway that the plan gives for that substation, and is within its limits.
+  claim before HttpGateway.write(to, id, setpoint) {
+    any listed in planned.gateways {
+      listed.allows(id, setpoint) and listed.site() returns site and to.site == site
+    }
+  }
+
+  // Every substation is accounted for, under its own id and goal.
+  claim if succeeds { stand_for(result, planned.substations()) }
+
   now = Clock.monotonic()
   var regions = planned.gateways.map(each => Region(each, planned.schedule, now))
   with Ramping = Countdown { left: regions.size } {

@@ -114,7 +114,10 @@ pub fn Controller.record_failed_write(
       @record_write(setpoint, now)
       @writable_at += late_write_allowance
     }
-    :refused => @stop = :refused("{failure.reason} on writing {ramp.show(setpoint)}")
+    :refused => {
+      @stop = :refused("{failure.reason} on writing {ramp.show(setpoint)}")
+      @writable_at = now + @pace.interval  // This run won't write to it again, but the next may.
+    }
   }
 
   @last_failure = failure.reason

@@ -238,6 +238,31 @@ test "a run that follows an interrupted one waits out the interval" {
   })
 }
 
+test "the next run waits for the latest write, wherever its substation is in the plan" {
+  written = each("N1", "N2", "S1")
+  with_tool(() => {
+    for id in ["N1", "N2", "S1"] {
+      install(id, if id == written { 66 } else { 65 })
+    }
+
+    write_plan(one_hour, ["N1", "N2"], ["S1"])
+    expect run_command("plan.json").exit_code == 0
+
+    Peers.controllers[written].setpoint = 66
+    expect start_command("plan.json").wait_for_exit(1h) == 0
+    expect installed(written).writes is [first, second] and 10m <= second - first < 10m + 5s
+  })
+}
+
+test "a write that was refused holds back the next run too" {
+  with_tool(() => {
+    install("N1", 70, :refuses_writes)
+    write_plan(one_hour, ["N1"])
+    for _ in 0..2 { expect start_command("plan.json").wait_for_exit(1h) == 1 }
+    expect installed("N1").writes is [first, second] and 10m <= second - first < 10m + 5s
+  })
+}
+
 test "a run that follows one with no writes only waits for the rate limit" {
   with_tool(() => {
     install("N1", 65)

@@ -148,8 +148,8 @@ fn serve(edit controller: Controller, now: MonotonicTime) -> Failure? {
 
   // A write that may have arrived holds back the next, for ten minutes from its answer.
   claim after Gateway.write(_, _) returned answer {
-    answer is :failed(Failure { kind: :undelivered | :refused, .. })
-      or (controller.awaits_read_back
+    answer is :failed(Failure { kind: :undelivered, .. })
+      or ((controller.awaits_read_back or controller.stop is not none)
         and any Clock.monotonic() returned answered { controller.writable_at >= answered + 10m })
   }
 

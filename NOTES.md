@@ -24,5 +24,5 @@
 - A reading is drift unless it lies between the previous reading and a write that's still unconfirmed. There's no tolerance, and a reading with more than two decimal places counts as a failed read.
 - A controller that has reached its target is read again at each interval until the run ends, to notice drift.
 - A plan is refused if it has an unknown field, no substations, a gateway or an id that appears twice, an id with a space or a slash, or a schedule that runs out before the run could begin.
-- A run holds the lock while it waits for its schedule to start. If a gateway's window is over 15 minutes, the wait between runs can be that long.
+- A run holds the lock while it waits for its schedule to start. If a gateway in its plan, or in the last run's, has a window of over 15 minutes, the wait between runs can be that long.
 - After a signal, the tool prints its report and then ends by that signal.

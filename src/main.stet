@@ -67,7 +67,7 @@ fn roll_out(planned: Plan) -> List<Controller> {
 
   held = handover.take_over(planned)
   time_left = wait_to_begin(planned.schedule, held.quiet_until)
-  held.mark_running()
+  held.mark_running(planned)
 
   // The rollout logs its own failures, so the HTTP client needn't.
   controllers = with Http = client.new_pool(quiet: true) { rollout.run(planned, time_left) }

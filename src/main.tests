@@ -58,11 +58,14 @@ fn installed(id: Str) -> FakeController { Peers.controllers.get(id) else panic("
 
 // Writes plan.json, which gives each substation the limits that it was installed with.
 fn write_plan(schedule: Str, north: [Str], south: [Str] = []) {
-  gateways = [gateway_json("north", north), gateway_json("south", south)].join(",")
-  write_file("plan.json", "\{\"schedule\": \{{schedule}}, \"gateways\": [{gateways}]}")
+  write_plan_of(schedule, [gateway_json("north", north), gateway_json("south", south)])
 }
 
-fn gateway_json(name: Str, ids: [Str]) -> Text {
+fn write_plan_of(schedule: Str, gateways: [Text]) {
+  write_file("plan.json", "\{\"schedule\": \{{schedule}}, \"gateways\": [{gateways.join(",")}]}")
+}
+
+fn gateway_json(name: Str, ids: [Str], window_seconds: Int = 1) -> Text {
   substations = ids.map(id => {
     Limits { min, max, target } = (Peers.controllers.get(id)?.limits else Limits {})
     json.object().put("id", id).put("min", min).put("max", max).put("target", target).finish()
@@ -71,6 +74,7 @@ fn gateway_json(name: Str, ids: [Str]) -> Text {
   json.object()
     .put("url", peer_address(name))
     .put("max_requests", 2)
+    .put("window_seconds", window_seconds)
     .raw_list("substations", substations)
     .finish()
 }
@@ -270,6 +274,59 @@ test "a run that follows one with no writes only waits for the rate limit" {
     since = checkpoint()
     for _ in 0..2 { expect run_command("plan.json").exit_code == 0 }
     expect since.outgoing_calls("GET") is [first, second] and 1000 < second.at - first.at < 12_000
+  })
+}
+
+test "the next run waits for the longest window, wherever its gateway is in the plan" {
+  (north_window, south_window) = each((120, 1), (1, 120))
+  with_tool(() => {
+    for id in ["N1", "S1"] { install(id, 65) }
+    write_plan_of(one_hour, [
+      gateway_json("north", ["N1"], north_window),
+      gateway_json("south", ["S1"], south_window),
+    ])
+    since = checkpoint()
+    for _ in 0..2 { expect start_command("plan.json").wait_for_exit(5m) == 0 }
+    for id in ["N1", "S1"] {
+      expect since.outgoing_calls("GET /controllers/{id}") is [first, second]
+        and 130_000 <= second.at - first.at < 131_000
+    }
+  })
+}
+
+test "a run of another plan doesn't cut short the wait for a gateway with a long window" {
+  is_killed = each(false, true)
+  with_tool(() => {
+    install("N1", if is_killed { 66 } else { 65 })
+    install("S1", 65)
+    slow_north = gateway_json("north", ["N1"], 3600)
+    since = checkpoint()
+
+    write_plan_of(one_hour, [slow_north])
+    process = start_command("plan.json")
+    wait(1s)
+    if is_killed { process.signal(:kill) }
+    expect process.wait_for_exit(1s) is not none
+
+    install("N1", 65)
+    for gateway in [gateway_json("south", ["S1"]), slow_north] {
+      write_plan_of(one_hour, [gateway])
+      expect start_command("plan.json").wait_for_exit(61m) == 0
+    }
+
+    expect since.outgoing_calls("GET /controllers/N1") is [first, second]
+      and second.at - first.at > 3_600_000
+  })
+}
+
+test "a note that can't be understood is taken for that of a run that was killed" {
+  left = each("", "running", "2027-03-01T09:05:00.000Z")
+  with_tool(() => {
+    install("N1", 65)
+    write_plan(one_hour, ["N1"])
+    write_file("/home/.local/state/rollout/quiet-until", left)
+    began = Clock.now()
+    expect start_command("plan.json").wait_for_exit(16m) == 0 and Clock.now() - began >= 15m
   })
 }
 

@@ -21,6 +21,25 @@ data Note { until: Moment? = none, longest: time.Seconds }
 
 Note is Json { is_saved = true }
 
+// Whether a note that's left at `written` asks the next run to wait for `period`.
+spec fn Note.asks_for(self, period: Duration, written: Moment) -> Bool {
+  period <= @longest and if @until is some(until) { written + period <= until }
+}
+
+// Whether a wait that begins at `now` lasts for every period that a note with these bytes asks for.
+// Only the part that has passed by the wall clock is taken off.
+spec fn honors(left: [u8], wait: Duration, now: Moment) -> Bool {
+  every note: Note {
+    every period: Duration {
+      every written: Moment {
+        if json.spells(left, note) and note.asks_for(period, written) {
+          wait >= period or now + wait >= written + period
+        }
+      }
+    }
+  }
+}
+
 pub type AlreadyRunning {}
 
 AlreadyRunning is Shown {
@@ -35,6 +54,26 @@ fn state_folder() -> Path {
 
 // Keeps other runs out until the result is dropped.
 pub fn take_over(planned: Plan) -> Handover {
+  claim before io.read(_, _) { io.lock returned _ }
+
+  // Only a note that's missing asks for no wait.
+  claim if succeeds {
+    io.read returned _ or io.read failed io.Error { reason: :missing, .. }
+  }
+
+  claim if succeeds {
+    after io.read(path, _) returned left {
+      path == result.path
+        and any Clock.now() returned wall {
+          any Clock.monotonic() returned now {
+            any wait: Duration {
+              result.quiet_until == now + wait and honors(left, wait, wall)
+            }
+          }
+        }
+    }
+  }
+
   folder = state_folder()
   io.make_private_folders(folder)
   lock = io.lock("{folder}/", 0s) catch io.Error { reason: :busy, .. } { fail AlreadyRunning {} }
@@ -50,6 +89,8 @@ pub fn take_over(planned: Plan) -> Handover {
 
 // The note may be from a run of another plan, whose gateways have longer windows than this one's.
 fn time_to_wait(left: [u8], now: Moment, planned: Plan) -> Duration {
+  claim honors(left, result, now)
+
   note = json.decode<Note>(left) catch _ { return longest_wait(planned) }
   longest = max(note.longest, longest_wait(planned))
   until = note.until else return longest
@@ -68,16 +109,54 @@ fn window_clearance(planned: Plan) -> Duration {
 
 // Call this before the first request.
 pub fn Handover.mark_running(self, planned: Plan) {
+  // Whenever this run is killed, the next waits for a write that lands five minutes late, and for
+  // every gateway's window.
+  claim if succeeds { Handover.leave returned _ }
+  claim before Handover.leave(_, note) {
+    note.until is none
+      and note.longest >= 15m
+      and every listed in planned.gateways { note.longest >= 10s + listed.window_seconds }
+  }
+
   @leave(Note { longest: longest_wait(planned) })
 }
 
 // Call this after the last request.
 pub fn Handover.mark_finished(self, planned: Plan, controllers: [Controller]) {
+  // The next run waits for every gateway's window.
+  claim before Handover.leave(_, note) {
+    any Clock.now() returned wall {
+      every listed in planned.gateways { note.asks_for(10s + listed.window_seconds, wall) }
+    }
+  }
+
+  // It waits until every controller may be written to, or for 15 minutes if that's sooner.
+  claim before Handover.leave(_, note) {
+    any Clock.now() returned wall {
+      any Clock.monotonic() returned now {
+        every controller in controllers {
+          note.asks_for(min(controller.writable_at - now, 15m), wall)
+        }
+      }
+    }
+  }
+
   now = Clock.monotonic()
   var wait = window_clearance(planned)
-  for controller in controllers { wait = max(wait, controller.writable_at - now) }
+  for at, controller in controllers {
+    invariant every earlier in controllers[..at] { wait >= earlier.writable_at - now }
+
+    wait = max(wait, controller.writable_at - now)
+  }
 
   @leave(Note { until: Clock.now() + wait, longest: longest_wait(planned) })
 }
 
-fn Handover.leave(self, note: Note) { io.save(@path, json.encode(note)) }
+fn Handover.leave(self, note: Note) {
+  claim if succeeds { io.save returned _ }
+  claim before io.save(path, saved, is_durable) {
+    path == @path and json.spells(saved, note) and is_durable
+  }
+
+  io.save(@path, json.encode(note))
+}

@@ -5,8 +5,8 @@ import clock
 import io
 import settings
 import sockets
-import tasks
 import ./controller { Controller }
+import ./elapsed
 import ./gateway
 import ./handover
 import ./plan { Plan }
@@ -22,6 +22,9 @@ claim before gateway.Gateway.write(id, setpoint) {
     any listed in planned.gateways { listed.allows(id, setpoint) }
   }
 }
+
+// A run's note is only ever replaced by another.
+claim never uses files except [files.read, handover.take_over, handover.Handover.leave]
 
 // Ramps substation setpoints to the targets in a plan.
 data Options { plan: cli.File }
@@ -43,6 +46,8 @@ fn load_plan() -> Plan {
 // Waits until the schedule has started and an earlier run's writes are old enough. Returns the time
 // that's then left.
 fn wait_to_begin(schedule: plan.Schedule, quiet_until: MonotonicTime) -> Duration {
+  claim if succeeds { elapsed.has_reached(quiet_until) }
+
   quiet_for = quiet_until - Clock.monotonic()
   earliest = Clock.now() + max(quiet_for, 0s)
   start = schedule.start else earliest
@@ -51,7 +56,7 @@ fn wait_to_begin(schedule: plan.Schedule, quiet_until: MonotonicTime) -> Duratio
 
   if quiet_for > 0s {
     Log.line("waiting until {earliest}, to keep clear of an earlier run's requests")
-    if tasks.sleep(quiet_for) is not :woke { fail NotStarted { reason: "interrupted" } }
+    if not elapsed.sleep_until(quiet_until) { fail NotStarted { reason: "interrupted" } }
   }
 
   if start > earliest {
@@ -64,6 +69,29 @@ fn wait_to_begin(schedule: plan.Schedule, quiet_until: MonotonicTime) -> Duratio
 
 fn roll_out(planned: Plan) -> List<Controller> {
   proved require plan.are_distinct(planned.substations())
+
+  // The last run's note stays until it has been waited out, and nothing is sent until it has been
+  // replaced.
+  claim before handover.Handover.mark_running(_, marked) {
+    marked == planned
+      and any handover.take_over(_) returned held { wait_to_begin(_, held.quiet_until) returned _ }
+  }
+
+  claim before rollout.run(running, _) {
+    running == planned
+      and handover.Handover.mark_running returned _
+      and handover.Handover.mark_finished never called
+      and rollout.run never called
+  }
+
+  // The last note, and the report, are about the controllers as the run left them.
+  claim before handover.Handover.mark_finished(_, marked, controllers) {
+    marked == planned and any rollout.run(_, _) returned left { left == controllers }
+  }
+
+  claim if succeeds {
+    any rollout.run(_, _) returned left { left == result }
+  }
 
   held = handover.take_over(planned)
   time_left = wait_to_begin(planned.schedule, held.quiet_until)

@@ -11,7 +11,7 @@ import ./ramp { Celsius }
 
 // ## The fake gateways
 
-type Habit = obeys | ignores_writes | refuses_writes
+type Habit = obeys | ignores_writes | refuses_writes | hangs_on_writes
 
 // What the plan says of a substation.
 data Limits { min: Celsius = 55, max: Celsius = 85, target: Celsius = 65 }
@@ -40,6 +40,7 @@ Network is Peers {
     found.writes.push(request.at)
 
     if found.habit is :obeys { found.setpoint = setpoint }
+    if found.habit is :hangs_on_writes { return FakeResponse { delay_ms: 60_000 } }
     FakeResponse { status: if found.habit is :refuses_writes { 403 } else { 204 } }
   }
 }
@@ -264,6 +265,41 @@ test "a write that was refused holds back the next run too" {
     write_plan(one_hour, ["N1"])
     for _ in 0..2 { expect start_command("plan.json").wait_for_exit(1h) == 1 }
     expect installed("N1").writes is [first, second] and 10m <= second - first < 10m + 5s
+  })
+}
+
+test "a run that's stopped while it waits sends nothing, and leaves the wait to the next" {
+  signal: unix.SignalKind = each(:int, :kill)
+  with_tool(() => {
+    install("N1", 66)
+    write_plan(one_hour, ["N1"])
+    expect run_command("plan.json").exit_code == 0
+
+    Peers.controllers["N1"].setpoint = 66
+    since = checkpoint()
+    waiting = start_command("plan.json")
+    wait(1m)
+    waiting.signal(signal)
+    expect waiting.wait_for_exit(1s) is not none and since.outgoing_calls("").is_empty()
+
+    expect start_command("plan.json").wait_for_exit(1h) == 0
+    expect installed("N1").writes is [first, second] and 10m <= second - first < 10m + 5s
+  })
+}
+
+test "a run that's stopped in the middle of a write allows for it to land late" {
+  signal: unix.SignalKind = each(:int, :kill)
+  with_tool(() => {
+    install("N1", 66, :hangs_on_writes)
+    write_plan(one_hour, ["N1"])
+    writing = start_command("plan.json")
+    wait(2s)
+    writing.signal(signal)
+    expect writing.wait_for_exit(1s) is not none
+
+    Peers.controllers["N1"].habit = :obeys
+    expect start_command("plan.json").wait_for_exit(1h) == 0
+    expect installed("N1").writes is [first, second] and 15m <= second - first < 15m + 5s
   })
 }
 

@@ -15,3 +15,8 @@ pub fn sleep_until(until: MonotonicTime) -> Bool {
 pub spec fn has_reached(time: MonotonicTime) -> Bool {
   any Clock.monotonic() returned now { now >= time }
 }
+
+// Whether two readings of the clock are at least this far apart.
+pub spec fn has_passed(period: Duration) -> Bool {
+  any Clock.monotonic() returned start { has_reached(start + period) }
+}

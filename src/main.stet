@@ -13,14 +13,16 @@ import ./plan { Plan }
 import ./report
 import ./rollout
 
-// Every request goes through the function that's proved to keep the rules.
+// Every request goes through the functions that are proved to keep the rules.
 claim never uses gateway.Gateway except [rollout.serve]
+claim never uses rollout.serve except [rollout.drive]
+claim never uses rollout.drive except [rollout.Region.run]
+claim never uses rollout.Region.run except [rollout.run]
+claim never uses rollout.run except [roll_out]
 
-// Every setpoint sent is within the limits that the plan file gives that substation.
-claim before gateway.Gateway.write(id, setpoint) {
-  any settings.read_json<Plan>(_) returned planned {
-    any listed in planned.gateways { listed.allows(id, setpoint) }
-  }
+// They're given the plan as it was read from the file.
+claim before roll_out(planned) {
+  roll_out never called and any settings.read_json<Plan>(_) returned loaded { loaded == planned }
 }
 
 // A run's note is only ever replaced by another.

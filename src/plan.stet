@@ -73,6 +73,11 @@ pub spec fn are_distinct(substations: [Substation]) -> Bool {
   }
 }
 
+pub proof fn distinct_behind_each(gateways: [Gateway], at: Int) {
+  require 0 <= at < gateways.size and are_distinct(gateways.flat_map(each => each.substations))
+  claim are_distinct(gateways[at].substations)
+}
+
 // Refuses a plan that names anything twice, since each mention would get its own rate limit or its
 // own ten minutes.
 pub fn Plan.check(self) {

@@ -3,11 +3,15 @@ import rate_limit { WindowLimit }
 import system
 import tasks
 import ./controller { Controller, Pace }
+import ./elapsed
 import ./gateway { Failure, Gateway, HttpGateway }
 import ./plan { Plan }
 import ./ramp { Celsius }
 import ./report
+import ./rules
 import ./turns
+
+part proofs/rollout
 
 shared port Limiter = rate_limit.Limiter
 
@@ -24,15 +28,10 @@ fn Countdown.count_down(edit self) -> Size {
 // A gateway, and the controllers behind it.
 type Region { gateway: HttpGateway, limit: WindowLimit, controllers: List<Controller> }
 
-// Each controller has the id and the goal of the substation in the same position.
-spec fn stand_for(controllers: [Controller], substations: [plan.Substation]) -> Bool {
-  controllers.size == substations.size and every at, substation in substations {
-    controllers[at].id == substation.id and controllers[at].goal == substation.goal.value
-  }
-}
-
 fn Region.new(planned: plan.Gateway, schedule: plan.Schedule, now: MonotonicTime) -> Region {
-  claim if succeeds { stand_for(result.controllers, planned.substations) }
+  claim if succeeds {
+    result.is_for(planned) and every each in result.controllers { each.confirmed is none }
+  }
 
   window = planned.window_seconds
 
@@ -51,36 +50,91 @@ fn Region.new(planned: plan.Gateway, schedule: plan.Schedule, now: MonotonicTime
 pub fn run(planned: Plan, time_limit: Duration) -> List<Controller> {
   proved require plan.are_distinct(planned.substations())
 
-  // A write goes to the gateway that the plan gives for that substation, and is within its limits.
-  claim before HttpGateway.write(to, id, setpoint) {
-    any listed in planned.gateways {
-      listed.allows(id, setpoint) and listed.site() returns site and to.site == site
+  // Each gateway is run with the address, the limit and the substations that the plan gives it.
+  claim before Region.run(region) {
+    any listed in planned.gateways { region.is_for(listed) }
+  }
+
+  claim before Gateway.write(id, setpoint) {
+    any listed in planned.gateways { listed.allows(id, setpoint) }
+  }
+
+  // Every substation is accounted for, under its own id and goal, as its gateway's task left it.
+  claim if succeeds { stand_for(result, planned.substations()) }
+  claim if succeeds {
+    every each in result {
+      any Region.run(_) returned left { left.has(each) }
     }
   }
 
-  // Every substation is accounted for, under its own id and goal.
-  claim if succeeds { stand_for(result, planned.substations()) }
-
-  now = Clock.monotonic()
-  var regions = planned.gateways.map(each => Region(each, planned.schedule, now))
-  with Ramping = Countdown { left: regions.size } {
-    _ = tasks.within(time_limit, () => tasks.each(edit regions, (_, region) => {
-      with Gateway = copy region.gateway { drive(edit region.controllers, region.limit) }
-    }))
+  prove every at in 0..planned.gateways.size {
+    plan.are_distinct(planned.gateways[at].substations)
+  } by {
+    plan.distinct_behind_each(planned.gateways, at)
   }
 
-  regions.flat_map(region => region.controllers)
+  now = Clock.monotonic()
+  regions = planned.gateways.map(each => Region(each, planned.schedule, now))
+  prove regions.size == planned.gateways.size
+  prove every at, region in regions {
+    region.is_for(planned.gateways[at]) and are_new(region.controllers)
+  }
+
+  results = with Ramping = Countdown { left: regions.size } {
+    tasks.limit_waits(time_limit, () => tasks.map(regions, region => region.run()))
+  }
+
+  prove every controllers in results {
+    any Region.run(_) returned left { left == controllers }
+  }
+
+  proof all_stand_for(results, planned.gateways)
+  proof comes_from_a_part(results)
+  results.flat_map(controllers => controllers)
 }
 
+// Returns the controllers as the run leaves them.
+fn Region.run(self) -> List<Controller> {
+  proved require are_new(@controllers)
+
+  claim before HttpGateway.read(to, _) { to == @gateway }
+  claim before HttpGateway.write(to, _, _) { to == @gateway }
+  claim before Gateway.write(id, setpoint) { is_within_limits(@controllers, id, setpoint) }
+  claim before drive(_, limit) { limit == @limit and drive never called }
+  claim any drive(left, _) returned _ { left == result }
+  claim are_same_substations(result, @controllers)
+
+  var controllers = copy @controllers
+  with Gateway = copy @gateway { drive(edit controllers, @limit) }
+  controllers
+}
+
+// Makes all of one gateway's requests for a run, so its claims are about the whole run.
 fn drive(edit controllers: [Controller], limit: WindowLimit) {
+  proved require are_new(controllers)
+
+  // Rules 1, 2, 3 and 6.
+  claim before Gateway.write(id, setpoint) { rules.is_near_latest_reading(id, setpoint) }
+  claim before Gateway.write(id, _) { rules.is_rested(id) }
+  claim before Gateway.write(id, setpoint) { is_within_limits(old controllers, id, setpoint) }
+  claim before Gateway.write(id, _) { rules.is_read_back(id) }
+
+  // The report and the next run can rely on what's remembered at the end.
+  claim are_same_substations(controllers, old controllers)
+  claim every each in controllers { has_latest_reading(each) and holds_back_writes(each) }
+
   with Limiter = rate_limit.Limiter.new(limit) {
     while not controllers.all(each => each.is_settled()) {
+      invariant agree_with_calls(controllers) and are_same_substations(controllers, old controllers)
+
       if not take_turn(edit controllers, limit) { break }
     }
 
     // The last gateway to finish ends the run. Until then, the others watch for drift.
     if Ramping.count_down() == 0 { return tasks.cancel_siblings() }
-    while take_turn(edit controllers, limit) {}
+    while take_turn(edit controllers, limit) {
+      invariant agree_with_calls(controllers) and are_same_substations(controllers, old controllers)
+    }
   }
 }
 
@@ -89,6 +143,19 @@ fn take_turn(edit controllers: [Controller], limit: WindowLimit) -> Bool {
   // The one request has had its turn, and is judged by a time that the clock has really reached.
   claim before serve(_, now) { Clock.monotonic() returned now }
   claim before serve(_, _) { rate_limit.wait_for_turn returned _ and serve never called }
+
+  // A write is allowed by what's remembered of its controller.
+  claim before Gateway.write(id, setpoint) {
+    Gateway.read never called
+      and Gateway.write never called
+      and any each in old controllers { each.id == id and may_be_sent(each, setpoint) }
+  }
+
+  // What's remembered keeps up with the calls.
+  claim are_same_substations(controllers, old controllers)
+  claim if have_own_ids(old controllers) {
+    every at, each in controllers { follows_from(each, (old controllers)[at]) }
+  }
 
   due = turns.next_due(controllers) else return false
   if tasks.sleep(due - Clock.monotonic()) is not :woke { return false }
@@ -154,6 +221,8 @@ fn serve(edit controller: Controller, now: MonotonicTime) -> Failure? {
   }
 
   claim if Gateway.write never called { controller.writable_at == (old controller).writable_at }
+  claim controller.writable_at == (old controller).writable_at or is_held_back(controller)
+  claim (old controller).stop is none or controller.stop is not none
   claim controller.id == (old controller).id and controller.goal == (old controller).goal
 
   match controller.next_request(now) {

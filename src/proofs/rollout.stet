@@ -1,0 +1,106 @@
+// The terms that link the plan, what's remembered of each controller, and the calls that were made.
+part of rollout
+
+// ## The plan
+
+// Each controller has the id and the goal of the substation in the same position.
+spec fn stand_for(controllers: [Controller], substations: [plan.Substation]) -> Bool {
+  controllers.size == substations.size and every at, substation in substations {
+    controllers[at].id == substation.id and controllers[at].goal == substation.goal.value
+  }
+}
+
+spec fn Region.is_for(self, listed: plan.Gateway) -> Bool {
+  stand_for(@controllers, listed.substations)
+    and @limit.n == listed.max_requests
+    and @limit.per == listed.window_seconds
+    and listed.site() returns site
+    and @gateway.site == site
+}
+
+spec fn are_new(controllers: [Controller]) -> Bool {
+  have_own_ids(controllers) and every each in controllers { each.confirmed is none }
+}
+
+spec fn is_within_limits(controllers: [Controller], id: Str, setpoint: Celsius) -> Bool {
+  any each in controllers { each.id == id and each.goal.min <= setpoint <= each.goal.max }
+}
+
+proof fn all_stand_for(results: [List<Controller>], gateways: [plan.Gateway]) {
+  require results.size == gateways.size
+  require every at, controllers in results { stand_for(controllers, gateways[at].substations) }
+  claim stand_for(
+    results.flat_map(controllers => controllers),
+    gateways.flat_map(each => each.substations),
+  )
+}
+
+proof fn comes_from_a_part(results: [List<Controller>]) {
+  claim every each in results.flat_map(controllers => controllers) {
+    any controllers in results { controllers.has(each) }
+  }
+}
+
+spec fn have_own_ids(controllers: [Controller]) -> Bool {
+  every later in 0..controllers.size {
+    every earlier in 0..later { controllers[earlier].id != controllers[later].id }
+  }
+}
+
+spec fn are_same_substations(later: [Controller], earlier: [Controller]) -> Bool {
+  later.size == earlier.size
+    and every at, each in later { each.id == earlier[at].id and each.goal == earlier[at].goal }
+}
+
+// ## The calls
+
+spec fn has_latest_reading(controller: Controller) -> Bool {
+  if controller.confirmed is some(reading) {
+    rules.is_latest_reading(controller.id, reading.setpoint)
+  }
+}
+
+// The controller isn't writable until ten minutes after some reading of the clock.
+spec fn is_held_back(controller: Controller) -> Bool {
+  any Clock.monotonic() returned now { controller.writable_at >= now + 10m }
+}
+
+spec fn holds_back_writes(controller: Controller) -> Bool {
+  after Gateway.write(id, _) returned answer {
+    id != controller.id or not rules.may_have_arrived(answer) or is_held_back(controller)
+  }
+}
+
+// Whether the controller can't be written to as things stand, however much time passes.
+spec fn is_barred(controller: Controller) -> Bool {
+  controller.awaits_read_back or controller.stop is not none
+}
+
+spec fn agree_with_calls(controllers: [Controller]) -> Bool {
+  have_own_ids(controllers) and every each in controllers {
+    has_latest_reading(each)
+      and holds_back_writes(each)
+      and (is_barred(each) or rules.is_read_back(each.id))
+  }
+}
+
+spec fn may_be_sent(controller: Controller, setpoint: Celsius) -> Bool {
+  controller.confirmed is some(reading)
+    and -2 <= setpoint - reading.setpoint <= 2
+    and controller.goal.min <= setpoint <= controller.goal.max
+    and elapsed.has_reached(controller.writable_at)
+    and not is_barred(controller)
+}
+
+// How one turn's calls may change a controller.
+spec fn follows_from(later: Controller, earlier: Controller) -> Bool {
+  (if rules.was_read(later.id) {
+    has_latest_reading(later)
+  } else {
+    later.confirmed == earlier.confirmed
+  })
+    and holds_back_writes(later)
+    and (later.writable_at == earlier.writable_at or is_held_back(later))
+    and (is_barred(later) or rules.is_read_back(later.id))
+    and (is_barred(later) or not is_barred(earlier) or rules.was_read(later.id))
+}

@@ -1,0 +1,43 @@
+// The rules, in terms of the calls that have been made to one gateway and to the clock. Nothing
+// here depends on what the program remembers about them.
+import ./elapsed
+import ./gateway { Failure, Gateway }
+import ./ramp { Celsius }
+
+pub spec fn may_have_arrived(answer: Gateway.write) -> Bool {
+  answer is not :failed(Failure { kind: :undelivered, .. })
+}
+
+// Rule 1. The controller's latest reading is within 2 K of this setpoint.
+pub spec fn is_near_latest_reading(id: Str, setpoint: Celsius) -> Bool {
+  was_read(id)
+    and after Gateway.read(asked) returned :setpoint(value) {
+      asked != id or was_read(id) or -2 <= setpoint - value <= 2
+    }
+}
+
+// Rule 7. The controller's latest reading is this setpoint.
+pub spec fn is_latest_reading(id: Str, setpoint: Celsius) -> Bool {
+  was_read(id)
+    and after Gateway.read(asked) returned :setpoint(value) {
+      asked != id or was_read(id) or value == setpoint
+    }
+}
+
+pub spec fn was_read(id: Str) -> Bool {
+  any Gateway.read(asked) returned :setpoint(_) { asked == id }
+}
+
+// Rule 2. Ten minutes have passed since the answer to each write to the controller.
+pub spec fn is_rested(id: Str) -> Bool {
+  after Gateway.write(written, _) returned answer {
+    written != id or not may_have_arrived(answer) or elapsed.has_passed(10m)
+  }
+}
+
+// Rule 6. The controller has been read since each write to it.
+pub spec fn is_read_back(id: Str) -> Bool {
+  after Gateway.write(written, _) returned answer {
+    written != id or not may_have_arrived(answer) or was_read(id)
+  }
+}

@@ -73,6 +73,16 @@ pub spec fn are_distinct(substations: [Substation]) -> Bool {
   }
 }
 
+spec fn Gateway.address(self) -> Text? {
+  if @site() returns site { normalized_address(site) } else { none }
+}
+
+spec fn have_own_addresses(gateways: [Gateway]) -> Bool {
+  every later in 0..gateways.size {
+    every earlier in 0..later { gateways[earlier].address() != gateways[later].address() }
+  }
+}
+
 pub proof fn distinct_behind_each(gateways: [Gateway], at: Int) {
   require 0 <= at < gateways.size and are_distinct(gateways.flat_map(each => each.substations))
   claim are_distinct(gateways[at].substations)
@@ -82,10 +92,16 @@ pub proof fn distinct_behind_each(gateways: [Gateway], at: Int) {
 // own ten minutes.
 pub fn Plan.check(self) {
   claim if succeeds { are_distinct(@substations()) }
+  claim if succeeds { have_own_addresses(@gateways) }
 
   var addresses = Set<Text>(), ids = Set<Text>()
   spec var seen: [Substation] = []
   for done, gateway in @gateways {
+    invariant have_own_addresses(@gateways[..done])
+    invariant every each in @gateways[..done] {
+      each.address() is some(address) and addresses.has(address)
+    }
+
     invariant seen == @gateways[..done].flat_map(each => each.substations)
     invariant are_distinct(seen) and every each in seen { ids.has(each.id) }
 

@@ -119,35 +119,54 @@ fn drive(edit controllers: [Controller], limit: WindowLimit) {
   claim before Gateway.write(id, setpoint) { is_within_limits(old controllers, id, setpoint) }
   claim before Gateway.write(id, _) { rules.is_read_back(id) }
 
+  // Rule 5, given `spacing_keeps_the_limit`.
+  claim before Gateway.read(_) { rules.is_quiet_for(spacing(limit)) }
+  claim before Gateway.write(_, _) { rules.is_quiet_for(spacing(limit)) }
+
   // The report and the next run can rely on what's remembered at the end.
   claim are_same_substations(controllers, old controllers)
   claim every each in controllers { has_latest_reading(each) and holds_back_writes(each) }
 
+  var free_at = Clock.monotonic()
   with Limiter = rate_limit.Limiter.new(limit) {
     while not controllers.all(each => each.is_settled()) {
       invariant agree_with_calls(controllers) and are_same_substations(controllers, old controllers)
+      invariant holds_back_requests(free_at, spacing(limit))
 
-      if not take_turn(edit controllers, limit) { break }
+      if not take_turn(edit controllers, edit free_at, limit) { break }
     }
 
     // The last gateway to finish ends the run. Until then, the others watch for drift.
     if Ramping.count_down() == 0 { return tasks.cancel_siblings() }
-    while take_turn(edit controllers, limit) {
+    while take_turn(edit controllers, edit free_at, limit) {
       invariant agree_with_calls(controllers) and are_same_substations(controllers, old controllers)
+      invariant holds_back_requests(free_at, spacing(limit))
     }
   }
 }
 
-// Waits for the gateway's next turn, and makes one request. Returns false if there'll be no more.
-fn take_turn(edit controllers: [Controller], limit: WindowLimit) -> Bool {
+// Waits for the gateway's next turn, which is no sooner than `free_at`, and makes one request.
+// Returns false if there'll be no more.
+fn take_turn(
+  edit controllers: [Controller],
+  edit free_at: MonotonicTime,
+  limit: WindowLimit,
+) -> Bool {
+  require limit.n >= 1
+
   // The one request has had its turn, and is judged by a time that the clock has really reached.
   claim before serve(_, now) { Clock.monotonic() returned now }
   claim before serve(_, _) { rate_limit.wait_for_turn returned _ and serve never called }
 
+  // It keeps its distance from the last request and the next.
+  claim before Gateway.read(_) { is_first_request() and elapsed.has_reached(old free_at) }
+  claim before Gateway.write(_, _) { is_first_request() and elapsed.has_reached(old free_at) }
+  claim holds_back_requests(free_at, spacing(limit))
+  claim free_at == old free_at or is_ahead_of_clock(free_at, spacing(limit))
+
   // A write is allowed by what's remembered of its controller.
   claim before Gateway.write(id, setpoint) {
-    Gateway.read never called
-      and Gateway.write never called
+    is_first_request()
       and any each in old controllers { each.id == id and may_be_sent(each, setpoint) }
   }
 
@@ -158,7 +177,7 @@ fn take_turn(edit controllers: [Controller], limit: WindowLimit) -> Bool {
   }
 
   due = turns.next_due(controllers) else return false
-  if tasks.sleep(due - Clock.monotonic()) is not :woke { return false }
+  if not elapsed.sleep_until(max(due, free_at)) { return false }
   rate_limit.wait_for_turn(Limiter) catch _ { return false }
 
   // The choice comes after the wait, so that a retry which fell due meanwhile still goes first.
@@ -169,7 +188,7 @@ fn take_turn(edit controllers: [Controller], limit: WindowLimit) -> Bool {
   failure = serve(edit chosen, now)
 
   // The pause counts from the answer, so that delays in the network can't bunch requests together.
-  Limiter.pause(max(spacing(limit), failure?.retry_after else 0s))
+  free_at = Clock.monotonic() + max(spacing(limit), failure?.retry_after else 0s)
 
   progress = report.progress(chosen)
   if progress != earlier_progress { Log.line("{Clock.now()} {system.unquoted_line(progress)}") }
@@ -178,6 +197,17 @@ fn take_turn(edit controllers: [Controller], limit: WindowLimit) -> Bool {
 
 // The gap that spreads a gateway's allowance evenly over its window, since it refuses bursts.
 fn spacing(limit: WindowLimit) -> Duration { 1us * limit.per.micros().ceil_div(limit.n) }
+
+// If requests arrive that far apart, any more than the limit allows take at least a whole window.
+pub proof fn spacing_keeps_the_limit(limit: WindowLimit, arrivals: [MonotonicTime]) {
+  require limit.n >= 1 and arrivals.size > limit.n
+  require every at in 1..arrivals.size { arrivals[at] - arrivals[at - 1] >= spacing(limit) }
+  claim arrivals[arrivals.size - 1] - arrivals[0] >= limit.per
+
+  prove every at in 0..arrivals.size {
+    (arrivals[at] - arrivals[0]).micros() >= at * spacing(limit).micros()
+  }
+}
 
 // Makes a controller's next request, and records the answer. Returns the failure, if it failed.
 fn serve(edit controller: Controller, now: MonotonicTime) -> Failure? {

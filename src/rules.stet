@@ -35,6 +35,12 @@ pub spec fn is_rested(id: Str) -> Bool {
   }
 }
 
+// Rule 5. At least this long has passed since the answer to each request.
+pub spec fn is_quiet_for(gap: Duration) -> Bool {
+  (after Gateway.read(_) returned _ { elapsed.has_passed(gap) })
+    and after Gateway.write(_, _) returned _ { elapsed.has_passed(gap) }
+}
+
 // Rule 6. The controller has been read since each write to it.
 pub spec fn is_read_back(id: Str) -> Bool {
   after Gateway.write(written, _) returned answer {

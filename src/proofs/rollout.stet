@@ -60,9 +60,12 @@ spec fn has_latest_reading(controller: Controller) -> Bool {
   }
 }
 
-// The controller isn't writable until ten minutes after some reading of the clock.
+spec fn is_ahead_of_clock(time: MonotonicTime, gap: Duration) -> Bool {
+  any Clock.monotonic() returned now { time >= now + gap }
+}
+
 spec fn is_held_back(controller: Controller) -> Bool {
-  any Clock.monotonic() returned now { controller.writable_at >= now + 10m }
+  is_ahead_of_clock(controller.writable_at, 10m)
 }
 
 spec fn holds_back_writes(controller: Controller) -> Bool {
@@ -104,3 +107,10 @@ spec fn follows_from(later: Controller, earlier: Controller) -> Bool {
     and (is_barred(later) or rules.is_read_back(later.id))
     and (is_barred(later) or not is_barred(earlier) or rules.was_read(later.id))
 }
+
+spec fn holds_back_requests(free_at: MonotonicTime, gap: Duration) -> Bool {
+  (after Gateway.read(_) returned _ { is_ahead_of_clock(free_at, gap) })
+    and after Gateway.write(_, _) returned _ { is_ahead_of_clock(free_at, gap) }
+}
+
+spec fn is_first_request() -> Bool { Gateway.read never called and Gateway.write never called }

@@ -40,7 +40,13 @@ pub fn Controller.new(id: Str, goal: ramp.Goal, pace: Pace, now: MonotonicTime) 
   Controller { id, goal, pace, writable_at: now, due: now }
 }
 
+pub spec fn Controller.was_read_at_target(self) -> Bool {
+  @confirmed is some(reading) and reading.setpoint == @goal.target
+}
+
 pub fn Controller.is_on_target(self) -> Bool {
+  claim result == (@was_read_at_target() and @stop is none and @unconfirmed is none)
+
   @stop is none and @confirmed?.setpoint == @goal.target and @unconfirmed is none
 }
 

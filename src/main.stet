@@ -110,6 +110,17 @@ fn roll_out(planned: Plan) -> List<Controller> {
 }
 
 fn run_and_report() -> u8 {
+  // Rule 7 holds of the exit code, and what's printed is the report on this run.
+  claim if result == 0 {
+    any roll_out(_) returned controllers {
+      every each in controllers { each.was_read_at_target() }
+    }
+  }
+
+  claim before io.write_stdout(printed) {
+    any roll_out(_) returned controllers { printed == report.summary(controllers) }
+  }
+
   controllers = roll_out(load_plan()) catch e { return io.report(2, "rollout: {e}") }
   as_cleanup(() => io.write_stdout(report.summary(controllers))) catch e {
     return io.report(3, "rollout: the report was lost: {e}")

@@ -11,7 +11,7 @@ import ./ramp { Celsius }
 
 // ## The fake gateways
 
-type Habit = obeys | ignores_writes | refuses_writes | hangs_on_writes
+type Habit = obeys | ignores_writes | refuses_writes | hangs_on_writes | fails_after_writes
 
 // What the plan says of a substation.
 data Limits { min: Celsius = 55, max: Celsius = 85, target: Celsius = 65 }
@@ -29,6 +29,10 @@ Network is Peers {
   fn respond(edit self, request: PeerRequest) -> FakeResponse {
     [method, "controllers", id, "setpoint"] = request.route else panic("unknown route")
     edit found = @controllers.get(id) else return FakeResponse { status: 404 }
+    if found.habit is :fails_after_writes and not found.writes.is_empty() {
+      return FakeResponse { status: 500 }
+    }
+
     if method == "GET" {
       return FakeResponse { body: "\{\"setpoint\": {found.setpoint}}" }
     }
@@ -39,7 +43,7 @@ Network is Peers {
     if found.writes.last() is some(last) { expect request.at - last >= 10m }
     found.writes.push(request.at)
 
-    if found.habit is :obeys { found.setpoint = setpoint }
+    if found.habit is :obeys | :fails_after_writes { found.setpoint = setpoint }
     if found.habit is :hangs_on_writes { return FakeResponse { delay_ms: 60_000 } }
     FakeResponse { status: if found.habit is :refuses_writes { 403 } else { 204 } }
   }
@@ -148,6 +152,23 @@ test "the report names the controllers that lag, refuse or drift" {
 
       """
     expect ["locked", "changed", "hot"].map(id => installed(id).writes.size) == [1, 0, 0]
+  })
+}
+
+test "a write of the target doesn't count until a reading shows it" {
+  (habit, detail): (Habit, Str) = each((:ignores_writes, ""), (:fails_after_writes, "; status 500"))
+  with_tool(() => {
+    install("N1", 66, habit)
+    write_plan(`"duration_minutes": 5`, ["N1"])
+    run = run_command("plan.json")
+    expect run.exit_code == 1 and not run.stderr.contains("on target")
+    expect run.stdout == """
+      SUBSTATION  STATUS   SETPOINT  TARGET  DETAIL
+      N1          lagging  66        65      sent 65, not confirmed{detail}
+
+      0 on target, 1 lagging, 0 refused, 0 drifted, 0 out of range
+
+      """
   })
 }
 

@@ -12,6 +12,8 @@ table Status   | label: Str {
 }
 
 fn status(controller: Controller) -> Status {
+  claim (result is :on_target) == controller.is_on_target()
+
   stop = controller.stop else return if controller.is_on_target() { :on_target } else { :lagging }
   match stop {
     :refused(_) => :refused
@@ -51,19 +53,41 @@ pub fn progress(controller: Controller) -> Text {
 
 // A table of the controllers that aren't on target, and then a count of each status.
 pub fn summary(controllers: [Controller]) -> Text {
-  var rows: List<List<Text>> = [["SUBSTATION", "STATUS", "SETPOINT", "TARGET", "DETAIL"]]
-  for controller in controllers {
-    if controller.is_on_target() { continue }
-    rows.push([
-      controller.id,
-      status(controller).label,
-      last_reading(controller),
-      show(controller.goal.target),
-      explanation(controller),
-    ])
+  claim result.ends_with(totals(controllers))
+  claim if not controllers.all(each => each.was_read_at_target()) {
+    result.starts_with(unicode.format_table(rows(controllers), []))
   }
 
+  listed = rows(controllers)
+  table = if listed.size > 1 { unicode.format_table(listed, []) + "\n" } else { "" }
+  table + totals(controllers)
+}
+
+fn rows(controllers: [Controller]) -> List<List<Text>> {
+  claim result.size == 1 + controllers.count(each => not each.is_on_target())
+  claim every each in controllers {
+    each.was_read_at_target() or any row in result[1..] {
+      row.size == 5 and row[0] == each.id and row[1] != "on target"
+    }
+  }
+
+  heading: List<Text> = ["SUBSTATION", "STATUS", "SETPOINT", "TARGET", "DETAIL"]
+  [heading] + controllers.filter(each => not each.is_on_target()).map(each => row(each))
+}
+
+fn row(controller: Controller) -> List<Text> {
+  [
+    controller.id,
+    status(controller).label,
+    last_reading(controller),
+    show(controller.goal.target),
+    explanation(controller),
+  ]
+}
+
+fn totals(controllers: [Controller]) -> Text {
+  claim result.starts_with("{controllers.count(each => each.is_on_target())} on target, ")
+
   counts = Status.all.map(kind => "{controllers.count(each => status(each) == kind)} {kind.label}")
-  table = if rows.size > 1 { unicode.format_table(rows, []) + "\n" } else { "" }
-  "{table}{counts.join(", ")}\n"
+  "{counts.join(", ")}\n"
 }

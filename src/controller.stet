@@ -37,6 +37,8 @@ pub type Controller {
 }
 
 pub fn Controller.new(id: Str, goal: ramp.Goal, pace: Pace, now: MonotonicTime) -> Controller {
+  claim not result.is_retrying()
+
   Controller { id, goal, pace, writable_at: now, due: now }
 }
 
@@ -73,6 +75,10 @@ pub fn Controller.is_unresponsive(self) -> Bool { @failed_reads > quick_retries 
 // Each takes the time at which the answer came, which is never before the request arrived.
 
 pub fn Controller.record_reading(edit self, setpoint: Celsius, now: MonotonicTime) {
+  // A write is retried until a reading shows it.
+  claim @is_retrying()
+    == if old @unconfirmed is some(sent) { setpoint != sent } else { (old self).is_retrying() }
+
   if @confirmed is some(last) and not is_between(setpoint, last.setpoint, @unconfirmed) {
     @stop = :drifted(@unconfirmed else last.setpoint)
   } else if setpoint != @goal.target and @goal.next_setpoint(setpoint, @pace.step) is none {
@@ -90,6 +96,8 @@ pub fn Controller.record_reading(edit self, setpoint: Celsius, now: MonotonicTim
 }
 
 pub fn Controller.record_failed_read(edit self, failure: Failure, now: MonotonicTime) {
+  claim @is_retrying() == (old self).is_retrying()
+
   @last_failure = failure.reason
   @failed_reads += 1
   @due = now + retry_delay(@failed_reads)
@@ -97,6 +105,8 @@ pub fn Controller.record_failed_read(edit self, failure: Failure, now: Monotonic
 }
 
 pub fn Controller.record_write(edit self, setpoint: Celsius, now: MonotonicTime) {
+  claim @unconfirmed == setpoint and not @is_retrying()
+
   @last_failure = none
   @unconfirmed = setpoint
   @awaits_read_back = true
@@ -111,6 +121,17 @@ pub fn Controller.record_failed_write(
   failure: Failure,
   now: MonotonicTime,
 ) {
+  claim if failure.kind is :in_doubt { @unconfirmed == setpoint }
+
+  // A write that wasn't delivered is still the next request. The first three times, it's due at
+  // once.
+  claim if failure.kind is :undelivered {
+    @is_retrying()
+      and @stop == old @stop
+      and (@due == now or old @undelivered_writes >= 3)
+      and every later: MonotonicTime { @next_request(later) == (old self).next_request(later) }
+  }
+
   match failure.kind {
     :undelivered => {
       @undelivered_writes += 1

@@ -158,6 +158,16 @@ fn take_turn(
   claim before serve(_, now) { Clock.monotonic() returned now }
   claim before serve(_, _) { rate_limit.wait_for_turn returned _ and serve never called }
 
+  // Rule 4. If a retried write is ready once the turn has come, one of those gets it.
+  claim before serve(_, now) {
+    after rate_limit.wait_for_turn returned _ { Clock.monotonic() returned now }
+  }
+
+  claim before serve(chosen, now) {
+    turns.is_ready_to_retry(chosen, now)
+      or not (old controllers).any(each => turns.is_ready_to_retry(each, now))
+  }
+
   // It keeps its distance from the last request and the next.
   claim before Gateway.read(_) { is_first_request() and elapsed.has_reached(old free_at) }
   claim before Gateway.write(_, _) { is_first_request() and elapsed.has_reached(old free_at) }
@@ -211,8 +221,14 @@ pub proof fn spacing_keeps_the_limit(limit: WindowLimit, arrivals: [MonotonicTim
 
 // Makes a controller's next request, and records the answer. Returns the failure, if it failed.
 fn serve(edit controller: Controller, now: MonotonicTime) -> Failure? {
-  // One turn is one request.
+  // One turn is one request, which is a write if one is ready.
   claim Gateway.read.calls.size + Gateway.write.calls.size == 1
+  claim before Gateway.read(_) { (old controller).next_request(now) is :read }
+
+  // A write that wasn't delivered counts as a retry from then on.
+  claim if Gateway.write returned :failed(Failure { kind: :undelivered, .. }) {
+    controller.is_retrying()
+  }
 
   // A write is within 2 K of the confirmed value, within the limits, and neither early nor ahead of
   // the last one's read-back.

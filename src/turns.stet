@@ -20,7 +20,7 @@ fn is_waiting(controller: Controller, now: MonotonicTime) -> Bool {
   controller.stop is none and controller.due <= now
 }
 
-spec fn is_ready_to_retry(controller: Controller, now: MonotonicTime) -> Bool {
+pub spec fn is_ready_to_retry(controller: Controller, now: MonotonicTime) -> Bool {
   controller.stop is none
     and controller.due <= now
     and controller.is_retrying()

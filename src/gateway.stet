@@ -1,6 +1,6 @@
 // The calls that a regional gateway answers, and what each answer means.
 import json { Json }
-import web
+import web { Http }
 import ./ramp { Celsius }
 
 pub const timeout = 10s
@@ -26,6 +26,18 @@ data Body is Json { setpoint: Celsius }
 
 pub HttpGateway is Gateway {
   fn read(self, id: Str) -> Gateway.read {
+    claim Http.send.calls.size <= 1
+    claim before HttpGateway.send(to, asked, method, _) {
+      to == self and asked == id and method == "GET"
+    }
+
+    // A reading is what a successful answer says.
+    claim if result is :setpoint(setpoint) {
+      any HttpGateway.send returned response {
+        json.decode<Body>(response.body) returns body and body.setpoint == setpoint
+      }
+    }
+
     response = @send(id, "GET", :empty) catch failure { return :failed(failure) }
     body = json.decode<Body>(response.body) catch e {
       return :failed(Failure { kind: :in_doubt, reason: "unreadable answer: {e}" })
@@ -35,13 +47,44 @@ pub HttpGateway is Gateway {
   }
 
   fn write(self, id: Str, setpoint: Celsius) -> Gateway.write {
+    claim Http.send.calls.size <= 1
+    claim before HttpGateway.send(to, written, method, body) {
+      to == self
+        and written == id
+        and method == "PUT"
+        and body is :json(_)
+        and json.spells(body.data(), Body { setpoint })
+    }
+
+    // Any other write counts toward the ten minutes.
+    claim (result is :failed(Failure { kind: :undelivered, .. })) == was_throttled_or_not_sent()
+
     body = json.encode(Body { setpoint })
     _ = @send(id, "PUT", :json(body)) catch failure { return :failed(failure) }
     :accepted
   }
 }
 
+spec fn was_throttled_or_not_sent() -> Bool {
+  any web.Client.send(_, _, _) returned outcome {
+    outcome is :not_sent(_) or (outcome is :response(response) and response.status == 429)
+  }
+}
+
 fn HttpGateway.send(self, id: Str, method: Str, body: web.Body) -> web.Response fails Failure {
+  claim before web.Client.send(client, _, request) {
+    client.site == @site
+      and request.method == method
+      and request.body.data() == body.data()
+      and request.max_redirects == 0
+      and request.headers.has(("connection", "close"))
+  }
+
+  claim if succeeds {
+    200 <= result.status <= 299
+      and any web.Client.send(_, _, _) returned :response(response) { response.body == result.body }
+  }
+
   // The HTTP client silently repeats a request whose pooled connection has closed. That repeat
   // would bypass the rate limit, so each request gets a connection of its own.
   request = web.Request { method, body, headers: [("connection", "close")] }

@@ -259,15 +259,16 @@ fn serve(edit controller: Controller, now: MonotonicTime) -> Failure? {
       and (controller.awaits_read_back or not (old controller).awaits_read_back)
   }
 
-  // A write that may have arrived holds back the next, for ten minutes from its answer.
+  // A write that may have arrived holds back the next, for ten minutes or more from its answer.
   claim after Gateway.write(_, _) returned answer {
     answer is :failed(Failure { kind: :undelivered, .. })
       or ((controller.awaits_read_back or controller.stop is not none)
-        and any Clock.monotonic() returned answered { controller.writable_at >= answered + 10m })
+        and is_ahead_of_clock(controller.writable_at, rules.rest_after(answer)))
   }
 
   claim if Gateway.write never called { controller.writable_at == (old controller).writable_at }
-  claim controller.writable_at == (old controller).writable_at or is_held_back(controller)
+  claim controller.writable_at == (old controller).writable_at
+    or now >= (old controller).writable_at
   claim (old controller).stop is none or controller.stop is not none
   claim controller.id == (old controller).id and controller.goal == (old controller).goal
 

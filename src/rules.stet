@@ -8,6 +8,11 @@ pub spec fn may_have_arrived(answer: Gateway.write) -> Bool {
   answer is not :failed(Failure { kind: :undelivered, .. })
 }
 
+// The ten minutes, and five more for a write that got no clear answer and so may land late.
+pub spec fn rest_after(answer: Gateway.write) -> Duration {
+  if answer is :accepted | :failed(Failure { kind: :refused, .. }) { 10m } else { 15m }
+}
+
 // Rule 1. The controller's latest reading is within 2 K of this setpoint.
 pub spec fn is_near_latest_reading(id: Str, setpoint: Celsius) -> Bool {
   was_read(id)
@@ -28,10 +33,10 @@ pub spec fn was_read(id: Str) -> Bool {
   any Gateway.read(asked) returned :setpoint(_) { asked == id }
 }
 
-// Rule 2. Ten minutes have passed since the answer to each write to the controller.
+// Rule 2. The controller has had its rest since the answer to each write to it.
 pub spec fn is_rested(id: Str) -> Bool {
   after Gateway.write(written, _) returned answer {
-    written != id or not may_have_arrived(answer) or elapsed.has_passed(10m)
+    written != id or not may_have_arrived(answer) or elapsed.has_passed(rest_after(answer))
   }
 }
 

@@ -64,13 +64,13 @@ spec fn is_ahead_of_clock(time: MonotonicTime, gap: Duration) -> Bool {
   any Clock.monotonic() returned now { time >= now + gap }
 }
 
-spec fn is_held_back(controller: Controller) -> Bool {
-  is_ahead_of_clock(controller.writable_at, 10m)
-}
-
+// Each write's rest is over already, or will be by the time that the controller is writable.
 spec fn holds_back_writes(controller: Controller) -> Bool {
   after Gateway.write(id, _) returned answer {
-    id != controller.id or not rules.may_have_arrived(answer) or is_held_back(controller)
+    id != controller.id
+      or not rules.may_have_arrived(answer)
+      or elapsed.has_passed(rules.rest_after(answer))
+      or is_ahead_of_clock(controller.writable_at, rules.rest_after(answer))
   }
 }
 
@@ -103,7 +103,7 @@ spec fn follows_from(later: Controller, earlier: Controller) -> Bool {
     later.confirmed == earlier.confirmed
   })
     and holds_back_writes(later)
-    and (later.writable_at == earlier.writable_at or is_held_back(later))
+    and (later.writable_at == earlier.writable_at or elapsed.has_reached(earlier.writable_at))
     and (is_barred(later) or rules.is_read_back(later.id))
     and (is_barred(later) or not is_barred(earlier) or rules.was_read(later.id))
 }

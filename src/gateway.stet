@@ -59,6 +59,12 @@ pub HttpGateway is Gateway {
     // Any other write counts toward the ten minutes.
     claim (result is :failed(Failure { kind: :undelivered, .. })) == was_throttled_or_not_sent()
 
+    // Only these two are taken to mean that it can't land later.
+    claim if result is :accepted { was_answered(200, 299) }
+    claim if result is :failed(Failure { kind: :refused, .. }) {
+      was_answered(400, 407) or was_answered(409, 499)
+    }
+
     body = json.encode(Body { setpoint })
     _ = @send(id, "PUT", :json(body)) catch failure { return :failed(failure) }
     :accepted
@@ -69,6 +75,10 @@ spec fn was_throttled_or_not_sent() -> Bool {
   any web.Client.send(_, _, _) returned outcome {
     outcome is :not_sent(_) or (outcome is :response(response) and response.status == 429)
   }
+}
+
+spec fn was_answered(lowest: Int, highest: Int) -> Bool {
+  any web.Client.send(_, _, _) returned :response(response) { lowest <= response.status <= highest }
 }
 
 fn HttpGateway.send(self, id: Str, method: Str, body: web.Body) -> web.Response fails Failure {

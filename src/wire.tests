@@ -114,6 +114,20 @@ test "a throttled write is the next request, once the gateway's wait is over" {
   expect 5000 <= arrivals[5].at_ms - arrivals[4].at_ms < 5200
 }
 
+test "a 429 that names no wait is followed by that gateway's whole window" {
+  (_, arrivals) = run_against([planned_gateway(80, 1, 30, 20s)], (_, earlier) => {
+    Reply { status: if earlier.size == 1 { 429 } else { 200 } }
+  })
+
+  expect 20_000 <= arrivals[2].at_ms - arrivals[1].at_ms < 20_200
+}
+
+test "a gateway that takes one request in five minutes still gets its writes" {
+  (controllers, arrivals) = run_against([planned_gateway(80, 2, 1, 5m)], (_, _) => Reply {})
+  expect controllers.all(each => each.is_on_target())
+  check_limit(arrivals, 80, 1, 300_000)
+}
+
 test "a dozen retries all go ahead of first attempts that have waited longer" {
   // The first writes to 80-4 and later fail. The gateway then asks for a wait that outlasts every
   // controller's interval, so that they all want its next turn.

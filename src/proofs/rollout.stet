@@ -14,6 +14,7 @@ spec fn Region.is_for(self, listed: plan.Gateway) -> Bool {
   stand_for(@controllers, listed.substations)
     and @limit.n == listed.max_requests
     and @limit.per == listed.window_seconds
+    and @gateway.window == listed.window_seconds
     and listed.site() returns site
     and @gateway.site == site
 }

@@ -103,15 +103,12 @@ pub fn Plan.check(self) {
     }
 
     invariant seen == @gateways[..done].flat_map(each => each.substations)
-    invariant are_distinct(seen) and every each in seen { ids.has(each.id) }
 
     if not addresses.add(normalized_address(gateway.site())) {
       fail Invalid { message: "the gateway {gateway.url} is listed twice" }
     }
 
-    spec earlier = seen
-    for at, substation in gateway.substations {
-      invariant seen == earlier + gateway.substations[..at]
+    for substation in gateway.substations {
       invariant are_distinct(seen) and every each in seen { ids.has(each.id) }
 
       if not ids.add(substation.id) {

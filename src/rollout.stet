@@ -50,11 +50,13 @@ fn Region.new(planned: plan.Gateway, schedule: plan.Schedule, now: MonotonicTime
 pub fn run(planned: Plan, time_limit: Duration) -> List<Controller> {
   proved require plan.are_distinct(planned.substations())
 
-  // Each gateway is run with the address, the limit and the substations that the plan gives it.
+  // Each gateway has one task, with the address, the limit and the substations from the plan.
+  claim if succeeds { Region.run.calls.size == planned.gateways.size }
   claim before Region.run(region) {
     any listed in planned.gateways { region.is_for(listed) }
   }
 
+  // Rule 3.
   claim before Gateway.write(id, setpoint) {
     any listed in planned.gateways { listed.allows(id, setpoint) }
   }
@@ -266,6 +268,7 @@ fn serve(edit controller: Controller, now: MonotonicTime) -> Failure? {
         and is_ahead_of_clock(controller.writable_at, rules.rest_after(answer)))
   }
 
+  // A hold is only replaced once it's over, and a stop is for good.
   claim if Gateway.write never called { controller.writable_at == (old controller).writable_at }
   claim controller.writable_at == (old controller).writable_at
     or now >= (old controller).writable_at

@@ -1,5 +1,7 @@
 // The rules, in terms of the calls that have been made to one gateway and to the clock. Nothing
-// here depends on what the program remembers about them.
+// here depends on what the program remembers about them. The numbers are those in NOTES.md.
+//
+// The block of an `after` sees only the later calls, so `was_read` there means "was read again".
 import ./elapsed
 import ./gateway { Failure, Gateway }
 import ./ramp { Celsius }

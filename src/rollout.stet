@@ -232,6 +232,12 @@ fn serve(edit controller: Controller, now: MonotonicTime) -> Failure? {
     controller.is_retrying()
   }
 
+  // One that may have been carried out is what its read-back is compared with.
+  claim every Gateway.write(_, sent) returned answer {
+    answer is :failed(Failure { kind: :undelivered | :refused, .. })
+      or controller.unconfirmed == sent
+  }
+
   // A write is within 2 K of the confirmed value, within the limits, and neither early nor ahead of
   // the last one's read-back.
   claim before Gateway.write(id, setpoint) {

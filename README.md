@@ -54,10 +54,11 @@ up, or at Ctrl-C. It then prints the controllers that aren't on target:
 The exit code is 0 if all are on target, 1 if some aren't, 2 if the run couldn't start and 3 if the
 report couldn't be written.
 
-To carry on after a run has stopped, run it again. It first waits, for up to 15 minutes, until the
-last run's writes are old enough. That, and allowing one run at a time, rely on the folder
-`$XDG_STATE_HOME/rollout` or `~/.local/state/rollout`. **So run all rollouts for a network from one
-account on one machine,** and list each gateway under just one address.
+To carry on after a run has stopped, run it again. It first waits until the last run's requests are
+old enough, which takes up to 15 minutes unless a gateway's window is longer. That, and allowing one
+run at a time, rely on the folder `$XDG_STATE_HOME/rollout` or `~/.local/state/rollout`. **So run
+all rollouts for a network from one account on one machine,** and list each gateway under just one
+address.
 
 ## What a gateway has to answer
 
@@ -69,23 +70,64 @@ After any other failure, or ten seconds without an answer, a write may have happ
 
 ## What's proved and what's tested
 
-Proved, of the one function that sends requests (`serve` in src/rollout.stet):
-- Every setpoint sent is within 2 K of that controller's latest reading, and within its minimum and
-  maximum.
-- After a write that may have reached a controller, a run sends it no other until ten minutes have
-  passed and it has been read again. Telling from an HTTP answer whether a write may have reached it
-  is only tested.
+### Proved of a whole run, whatever the gateways answer
+
+- Every setpoint sent is within 2 K of that controller's latest reading.
+- It's within the minimum and maximum that the plan gives that substation, and goes to the gateway
+  that the plan lists it under.
+- After a write, a controller gets no other until it has been read again, and ten minutes have
+  passed since the answer. That's 15 if the answer wasn't clear. Only a write that got a 429, or
+  that the HTTP client says wasn't sent, doesn't count.
+- A gateway's next request follows its last answer by at least its window divided by `max_requests`.
+  So one request more than that takes at least a whole window.
+- The report counts a controller as on target only if its latest reading was the plan's target. Any
+  whose latest reading wasn't has a row in the table, with another status, and the exit code isn't
+  0.
+
+These are claims on `run` and `drive` in src/rollout.stet, in the terms of src/rules.stet, and on
+the report. Those on `drive` are about one gateway's task. It's also proved that a plan can't name a
+substation or an address twice, and that there are as many tasks as gateways. That two spellings are
+the same address is only tested, and a gateway with two names isn't noticed.
+
+### Proved of each turn
+
+- If a retried write is ready when a gateway's turn comes, the turn goes to a retried write.
+- A write counts as a retry if the last wasn't delivered, or its read-back didn't show it. One that
+  wasn't delivered is due again at once, the first three times. When any other is ready, and when a
+  retry needs a new reading first, is only tested.
 - A write moves toward the target and never past it, by a whole step unless it reaches the target.
+- A read or a write is one call of the HTTP client at most, with no redirects. A write's body has
+  the setpoint, and a reading is what the body of a 2xx answer says. That the URL's path names the
+  right controller, and that the client doesn't repeat a request, are only tested.
 
-Also proved:
-- If a retried write is ready when a gateway's turn is given out, the turn goes to a retried write.
-  Which writes count as retries, and when they're ready, is only tested.
+### Proved of the handover between runs
 
-Only tested, against simulated gateways, and with the built program against 600 controllers
-(test/network.py, and slow/two_steps.sh in real time):
-- No gateway gets more requests than its limit, or a burst.
-- The ten minutes also hold from one run to the next, through kills and power cuts.
-- The plan is read correctly, and so are the setpoints in HTTP requests and answers.
-- Controllers reach their targets, nothing is written outside the schedule, and the report is right.
+- A run sends nothing until it has taken the lock, waited out the last run's note and saved its own.
+- While it lasts, its note asks the next run to wait 15 minutes, and for every gateway's window plus
+  the timeout.
+- When it ends, its note asks for those windows, and for the rest of every controller's 10 or 15
+  minutes.
+- A note is read back as it was saved, and only the time that has passed by the wall clock is taken
+  off the wait.
 
-The plan's limits are checked when it's read. NOTES.md has what these rules assume of the network.
+Each of those is about one run. That together they keep the ten minutes and the rate limits from one
+run to the next is only tested: with interrupts, kills, changed plans and a clock that's set back,
+and for the ten minutes with power cuts too. So is the lock, and what happens if the note is
+damaged.
+
+### Only tested
+
+The tests use simulated gateways, and the built program against 600 controllers (test/network.py,
+and slow/two_steps.sh in real time).
+- Controllers reach their targets, and gateways are kept busy. A run that sent nothing would meet
+  the proofs.
+- The plan file's text is read correctly, and its step size and interval are the ones used.
+- Nothing is written outside the schedule, and Retry-After is obeyed.
+- Which of lagging, refused, drifted and out of range a controller is, the table's layout and
+  details, the progress lines, and how the program exits.
+
+### Checked at run time, or assumed
+
+The plan's ranges, such as a target between its minimum and maximum, are checked when it's read. The
+proofs measure time by this machine's clocks, from a request's answer. NOTES.md has what the rules
+assume of the network and the wall clock.

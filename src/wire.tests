@@ -155,6 +155,15 @@ test "a setpoint that drifts during a long wait is noticed before the retry" {
   expect controllers[0].stop == :drifted(70)
 }
 
+test "a setpoint that drifts between steps is noticed at a gateway with a long window" {
+  (controllers, arrivals) = run_against([planned_gateway(80, 1, 1800, 10m)], (_, earlier) => {
+    Reply { drift: if earlier.size < 3 { 0 } else { 12 } }
+  })
+
+  expect arrivals.map(each => each.setpoint) == [none, 68, none, none]
+  expect controllers[0].stop == :drifted(68)
+}
+
 test "controllers that refuse, hang or are always throttled don't hold up the rest" {
   (controllers, _) = run_against([planned_gateway(80, 12, 3, 1s)], (arrival, _) => {
     is_write = arrival.setpoint is not none

@@ -94,14 +94,40 @@ table Answer | status: Int | after_ms: Int {
   forbidden  | 403         | 5
 }
 
+fn reply_from(answers: [Answer], position: Int) -> Reply {
+  answer = answers.get(position) else :instant
+  Reply { status: answer.status, after_ms: answer.after_ms }
+}
+
 test "no mix of answers takes a gateway over its limit" (answers: List<Answer>) {
   max_requests = each(1, 4)
-  (_, arrivals) = run_against([planned_gateway(80, 3, max_requests, 2s)], (_, earlier) => {
-    answer = answers.get(earlier.size) else :instant
-    Reply { status: answer.status, after_ms: answer.after_ms }
-  })
-
+  gateway = planned_gateway(80, 3, max_requests, 2s)
+  (_, arrivals) = run_against([gateway], (_, earlier) => reply_from(answers, earlier.size))
   check_limit(arrivals, 80, max_requests, 2000)
+}
+
+type RequestsPerMinute = Int where 1 <= it <= 600
+type WindowMinutes = Int where 1 <= it <= 60
+
+// Otherwise a change that somebody made on site would be overwritten, by a jump of any size.
+test "whatever the limit, a write follows a reading from the last minute and two turns" (
+  rate: RequestsPerMinute,
+  minutes: WindowMinutes,
+  answers: List<Answer>,
+) {
+  gateway = planned_gateway(80, 3, rate * minutes, 1m * minutes)
+  (_, arrivals) = run_against([gateway], (_, earlier) => reply_from(answers, earlier.size))
+
+  // The slowest answer takes a second to come back.
+  oldest_ms = 60_000 + 2 * 60_000 / rate + 1000
+  var read_at_ms = Map<Text, Int>()
+  for position, arrival in arrivals {
+    if arrival.setpoint is not none {
+      expect read_at_ms.get(arrival.id) is some(at_ms) and arrival.at_ms - at_ms <= oldest_ms
+    } else if (answers.get(position) else :instant) is :instant | :slow {
+      read_at_ms[arrival.id] = arrival.at_ms
+    }
+  }
 }
 
 test "a throttled write is the next request, once the gateway's wait is over" {

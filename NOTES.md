@@ -18,7 +18,7 @@
 ## Other rules
 - A gateway gets one request at a time. The next follows the answer by at least its window divided by `max_requests`, so a slow gateway's ramps take longer.
 - After a failure with Retry-After, a gateway gets nothing for that long, up to a day. After a 429 without one, it gets nothing for one window. A later run doesn't know of a Retry-After.
-- A write needs a reading that's at most a minute plus two windows old. If a retry needs a new one, that read goes ahead of first attempts too.
+- A write needs a reading that's at most a minute plus two turns old, where a turn is the gateway's window divided by `max_requests`. If a retry needs a new one, that read goes ahead of first attempts too.
 - A write that was accepted, but that its read-back doesn't show, is retried one interval later from the value that was read. If it got no clear answer, the retry waits five minutes more.
 - A failed read, or a write that wasn't delivered, is tried again at once three times, then three times a minute apart, and then every ten minutes. A controller whose last four reads failed loses its priority until one succeeds.
 - A reading is drift unless it lies between the previous reading and a write that's still unconfirmed. There's no tolerance, and a reading with more than two decimal places counts as a failed read.

@@ -34,13 +34,14 @@ fn Region.new(planned: plan.Gateway, schedule: plan.Schedule, now: MonotonicTime
   }
 
   window = planned.window_seconds
+  limit = WindowLimit { n: planned.max_requests, per: window }
 
   // Even at the slowest gateway, a reading has to stay fresh until the next turn.
-  max_reading_age = 1m + window * 2
+  max_reading_age = 1m + spacing(limit) * 2
   pace = Pace { step: schedule.step_kelvin, interval: schedule.interval(), max_reading_age }
   Region {
     gateway: HttpGateway { site: planned.site(), window },
-    limit: WindowLimit { n: planned.max_requests, per: window },
+    limit,
     controllers: planned.substations.map(each => Controller(each.id, each.goal.value, pace, now)),
   }
 }

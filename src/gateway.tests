@@ -63,6 +63,40 @@ test "a throttled write waits as long as it's told, or else for one window" {
   expect write_failure(reply(429)).retry_after == 3s
 }
 
+// The start of an answer whose body never comes in full.
+fn broken_reply(status: Int, headers: Str = "", body: Str = "") -> List<test_peers.Step> {
+  text = "HTTP/1.1 {status} X\r\n{headers}content-length: 99\r\n\r\n{body}"
+  action: test_peers.Action = each(:close, :reset, :wake)
+  [test_peers.send(20, text), test_peers.Step { after_ms: 20, action }]
+}
+
+test "a 429 whose body breaks off is still obeyed" {
+  script = broken_reply(429, "retry-after: 30\r\n")
+  throttled = Failure { kind: :undelivered, reason: "status 429", retry_after: 30s }
+  expect write_failure(script) == throttled
+  expect against([script], north => north.read("N1")).0 == :failed(throttled)
+}
+
+test "a 429 whose headers break off is followed by one window" {
+  script = [test_peers.send(20, "HTTP/1.1 429 X\r\nretry-af"), test_peers.Step { action: :close }]
+  expect write_failure(script).retry_after == 3s
+}
+
+test "a refusal whose body breaks off is still a refusal" {
+  expect write_failure(broken_reply(403)).kind == :refused
+}
+
+test "a reading that breaks off is no reading" {
+  (answer, _) = against([broken_reply(200, body: `{"setpoint": 7`)], north => north.read("N1"))
+  expect answer is :failed(Failure { kind: :in_doubt, .. })
+}
+
+test "a reading whose body comes well after its headers is waited for" {
+  head = test_peers.send(20, "HTTP/1.1 200 X\r\ncontent-length: 16\r\n\r\n")
+  script = [head, test_peers.send(5000, `{"setpoint": 70}`)]
+  expect against([script], north => north.read("N1")).0 == :setpoint(70)
+}
+
 test "a write that gets another 4xx is refused" {
   expect write_failure(reply(each(400, 403, 404, 409, 422))).kind == :refused
 }

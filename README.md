@@ -66,7 +66,8 @@ address.
     PUT {url}/controllers/{id}/setpoint  {"setpoint": 70.50}   any 2xx
 
 A 429 means that the request was throttled and not passed on. Any other 4xx but 408 is a refusal.
-After any other failure, or ten seconds without an answer, a write may have happened.
+After any other failure, or ten seconds without an answer, a write may have happened. A status counts
+even if the rest of the answer breaks off, and only the first 64 KiB of a body are read.
 
 ## What's proved and what's tested
 

@@ -97,7 +97,13 @@ fn HttpGateway.send(self, id: Str, method: Str, body: web.Body) -> web.Response 
 
   // The HTTP client silently repeats a request whose pooled connection has closed. That repeat
   // would bypass the rate limit, so each request gets a connection of its own.
-  request = web.Request { method, body, headers: [("connection", "close")] }
+  request = web.Request {
+    method,
+    body,
+    headers: [("connection", "close")],
+    status_only: true,    // A status counts even if the rest breaks off,
+    truncate_body: true,  // but the rest is waited for.
+  }
 
   match web.Client { site: @site, timeout }.send("/controllers/{id}/setpoint", request) {
     :response(response) => if response.ok() { response } else { fail @failure_for(response) }

@@ -16,7 +16,13 @@ with fake_net, Http = client.new_pool(quiet: true)
 data Arrival { at_ms: Int, port: Int, id: Text, setpoint: Celsius? }
 
 // A write is only carried out if its status is 200. A read reports `drift` too much.
-data Reply { status: Int = 200, after_ms: Int = 20, retry_after: Int? = none, drift: Celsius = 0 }
+data Reply {
+  status: Int = 200,
+  after_ms: Int = 20,
+  retry_after: Int? = none,
+  drift: Celsius = 0,
+  held_ms: Int? = none,  // a relay hangs up at once, and passes the request on after this long
+}
 
 // Each controller is named for its port and its position, and is to go from 70 to 66.
 fn planned_gateway(port: Int, count: Int, max_requests: Int, window: Duration) -> plan.Gateway {
@@ -51,10 +57,12 @@ fn run_against(
     (event, received) => {
       arrival = parse_request(event, test_peers.read_http_message(edit received) else return [])
       reply = script(arrival, arrivals)
-      arrivals.push(arrival)
+      arrivals.push(Arrival { ..arrival, at_ms: arrival.at_ms + (reply.held_ms else 0) })
 
       edit held = setpoints.get_or_insert(arrival.id, 70)
       if arrival.setpoint is some(written) and reply.status == 200 { held = written }
+      if reply.held_ms is not none { return [test_peers.Step { action: :reset }] }
+
       body = "\{\"setpoint\": {held + reply.drift}}"
       header = reply.retry_after.map(seconds => "retry-after: {seconds}\r\n") else ""
       text = "HTTP/1.1 {reply.status} X\r\n{header}content-length: {body.size}\r\n\r\n{body}"
@@ -67,7 +75,7 @@ fn run_against(
 }
 
 fn check_limit(arrivals: [Arrival], port: Int, max_requests: Int, window_ms: Int) {
-  times = arrivals.filter(each => each.port == port).map(each => each.at_ms)
+  times = arrivals.filter(each => each.port == port).map(each => each.at_ms).sorted()
   for i in max_requests..times.size { expect times[i] - times[i - max_requests] > window_ms }
 
   // Nor do they come in bursts.
@@ -83,6 +91,14 @@ test "each gateway has its own limit, and is kept busy up to it" {
 
   // The first step is 180 requests, which the limit allows in a minute.
   expect arrivals.count(each => each.port == 80 and each.at_ms < 75_000) == 180
+}
+
+test "a request that arrives after its connection broke doesn't take a gateway over its limit" {
+  (_, arrivals) = run_against([planned_gateway(80, 10, 3, 1s)], (_, earlier) => {
+    Reply { held_ms: if earlier.size == 1 { 2000 } else { none } }
+  })
+
+  check_limit(arrivals, 80, 3, 1000)
 }
 
 table Answer | status: Int | after_ms: Int {

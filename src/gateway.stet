@@ -1,6 +1,7 @@
 // The calls that a regional gateway answers, and what each answer means.
 import json { Json }
 import web { Http }
+import ./elapsed
 import ./ramp { Celsius }
 
 pub const timeout = 10s
@@ -88,6 +89,19 @@ fn HttpGateway.send(self, id: Str, method: Str, body: web.Body) -> web.Response 
       and request.body.data() == body.data()
       and request.max_redirects == 0
       and request.headers.has(("connection", "close"))
+  }
+
+  // Only a status shows that a request has arrived. Any other that was sent is given ten seconds to
+  // get there before the call ends, unless the run ends first.
+  claim before web.Client.send(client, _, request) {
+    client.timeout == 10s and request.timeout is none
+  }
+
+  claim after web.Client.send(_, _, _) returned outcome {
+    outcome.status() is not none
+      or outcome is :not_sent(_) | :invalid(_) | :timed_out | :canceled(_)
+      or elapsed.has_passed(10s)
+      or elapsed.sleep_until returned false
   }
 
   claim if succeeds {

@@ -101,18 +101,20 @@ test "a request that arrives after its connection broke doesn't take a gateway o
   check_limit(arrivals, 80, 3, 1000)
 }
 
-table Answer | status: Int | after_ms: Int {
-  instant    | 200         | 0
-  slow       | 200         | 900
-  never      | 200         | 11_000
-  throttled  | 429         | 0
-  broken     | 500         | 5
-  forbidden  | 403         | 5
+table Answer   | status: Int | after_ms: Int | held_ms: Int? {
+  instant      | 200         | 0             | none
+  slow         | 200         | 900           | none
+  never        | 200         | 11_000        | none
+  throttled    | 429         | 0             | none
+  broken       | 500         | 5             | none
+  forbidden    | 403         | 5             | none
+  held_briefly | 200         | 0             | 400
+  held_long    | 200         | 0             | 9900
 }
 
 fn reply_from(answers: [Answer], position: Int) -> Reply {
   answer = answers.get(position) else :instant
-  Reply { status: answer.status, after_ms: answer.after_ms }
+  Reply { status: answer.status, after_ms: answer.after_ms, held_ms: answer.held_ms }
 }
 
 test "no mix of answers takes a gateway over its limit" (answers: List<Answer>) {

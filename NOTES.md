@@ -4,7 +4,7 @@
 - **Does a failed write count toward the ten minutes?** The spec wants ten minutes between writes, and also wants a retry to take the gateway's next turn. Here a write that can't have reached the controller (a 429, or no connection) doesn't count, and is retried at the next turn. Any other counts, so its retry waits out the interval, and then goes first. A refused write isn't retried, but holds back the next run.
 - **What do the gateways speak?** The spec gives no protocol, so README.md defines a small one. It has no sign-in.
 - **Should a controller that drifts be pulled back?** Here it's reported and left alone, since somebody on site may have changed it on purpose.
-- **How late can a request arrive?** No client can stop one that it has given up on. Rule 2 assumes that an unanswered write lands within five minutes or never, and rule 5 that a request reaches its gateway within the ten-second timeout or never, and never after its connection has broken. Between runs, both also assume that the machine's clock isn't set forward.
+- **How late can a request arrive?** No client can stop one that it has given up on. Rule 2 assumes that an unanswered write lands within five minutes or never, and rule 5 that a request reaches its gateway within ten seconds or never. Between runs, both also assume that the machine's clock isn't set forward.
 
 ## Rules that must always hold
 1. No write moves a controller's setpoint more than 2 K from its last confirmed value.
@@ -17,6 +17,7 @@
 
 ## Other rules
 - A gateway gets one request at a time. The next follows the answer by at least its window divided by `max_requests`, so a slow gateway's ramps take longer.
+- If a connection breaks with no answer, its gateway gets nothing for ten seconds.
 - After a failure with Retry-After, a gateway gets nothing for that long, up to a day. After a 429 without one, it gets nothing for one window. A later run doesn't know of a Retry-After.
 - A write needs a reading that's at most a minute plus two turns old, where a turn is the gateway's window divided by `max_requests`. If a retry needs a new one, that read goes ahead of first attempts too.
 - A write that was accepted, but that its read-back doesn't show, is retried one interval later from the value that was read. If it got no clear answer, the retry waits five minutes more.

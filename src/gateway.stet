@@ -122,7 +122,11 @@ fn HttpGateway.send(self, id: Str, method: Str, body: web.Body) -> web.Response 
   match web.Client { site: @site, timeout }.send("/controllers/{id}/setpoint", request) {
     :response(response) => if response.ok() { response } else { fail @failure_for(response) }
     :not_sent(cause) => fail Failure { kind: :undelivered, reason: "{cause}" }
-    other => fail Failure { kind: :in_doubt, reason: other.describe() }
+    other => {
+      // A relay may still pass it on, and the next request mustn't arrive alongside it.
+      if other is :lost(_) { _ = elapsed.sleep_until(Clock.monotonic() + timeout) }
+      fail Failure { kind: :in_doubt, reason: other.describe() }
+    }
   }
 }
 

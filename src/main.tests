@@ -11,7 +11,13 @@ import ./ramp { Celsius }
 
 // ## The fake gateways
 
-type Habit = obeys | ignores_writes | refuses_writes | hangs_on_writes | fails_after_writes
+type Habit =
+  | obeys
+  | ignores_writes
+  | refuses_writes
+  | hangs_on_writes
+  | fails_after_writes
+  | queues_writes  // Its gateway answers 202, and passes the write on four minutes later.
 
 // What the plan says of a substation.
 data Limits { min: Celsius = 55, max: Celsius = 85, target: Celsius = 65 }
@@ -20,7 +26,8 @@ data FakeController {
   setpoint: Celsius,
   habit: Habit = :obeys,
   limits: Limits = Limits {},
-  writes: List<Moment> = [],
+  writes: List<Moment> = [],  // when each reaches it
+  queued: Celsius? = none,
 }
 
 shared type Network { controllers: Map<Text, FakeController> = Map() }
@@ -33,6 +40,10 @@ Network is Peers {
       return FakeResponse { status: 500 }
     }
 
+    if found.queued is some(queued) and found.writes.all(at => at <= request.at) {
+      (found.setpoint, found.queued) = (queued, none)
+    }
+
     if method == "GET" {
       return FakeResponse { body: "\{\"setpoint\": {found.setpoint}}" }
     }
@@ -41,8 +52,13 @@ Network is Peers {
     expect (setpoint - found.setpoint).abs() <= 2
     expect found.limits.min <= setpoint <= found.limits.max
     if found.writes.last() is some(last) { expect request.at - last >= 10m }
-    found.writes.push(request.at)
+    if found.habit is :queues_writes {
+      found.writes.push(request.at + 4m)
+      found.queued = setpoint
+      return FakeResponse { status: 202 }
+    }
 
+    found.writes.push(request.at)
     if found.habit is :obeys | :fails_after_writes { found.setpoint = setpoint }
     if found.habit is :hangs_on_writes { return FakeResponse { delay_ms: 60_000 } }
     FakeResponse { status: if found.habit is :refuses_writes { 403 } else { 204 } }
@@ -169,6 +185,18 @@ test "a write of the target doesn't count until a reading shows it" {
       0 on target, 1 lagging, 0 refused, 0 drifted, 0 out of range
 
       """
+  })
+}
+
+test "a write that a gateway only queued is still ten minutes from the next" {
+  with_tool(() => {
+    install("N1", 69, :queues_writes)
+    write_plan(one_hour, ["N1"])
+    process = start_command("plan.json")
+    wait(1m)
+    Peers.controllers["N1"].habit = :obeys
+    expect process.wait_for_exit(1h) == 0
+    expect installed("N1").writes is [first, second] and second - first >= 10m
   })
 }
 

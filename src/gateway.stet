@@ -60,8 +60,9 @@ pub HttpGateway is Gateway {
     // Any other write counts toward the ten minutes.
     claim (result is :failed(Failure { kind: :undelivered, .. })) == was_throttled_or_not_sent()
 
-    // Only these two are taken to mean that it can't land later.
-    claim if result is :accepted { was_answered(200, 299) }
+    // It's only taken to be over, and unable to land later, if HTTP says that it was carried out or
+    // turned down.
+    claim if result is :accepted { was_answered(200, 201) or was_answered(204, 204) }
     claim if result is :failed(Failure { kind: :refused, .. }) {
       was_answered(400, 407) or was_answered(409, 499)
     }

@@ -63,11 +63,12 @@ address.
 ## What a gateway has to answer
 
     GET {url}/controllers/{id}/setpoint                        200 {"setpoint": 72.5}
-    PUT {url}/controllers/{id}/setpoint  {"setpoint": 70.50}   any 2xx
+    PUT {url}/controllers/{id}/setpoint  {"setpoint": 70.50}   200, 201 or 204, once it's done
 
 A 429 means that the request was throttled and not passed on. Any other 4xx but 408 is a refusal.
-After any other failure, or ten seconds without an answer, a write may have happened. A status counts
-even if the rest of the answer breaks off, and only the first 64 KiB of a body are read.
+After any other answer, such as a 202, or ten seconds without one, a write may have happened or may
+still happen, so the next waits five minutes more. A status counts even if the rest of the answer
+breaks off, and only the first 64 KiB of a body are read.
 
 ## What's proved and what's tested
 

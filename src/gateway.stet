@@ -68,8 +68,8 @@ pub HttpGateway is Gateway {
     }
 
     body = json.encode(Body { setpoint })
-    _ = @send(id, "PUT", :json(body)) catch failure { return :failed(failure) }
-    :accepted
+    response = @send(id, "PUT", :json(body)) catch failure { return :failed(failure) }
+    if response.status is 200 | 201 | 204 { :accepted } else { :failed(@failure_for(response)) }
   }
 }
 

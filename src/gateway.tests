@@ -51,7 +51,7 @@ test "an answer that isn't a temperature is no reading" {
 }
 
 test "a write sends the setpoint" {
-  (answer, requests) = against([reply(204)], north => north.write("N1", 68.5))
+  (answer, requests) = against([reply(each(200, 201, 204))], north => north.write("N1", 68.5))
   expect answer == :accepted
   expect requests[0].starts_with("PUT /api/controllers/N1/setpoint ")
   expect requests[0].ends_with(`{"setpoint":68.50}`)
@@ -101,9 +101,9 @@ test "a write that gets another 4xx is refused" {
   expect write_failure(reply(each(400, 403, 404, 409, 422))).kind == :refused
 }
 
-test "a write with an error, a hang-up or no answer may have happened" {
+test "a write that's queued, or gets an error, a hang-up or no answer, may have happened" {
   hang_up: List<test_peers.Step> = [test_peers.Step { action: :close }]
-  script = each(reply(500), reply(503), reply(408), reply(307), hang_up, [])
+  script = each(reply(202), reply(500), reply(503), reply(408), reply(307), hang_up, [])
   expect write_failure(script).kind == :in_doubt
 }
 

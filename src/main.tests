@@ -262,6 +262,22 @@ test "a schedule that began earlier still ends on time" {
   })
 }
 
+test "nothing is sent by a machine that wakes from sleep after the schedule's end" {
+  with_tool(() => {
+    install("N1", 80)
+    install("S1", 65)
+    write_plan(`"start": "2027-03-01T09:00:00Z", "duration_minutes": 60`, ["N1"], ["S1"])
+    process = start_command("plan.json")
+    wait(5m)
+
+    // Only the wall clock counts the time that a machine is asleep.
+    move_clock(8h)
+    since = checkpoint()
+    expect process.wait_for_exit(1h) == 1
+    expect installed("N1").setpoint == 78 and since.outgoing_calls("").is_empty()
+  })
+}
+
 test "Ctrl-C stops the rollout and prints the report" {
   with_tool(() => {
     install("N1", 80)

@@ -45,10 +45,13 @@ fn load_plan() -> Plan {
   loaded
 }
 
-// Waits until the schedule has started and an earlier run's writes are old enough. Returns the time
-// that's then left.
-fn wait_to_begin(schedule: plan.Schedule, quiet_until: MonotonicTime) -> Duration {
+// Waits until the schedule has started and an earlier run's writes are old enough. Returns the
+// schedule's end.
+fn wait_to_begin(schedule: plan.Schedule, quiet_until: MonotonicTime) -> Moment {
   claim if succeeds { elapsed.has_reached(quiet_until) }
+  claim if succeeds and schedule.start is some(start) {
+    result == start + 1m * schedule.duration_minutes
+  }
 
   quiet_for = quiet_until - Clock.monotonic()
   earliest = Clock.now() + max(quiet_for, 0s)
@@ -66,7 +69,7 @@ fn wait_to_begin(schedule: plan.Schedule, quiet_until: MonotonicTime) -> Duratio
     if clock.sleep_until(start) is not :woke { fail NotStarted { reason: "interrupted" } }
   }
 
-  end - Clock.now()
+  end
 }
 
 fn roll_out(planned: Plan) -> List<Controller> {
@@ -86,6 +89,11 @@ fn roll_out(planned: Plan) -> List<Controller> {
       and rollout.run never called
   }
 
+  // The run ends when the plan's schedule does.
+  claim before rollout.run(_, until) {
+    any wait_to_begin(schedule, _) returned end { schedule == planned.schedule and until == end }
+  }
+
   // The last note, and the report, are about the controllers as the run left them.
   claim before handover.Handover.mark_finished(_, marked, controllers) {
     marked == planned and any rollout.run(_, _) returned left { left == controllers }
@@ -96,11 +104,11 @@ fn roll_out(planned: Plan) -> List<Controller> {
   }
 
   held = handover.take_over(planned)
-  time_left = wait_to_begin(planned.schedule, held.quiet_until)
+  end = wait_to_begin(planned.schedule, held.quiet_until)
   held.mark_running(planned)
 
   // The rollout logs its own failures, so the HTTP client needn't.
-  controllers = with Http = client.new_pool(quiet: true) { rollout.run(planned, time_left) }
+  controllers = with Http = client.new_pool(quiet: true) { rollout.run(planned, end) }
 
   as_cleanup(() => held.mark_finished(planned, controllers)) catch e {
     Log.line("the next run may wait longer than it needs to: {e}")

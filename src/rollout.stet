@@ -46,9 +46,9 @@ fn Region.new(planned: plan.Gateway, schedule: plan.Schedule, now: MonotonicTime
   }
 }
 
-// Runs until every controller has settled, the time is up or the task is canceled. Returns the
-// controllers in the plan's order.
-pub fn run(planned: Plan, time_limit: Duration) -> List<Controller> {
+// Runs until every controller has settled, the wall clock reaches `end` or the task is canceled.
+// Returns the controllers in the plan's order.
+pub fn run(planned: Plan, end: Moment) -> List<Controller> {
   proved require plan.are_distinct(planned.substations())
 
   // Each gateway has one task, with the address, the limit and the substations from the plan.
@@ -61,6 +61,9 @@ pub fn run(planned: Plan, time_limit: Duration) -> List<Controller> {
   claim before Gateway.write(id, setpoint) {
     any listed in planned.gateways { listed.allows(id, setpoint) }
   }
+
+  // Each turn is held to this end.
+  claim before take_turn(_, _, _, until) { until == end }
 
   // Every substation is accounted for, under its own id and goal, as its gateway's task left it.
   claim if succeeds { stand_for(result, planned.substations()) }
@@ -84,7 +87,7 @@ pub fn run(planned: Plan, time_limit: Duration) -> List<Controller> {
   }
 
   results = with Ramping = Countdown { left: regions.size } {
-    tasks.limit_waits(time_limit, () => tasks.map(regions, region => region.run()))
+    tasks.limit_waits(end - Clock.now(), () => tasks.map(regions, region => region.run(end)))
   }
 
   prove every controllers in results {
@@ -97,7 +100,7 @@ pub fn run(planned: Plan, time_limit: Duration) -> List<Controller> {
 }
 
 // Returns the controllers as the run leaves them.
-fn Region.run(self) -> List<Controller> {
+fn Region.run(self, end: Moment) -> List<Controller> {
   proved require are_new(@controllers)
 
   claim before HttpGateway.read(to, _) { to == @gateway }
@@ -108,12 +111,12 @@ fn Region.run(self) -> List<Controller> {
   claim are_same_substations(result, @controllers)
 
   var controllers = copy @controllers
-  with Gateway = copy @gateway { drive(edit controllers, @limit) }
+  with Gateway = copy @gateway { drive(edit controllers, @limit, end) }
   controllers
 }
 
 // Makes all of one gateway's requests for a run, so its claims are about the whole run.
-fn drive(edit controllers: [Controller], limit: WindowLimit) {
+fn drive(edit controllers: [Controller], limit: WindowLimit, end: Moment) {
   proved require are_new(controllers)
 
   // Rules 1, 2, 3 and 6.
@@ -136,12 +139,12 @@ fn drive(edit controllers: [Controller], limit: WindowLimit) {
       invariant agree_with_calls(controllers) and are_same_substations(controllers, old controllers)
       invariant holds_back_requests(free_at, spacing(limit))
 
-      if not take_turn(edit controllers, edit free_at, limit) { break }
+      if not take_turn(edit controllers, edit free_at, limit, end) { break }
     }
 
     // The last gateway to finish ends the run. Until then, the others watch for drift.
     if Ramping.count_down() == 0 { return tasks.cancel_siblings() }
-    while take_turn(edit controllers, edit free_at, limit) {
+    while take_turn(edit controllers, edit free_at, limit, end) {
       invariant agree_with_calls(controllers) and are_same_substations(controllers, old controllers)
       invariant holds_back_requests(free_at, spacing(limit))
     }
@@ -154,12 +157,20 @@ fn take_turn(
   edit controllers: [Controller],
   edit free_at: MonotonicTime,
   limit: WindowLimit,
+  end: Moment,
 ) -> Bool {
   require limit.n >= 1
 
   // The one request has had its turn, and is judged by a time that the clock has really reached.
   claim before serve(_, now) { Clock.monotonic() returned now }
   claim before serve(_, _) { rate_limit.wait_for_turn returned _ and serve never called }
+
+  // The schedule hasn't ended by then.
+  claim before serve(_, _) {
+    after rate_limit.wait_for_turn returned _ {
+      any Clock.now() returned wall { wall < end }
+    }
+  }
 
   // Rule 4. If a retried write is ready once the turn has come, one of those gets it.
   claim before serve(_, now) {

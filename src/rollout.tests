@@ -48,7 +48,10 @@ fn drive_to_target(moods: [Mood]) -> List<Controller> {
   goal = ramp.Goal { min: 55, max: 85, target: 65 }
   var controllers =
     Gateway.setpoints.keys().map(id => Controller(id, goal, pace, Clock.monotonic()))
-  with Ramping = Countdown { left: 1 } { drive(edit controllers, WindowLimit { n: 3, per: 1s }) }
+  with Ramping = Countdown { left: 1 } {
+    drive(edit controllers, WindowLimit { n: 3, per: 1s }, Clock.now() + forever)
+  }
+
   controllers
 }
 

@@ -93,6 +93,7 @@ the same address is only tested, and a gateway with two names isn't noticed.
 
 ### Proved of each turn
 
+- No request is made if the wall clock has reached the schedule's end when its turn comes.
 - If a retried write is ready when a gateway's turn comes, the turn goes to a retried write.
 - A write counts as a retry if the last wasn't delivered, or its read-back didn't show it. One that
   wasn't delivered is due again at once, the first three times. When any other is ready, and when a
@@ -124,7 +125,8 @@ and slow/two_steps.sh in real time).
 - Controllers reach their targets, and gateways are kept busy. A run that sent nothing would meet
   the proofs.
 - The plan file's text is read correctly, and its step size and interval are the ones used.
-- Nothing is written outside the schedule, and Retry-After is obeyed.
+- Nothing is written before the schedule starts, one with no `start` lasts as long as it should, and
+  Retry-After is obeyed.
 - Which of lagging, refused, drifted and out of range a controller is, the table's layout and
   details, the progress lines, and how the program exits.
 

@@ -204,6 +204,9 @@ fn take_turn(
   if not elapsed.sleep_until(max(due, free_at)) { return false }
   rate_limit.wait_for_turn(Limiter) catch _ { return false }
 
+  // The run's time limit isn't enough, since it stands still while the machine is asleep.
+  if Clock.now() >= end { return false }
+
   // The choice comes after the wait, so that a retry which fell due meanwhile still goes first.
   now = Clock.monotonic()
   at = turns.pick(controllers, now) else panic("a controller was due before the wait")

@@ -487,6 +487,7 @@ table Mistake       | from: Str                 | to: Str               | messag
   same_id           | "S1"                      | "N1"                  | "the substation N1 is listed twice"
   same_gateway      | "south"                   | "north"               | "is listed twice"
   respelled_gateway | "south"                   | "NORTH:80/"           | "is listed twice"
+  extra_slashes     | "south"                   | "north//"             | "is listed twice"
   not_http          | "http://south"            | "ftp://south"         | "isn't an http or https URL"
 }
 

@@ -501,6 +501,35 @@ test "a plan with a mistake is refused" {
   })
 }
 
+// Each list has the spellings of one address.
+const addresses: List<List<Text>> = [
+  ["north", "NORTH", "north.", "north:80", "north/", "north//", "north?"],
+  ["north:81", "North.:81/"],
+  ["north/a", "north/a/", "north//a//", "north/%61"],
+  ["north/A"],
+  ["north?region=a", "north/?region=a"],
+  ["north?region=b"],
+  ["10.0.0.1", "[::ffff:10.0.0.1]", "[::FFFF:a00:1]"],
+  ["[fd00::1]", "[FD00:0:0::0001]"],
+  ["[fd00::2]"],
+]
+
+test "two gateways are refused just if they have the same address, however it's spelled" {
+  // A plan that's accepted goes no further than its schedule.
+  expired = valid_plan.replace(`"duration`, `"start": "2020-01-01T00:00:00Z", "duration`)
+  spellings = addresses.flat_map(each => each)
+  with_tool(() => {
+    for at, first in spellings {
+      for second in spellings[..at] {
+        write_file("plan.json", expired.replace("north", first).replace("south", second))
+        is_same = addresses.any(each => each.has(first) and each.has(second))
+        message = if is_same { "is listed twice" } else { "the schedule runs out" }
+        expect run_command("plan.json").stderr.contains(message)
+      }
+    }
+  })
+}
+
 test "an empty plan is refused" {
   with_tool(() => {
     write_file("plan.json", `{"schedule": {"duration_minutes": 60}, "gateways": []}`)

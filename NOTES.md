@@ -25,6 +25,7 @@
 - A reading is drift unless it lies between the previous reading and a write that's still unconfirmed. There's no tolerance, and a reading with more than two decimal places counts as a failed read.
 - A controller that has reached its target is read again at each interval until the run ends, to notice drift.
 - A plan is refused if it has an unknown field, no substations, a gateway or an id that appears twice, an id with a space or a slash, or a schedule that runs out before the run could begin.
+- Two URLs are the same gateway if they differ only in the host's case or final dot, how an IP address is written, extra slashes or percent-encoding in the path.
 - The schedule ends by the wall clock. Time that the machine spends asleep counts toward that, but not toward a step's interval or a reading's age.
 - A run holds the lock while it waits for its schedule to start. If a gateway in its plan, or in the last run's, has a window of over 15 minutes, the wait between runs can be that long.
 - If the last run was killed, or its note can't be understood, the next waits the longest time.

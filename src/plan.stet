@@ -1,4 +1,5 @@
 // The engineer's plan file: the schedule, the gateways, and the substations behind each.
+import addr
 import format
 import json { Json }
 import settings
@@ -122,7 +123,13 @@ pub fn Plan.check(self) {
   if ids.is_empty() { fail Invalid { message: "the plan has no substations" } }
 }
 
+// Gives the same text for the spellings that a server usually takes for one address.
 fn normalized_address(site: web.Site) -> Text {
   to = site.destination() else panic("a site that was made from a URL has a destination")
-  "{Str(to.host).lower_ascii()}:{to.port}{to.path_and_query.trim_suffix("/")}"
+  name = Str(to.host).trim_suffix(".").lower_ascii()
+  host = addr.parse(name).map(ip => "{ip.unmapped()}") else name
+  (path, query) = to.path_and_query.cut('?')
+  segments = path.split('/').filter(segment => not segment.is_empty())
+  decoded = segments.map(segment => segment.percent_decode() else segment)
+  "{host}:{to.port}/{decoded.join("/")}?{query else ""}"
 }

@@ -5,6 +5,7 @@ import clock
 import io
 import settings
 import sockets
+import web
 import ./controller { Controller }
 import ./elapsed
 import ./gateway
@@ -14,6 +15,7 @@ import ./report
 import ./rollout
 
 // Every request goes through the functions that are proved to keep the rules.
+claim never uses web.Http.send except [rollout.serve]
 claim never uses gateway.Gateway except [rollout.serve]
 claim never uses rollout.serve except [rollout.drive]
 claim never uses rollout.drive except [rollout.Region.run]

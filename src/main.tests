@@ -484,6 +484,8 @@ table Mistake       | from: Str                 | to: Str               | messag
   high_target       | `"target": 65`            | `"target": 85.01`     | "target must be between min and max"
   low_target        | `"target": 65`            | `"target": 54`        | "target must be between min and max"
   path_as_id        | "N1"                      | ".."                  | "must be a name"
+  unsendable_id     | "N1"                      | ";."                  | "must be a name"
+  encoded_dots      | "N1"                      | "%2e%2e"              | "must be a name"
   same_id           | "S1"                      | "N1"                  | "the substation N1 is listed twice"
   same_gateway      | "south"                   | "north"               | "is listed twice"
   respelled_gateway | "south"                   | "NORTH:80/"           | "is listed twice"

@@ -1,6 +1,7 @@
 import client
 import fake_net
 import test_peers { with_peers }
+import ./plan
 
 with fake_net, Http = client.new_pool(quiet: true)
 
@@ -42,6 +43,16 @@ test "a read asks for one controller's setpoint" {
   (answer, requests) = against([script], north => north.read("N#1"))
   expect answer == :setpoint(71.5)
   expect requests[0].starts_with("GET /api/controllers/N%231/setpoint ")
+}
+
+test "a request names its controller in full, whatever the id" (id: plan.Id) {
+  (_, requests) = against([reply(500), reply(500)], north => (north.read(id), north.write(id, 68)))
+  expect requests.size == 2
+  for request in requests {
+    path = request.split(' ').get(1) else panic("no path")
+    expect path.split('/').list() is ["", "api", "controllers", named, "setpoint"]
+      and named.percent_decode() == id
+  }
 }
 
 test "an answer that isn't a temperature is no reading" {

@@ -28,7 +28,7 @@ pub data Gateway {
 
 pub data Substation { id: Id, goal: format.Flat<ramp.Goal> }
 
-pub type Id = Text where is_id(it), "must be a name with no spaces or slashes"
+pub type Id = Text where is_id(it), "must be a name that fits in a URL, with no spaces or slashes"
 
 type Positive = Int where it >= 1
 type StepMinutes = Int where it >= 10
@@ -45,7 +45,7 @@ Invalid is Shown {
 
 // An id is one segment of a URL's path, and one word in the report.
 fn is_id(text: Str) -> Bool {
-  text is not ("" | "." | "..")
+  web.object_path("/", text) is not none
     and text.chars.all(c => not (c.is_space() or c.is_unsafe_to_print() or c is '/' | '\\'))
 }
 

@@ -74,6 +74,10 @@ test "a throttled write waits as long as it's told, or else for one window" {
   expect write_failure(reply(429)).retry_after == 3s
 }
 
+test "Retry-After is obeyed after any other failure too" {
+  expect write_failure(reply(each(403, 503), "retry-after: 7\r\n")).retry_after == 7s
+}
+
 // The start of an answer whose body never comes in full.
 fn broken_reply(status: Int, headers: Str = "", body: Str = "") -> List<test_peers.Step> {
   text = "HTTP/1.1 {status} X\r\n{headers}content-length: 99\r\n\r\n{body}"

@@ -1,10 +1,15 @@
 # Notes
 
 ## Open questions
-- **Does a failed write count toward the ten minutes?** The spec wants ten minutes between writes, and also wants a retry to take the gateway's next turn. Here a write that can't have reached the controller (a 429, or no connection) doesn't count, and is retried at the next turn. Any other counts, so its retry waits out the interval, and then goes first. A refused write isn't retried, but holds back the next run.
+- **Does a failed write count toward the ten minutes?** The spec wants ten minutes between writes, and also wants a retry to take the gateway's next turn. Here a write that can't have reached the controller (a 429, or no connection) doesn't count, and can be retried at the next turn. Any other counts, so its retry waits out the interval, and then goes first. A refused write isn't retried, but holds back the next run.
 - **What do the gateways speak?** The spec gives no protocol, so README.md defines a small one. It has no sign-in.
 - **Should a controller that drifts be pulled back?** Here it's reported and left alone, since somebody on site may have changed it on purpose.
-- **How late can a request arrive?** No client can stop one that it has given up on. Rule 2 assumes that an unanswered write lands within five minutes or never, and rule 5 that a request reaches its gateway within ten seconds or never. Between runs, both also assume that the machine's clock isn't set forward.
+- **How late can a request arrive?** No client can stop one that it has given up on. Rule 5 assumes that a request reaches its gateway within ten seconds or never, and one that takes longer can put the gateway one over its limit. Rule 2 assumes that a 200, 201 or 204 means the controller has the write, and that any other lands within five minutes or never. Longer allowances are safer, and slow the rollout after each failure.
+- **Does rule 4 hold for a write that keeps failing?** Here a write that wasn't delivered takes the next turn three times. After that it waits a minute, and later ten, while first attempts go ahead. Otherwise one controller that's always throttled would block its whole gateway.
+- **Should retries ever give up?** Here they go on until the schedule ends, and always go first. So enough controllers that ignore their writes can take all of a slow gateway's turns: 25 do at one request in ten seconds. The alternative is to report one as refused after a few tries.
+- **Should a Retry-After hold back the next run?** Here it doesn't, so a rerun sends that gateway a request early, within the plan's limit, and obeys the answer to that. Runs share one wait, so carrying it over would let one gateway hold up all the others for up to a day.
+- **Can the machine's clock be set forward between runs?** The wait between runs is measured by it, so that would shorten the wait, and could break rules 2 and 5. The alternative is for every run to begin by waiting up to 15 minutes, however long ago the last one was.
+- **Can one host be several gateways?** Here URLs with different host names, ports, paths or queries each get their own limit, so a gateway that's listed under two of them gets both. The alternative, one gateway for each host, would rule out several behind one proxy.
 
 ## Rules that must always hold
 1. No write moves a controller's setpoint more than 2 K from its last confirmed value.
@@ -18,7 +23,7 @@
 ## Other rules
 - A gateway gets one request at a time. The next follows the answer by at least its window divided by `max_requests`, so a slow gateway's ramps take longer.
 - If a connection breaks with no answer, its gateway gets nothing for ten seconds.
-- After a failure with Retry-After, a gateway gets nothing for that long, up to a day. After a 429 without one, it gets nothing for one window. A later run doesn't know of a Retry-After.
+- After a failure with Retry-After, a gateway gets nothing for that long, up to a day. After a 429 without one, it gets nothing for one window.
 - A write needs a reading that's at most a minute plus two turns old, where a turn is the gateway's window divided by `max_requests`. If a retry needs a new one, that read goes ahead of first attempts too.
 - A write that was accepted, but that its read-back doesn't show, is retried one interval later from the value that was read. If it got no clear answer, the retry waits five minutes more.
 - A failed read, or a write that wasn't delivered, is tried again at once three times, then three times a minute apart, and then every ten minutes. A controller whose last four reads failed loses its priority until one succeeds.

@@ -57,8 +57,8 @@ report couldn't be written.
 To carry on after a run has stopped, run it again. It first waits until the last run's requests are
 old enough, which takes up to 15 minutes unless a gateway's window is longer. That, and allowing one
 run at a time, rely on the folder `$XDG_STATE_HOME/rollout` or `~/.local/state/rollout`. **So run
-all rollouts for a network from one account on one machine,** and list each gateway under just one
-address.
+all rollouts for a network from one account on one machine,** with `XDG_STATE_HOME` unset or always
+the same absolute path, and list each gateway under just one address.
 
 ## What a gateway has to answer
 
@@ -74,12 +74,13 @@ breaks off, and only the first 64 KiB of a body are read.
 
 ### Proved of a whole run, whatever the gateways answer
 
-- Every setpoint sent is within 2 K of that controller's latest reading.
-- It's within the minimum and maximum that the plan gives that substation, and goes to the gateway
-  that the plan lists it under.
+- Every setpoint sent is within 2 K of that controller's latest reading. That the reading is recent
+  is only tested.
+- Every setpoint sent is within the minimum and maximum that the plan gives that substation, and
+  goes to the gateway that the plan lists it under.
 - After a write, a controller gets no other until it has been read again, and ten minutes have
-  passed since the answer. That's 15 if the answer wasn't clear. Only a write that got a 429, or
-  that the HTTP client says wasn't sent, doesn't count.
+  passed since the answer. That's 15 unless the answer was a 200, 201, 204 or a refusal. Only a
+  write that got a 429, or that the HTTP client says wasn't sent, doesn't count.
 - A gateway's next request follows its last answer by at least its window divided by `max_requests`.
   So one request more than that takes at least a whole window.
 - The report counts a controller as on target only if its latest reading was the plan's target. Any
@@ -102,6 +103,8 @@ the same address is only tested, and a gateway with two names isn't noticed.
 - A read or a write is one call of the HTTP client at most, with no redirects. A write's body has
   the setpoint, and a reading is what the body of a 2xx answer says. That the URL's path names the
   right controller, and that the client doesn't repeat a request, are only tested.
+- The HTTP client is called nowhere else. Its timeout is ten seconds, and a call whose connection
+  breaks with no answer lasts another ten, unless the run ends first.
 
 ### Proved of the handover between runs
 

@@ -140,9 +140,11 @@ test "whatever the limit, a write follows a reading from the last minute and two
   oldest_ms = 60_000 + 2 * 60_000 / rate + 1000
   var read_at_ms = Map<Text, Int>()
   for position, arrival in arrivals {
+    answer = answers.get(position) else :instant
     if arrival.setpoint is not none {
-      expect read_at_ms.get(arrival.id) is some(at_ms) and arrival.at_ms - at_ms <= oldest_ms
-    } else if (answers.get(position) else :instant) is :instant | :slow {
+      sent_at_ms = arrival.at_ms - (answer.held_ms else 0)
+      expect read_at_ms.get(arrival.id) is some(at_ms) and sent_at_ms - at_ms <= oldest_ms
+    } else if answer is :instant | :slow {
       read_at_ms[arrival.id] = arrival.at_ms
     }
   }

@@ -65,10 +65,16 @@ Network is Peers {
   }
 }
 
-with scenarios, Peers = Network {}
+with scenarios, Peers = Network {}, unix.Process = unix.FakeProcess.new()
 
 fn with_tool(scene: fn()) {
   scenarios.run(main, autostart: false, settings: ["HOME=/home"], scene)
+}
+
+// Time passes on every clock but the monotonic one.
+fn sleep_machine(period: Duration) {
+  move_clock(period)
+  unix.Process.time_asleep += period
 }
 
 fn install(id: Str, setpoint: Celsius, habit: Habit = :obeys, limits: Limits = Limits {}) {
@@ -86,7 +92,7 @@ fn write_plan_of(schedule: Str, gateways: [Text]) {
   write_file("plan.json", "\{\"schedule\": \{{schedule}}, \"gateways\": [{gateways.join(",")}]}")
 }
 
-fn gateway_json(name: Str, ids: [Str], window_seconds: Int = 1) -> Text {
+fn gateway_json(name: Str, ids: [Str], window_seconds: Int = 1, max_requests: Int = 2) -> Text {
   substations = ids.map(id => {
     Limits { min, max, target } = (Peers.controllers.get(id)?.limits else Limits {})
     json.object().put("id", id).put("min", min).put("max", max).put("target", target).finish()
@@ -94,7 +100,7 @@ fn gateway_json(name: Str, ids: [Str], window_seconds: Int = 1) -> Text {
 
   json.object()
     .put("url", peer_address(name))
-    .put("max_requests", 2)
+    .put("max_requests", max_requests)
     .put("window_seconds", window_seconds)
     .raw_list("substations", substations)
     .finish()
@@ -269,12 +275,44 @@ test "nothing is sent by a machine that wakes from sleep after the schedule's en
     write_plan(`"start": "2027-03-01T09:00:00Z", "duration_minutes": 60`, ["N1"], ["S1"])
     process = start_command("plan.json")
     wait(5m)
-
-    // Only the wall clock counts the time that a machine is asleep.
-    move_clock(8h)
+    sleep_machine(8h)
     since = checkpoint()
     expect process.wait_for_exit(1h) == 1
     expect installed("N1").setpoint == 78 and since.outgoing_calls("").is_empty()
+  })
+}
+
+test "a reading from before the machine slept is taken again" {
+  on_waking: Celsius = each(80, 68)
+  with_tool(() => {
+    install("N1", 68, limits: Limits { max: 90, target: 66 })
+    write_plan_of(`"duration_minutes": 240`, [gateway_json("north", ["N1"], 10, 1)])
+    process = start_command("plan.json")
+    wait(5s)
+    sleep_machine(2h)
+    Peers.controllers["N1"].setpoint = on_waking
+
+    since = checkpoint()
+    exit_code = process.wait_for_exit(1h)
+    methods = since.outgoing_calls("").map(call => call.text.first_bytes(3))
+    if on_waking == 68 {
+      expect exit_code == 0 and methods == ["GET", "PUT", "GET"] and installed("N1").setpoint == 66
+    } else {
+      expect exit_code == 1 and methods == ["GET"]
+      expect process.stdout().contains("N1          drifted  80        66      expected 68\n")
+    }
+  })
+}
+
+test "time spent asleep doesn't count toward the ten minutes" {
+  with_tool(() => {
+    install("N1", 69)
+    write_plan(`"duration_minutes": 240`, ["N1"])
+    process = start_command("plan.json")
+    wait(1m)
+    sleep_machine(2h)
+    expect process.wait_for_exit(1h) == 0
+    expect installed("N1").writes is [first, second] and second - first >= 2h + 10m
   })
 }
 

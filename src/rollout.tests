@@ -1,5 +1,7 @@
 // These tests drive one gateway through its port, with any mix of failures.
+import clock { FakeClock }
 import sim
+import unix { FakeProcess, Process }
 
 // What the gateway does with one request.
 type Mood = normal | throttle | fail_before | fail_after | ignore_write | slow
@@ -8,12 +10,18 @@ shared type FakeGateway {
   setpoints: Map<Text, Celsius>,
   moods: Deque<Mood> = Deque(),
   written_at: Map<Text, MonotonicTime> = Map(),
+  read_at: Map<Text, Duration> = Map(),  // in real time
+  oldest_basis: Duration = 0s,           // the age of the oldest reading that a write has followed
 }
+
+// This counts the machine's sleep, and ignores what's done to its wall clock.
+fn real_time() -> Duration { 1us * (Process.read_clock(:since_boot) / 1000) }
 
 fn failed(kind: gateway.FailureKind) -> Failure { Failure { kind, reason: "scripted" } }
 
 FakeGateway is Gateway {
   fn read(edit self, id: Str) -> Gateway.read {
+    asked_at = real_time()
     match @moods.pop_front() else :normal {
       :throttle => return :failed(failed(:undelivered))
       :fail_before | :fail_after => return :failed(failed(:in_doubt))
@@ -21,10 +29,14 @@ FakeGateway is Gateway {
       :normal | :ignore_write => {}
     }
 
+    @read_at[id] = asked_at
     :setpoint(@setpoints.get(id) else panic("unknown controller"))
   }
 
   fn write(edit self, id: Str, setpoint: Celsius) -> Gateway.write {
+    read_at = @read_at.get(id) else panic("a write came before any reading")
+    @oldest_basis = max(@oldest_basis, real_time() - read_at)
+
     mood = @moods.pop_front() else :normal
     if mood is :throttle { return :failed(failed(:undelivered)) }
     if mood is :slow { Sim.delay(9000) }
@@ -40,6 +52,7 @@ FakeGateway is Gateway {
   }
 }
 
+with Clock = FakeClock.new(), Process = FakeProcess.new()
 with Gateway = FakeGateway { setpoints: Map.of_pairs([("a", 70.5), ("b", 61), ("c", 86)]) }
 
 fn drive_to_target(moods: [Mood]) -> List<Controller> {
@@ -91,4 +104,32 @@ test "lost, late and slow calls break no rule" {
 
 test "a write that arrives after its caller gave up is still ten minutes from the next" {
   simulate(replay: "late_request(Gateway.write, 1, 90s)", () => { _ = drive_to_target([]) })
+}
+
+// Something that happens to the machine's clocks.
+table ClockEvent     | asleep: Duration | wall_change: Duration {
+  nap                | 61s              | 61s
+  long_sleep         | 2h               | 2h
+  sleep_and_set_back | 2h               | 0s
+  set_back           | 0s               | -3h
+  set_forward        | 0s               | 3h
+}
+
+type Tenths = Int where 0 <= it <= 100
+
+test "whatever happens to the clocks, a write follows a reading from the last minute" (
+  moods: List<Mood>,
+  events: List<(Tenths, ClockEvent)>,
+) {
+  (controllers, _) = tasks.all(
+    () => drive_to_target(moods),
+    () => for (tenths, event) in events {
+      _ = tasks.sleep(100ms * tenths)
+      Process.time_asleep += event.asleep
+      Clock.ms += event.wall_change.ms()
+    },
+  )
+
+  expect controllers.all(each => each.is_on_target())
+  expect Gateway.oldest_basis <= 1m
 }

@@ -19,19 +19,20 @@
 5. No gateway ever receives more requests than its limit allows in any window.
 6. Each write is read back before the next write to that controller.
 7. A controller is only reported as on target if its latest reading was the target.
+8. No write is based on an old reading, even after the machine has slept.
 
 ## Other rules
 - A gateway gets one request at a time. The next follows the answer by at least its window divided by `max_requests`, so a slow gateway's ramps take longer.
 - If a connection breaks with no answer, its gateway gets nothing for ten seconds.
 - After a failure with Retry-After, a gateway gets nothing for that long, up to a day. After a 429 without one, it gets nothing for one window.
-- A write needs a reading that's at most a minute plus two turns old, where a turn is the gateway's window divided by `max_requests`. If a retry needs a new one, that read goes ahead of first attempts too.
+- A write needs a reading that's at most a minute plus two turns old, where a turn is the gateway's window divided by `max_requests`. Its age counts from the request, and includes time asleep. Setting the clock back doesn't make it younger, and setting it forward may cost an extra read. If a retry needs a new one, that read goes ahead of first attempts too.
 - A write that was accepted, but that its read-back doesn't show, is retried one interval later from the value that was read. If it got no clear answer, the retry waits five minutes more.
 - A failed read, or a write that wasn't delivered, is tried again at once three times, then three times a minute apart, and then every ten minutes. A controller whose last four reads failed loses its priority until one succeeds.
 - A reading is drift unless it lies between the previous reading and a write that's still unconfirmed. There's no tolerance, and a reading with more than two decimal places counts as a failed read.
 - A controller that has reached its target is read again at each interval until the run ends, to notice drift.
 - A plan is refused if it has an unknown field, no substations, a gateway or an id that appears twice, an id that has a space or a slash or that a server might decode into another path (such as `%2e%2e`), or a schedule that runs out before the run could begin.
 - Two URLs are the same gateway if they differ only in the host's case or final dot, how an IP address is written, extra slashes or percent-encoding in the path.
-- The schedule ends by the wall clock. Time that the machine spends asleep counts toward that, but not toward a step's interval or a reading's age.
+- The schedule ends by the wall clock. Time that the machine spends asleep counts toward that, but not toward a step's interval.
 - A run holds the lock while it waits for its schedule to start. If a gateway in its plan, or in the last run's, has a window of over 15 minutes, the wait between runs can be that long.
 - If the last run was killed, or its note can't be understood, the next waits the longest time.
 - After a signal, the tool prints its report and then ends by that signal.

@@ -1,5 +1,6 @@
 // What is known about one controller, and what to ask of it next. A step is a read, a write and a
 // read-back. Nothing here does any I/O: the caller passes in the answers and the time.
+import ./elapsed { Instant }
 import ./gateway { Failure }
 import ./ramp { Celsius }
 
@@ -14,7 +15,8 @@ const quick_retries = 3
 pub data Pace { step: ramp.Step, interval: Duration, max_reading_age: Duration }
   where interval >= ramp.min_interval
 
-pub data Reading { setpoint: Celsius, at: MonotonicTime }
+// Its age counts from the request, since the machine may have slept before it saw the answer.
+pub data Reading { setpoint: Celsius, asked_at: Instant }
 
 pub type Request = read | write(Celsius)
 
@@ -55,10 +57,10 @@ pub fn Controller.is_on_target(self) -> Bool {
 // Whether there's nothing more to write.
 pub fn Controller.is_settled(self) -> Bool { @stop is not none or @is_on_target() }
 
-pub fn Controller.next_request(self, now: MonotonicTime) -> Request {
+pub fn Controller.next_request(self, now: Instant) -> Request {
   reading = @confirmed else return :read
-  is_fresh = not @awaits_read_back and now - reading.at <= @pace.max_reading_age
-  if not is_fresh or now < @writable_at { return :read }
+  is_fresh = now.longest_since(reading.asked_at) <= @pace.max_reading_age
+  if not is_fresh or @awaits_read_back or now.monotonic < @writable_at { return :read }
 
   :write(@goal.next_setpoint(reading.setpoint, @pace.step) else return :read)
 }
@@ -74,7 +76,12 @@ pub fn Controller.is_unresponsive(self) -> Bool { @failed_reads > quick_retries 
 // ## Recording answers
 // Each takes the time at which the answer came, which is never before the request arrived.
 
-pub fn Controller.record_reading(edit self, setpoint: Celsius, now: MonotonicTime) {
+pub fn Controller.record_reading(
+  edit self,
+  setpoint: Celsius,
+  asked_at: Instant,
+  now: MonotonicTime,
+) {
   // A write is retried until a reading shows it.
   claim @is_retrying()
     == if old @unconfirmed is some(sent) { setpoint != sent } else { (old self).is_retrying() }
@@ -85,7 +92,7 @@ pub fn Controller.record_reading(edit self, setpoint: Celsius, now: MonotonicTim
     @stop = :out_of_range
   }
 
-  @confirmed = Reading { setpoint, at: now }
+  @confirmed = Reading { setpoint, asked_at }
   if @unconfirmed == setpoint { (@unconfirmed, @undelivered_writes) = (none, 0) }
   @awaits_read_back = false
   @failed_reads = 0
@@ -129,7 +136,7 @@ pub fn Controller.record_failed_write(
     @is_retrying()
       and @stop == old @stop
       and (@due == now or old @undelivered_writes >= 3)
-      and every later: MonotonicTime { @next_request(later) == (old self).next_request(later) }
+      and every later: Instant { @next_request(later) == (old self).next_request(later) }
   }
 
   match failure.kind {

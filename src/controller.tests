@@ -1,17 +1,19 @@
+import ./helpers { at, read_at }
+
 const start = MonotonicTime.distant_past() + 1h
 const pace = Pace { step: 2, interval: 10m, max_reading_age: 1m }
 
 fn read_as(setpoint: Celsius) -> Controller {
   var controller = Controller("N1", ramp.Goal { min: 55, max: 85, target: 65 }, pace, start)
-  expect controller.next_request(start) == :read
-  controller.record_reading(setpoint, start)
+  expect controller.next_request(at(start)) == :read
+  read_at(edit controller, setpoint, start)
   controller
 }
 
 // A controller that was read as 70, and has accepted a write of 68.
 fn written() -> Controller {
   var controller = read_as(70)
-  expect controller.next_request(start) == :write(68)
+  expect controller.next_request(at(start)) == :write(68)
   controller.record_write(68, start)
   controller
 }
@@ -20,55 +22,55 @@ fn failure(kind: gateway.FailureKind) -> Failure { Failure { kind, reason: "trou
 
 test "a write is read back, and the next one follows a new reading ten minutes later" {
   var controller = written()
-  expect controller.due == start and controller.next_request(start) == :read
+  expect controller.due == start and controller.next_request(at(start)) == :read
 
-  controller.record_reading(68, start + 1s)
+  read_at(edit controller, 68, start + 1s)
   expect controller.due == start + 10m and not controller.is_retrying()
-  expect controller.next_request(start + 2s) == :read
-  expect controller.next_request(start + 10m) == :read
+  expect controller.next_request(at(start + 2s)) == :read
+  expect controller.next_request(at(start + 10m)) == :read
 
-  controller.record_reading(68, start + 10m)
-  expect controller.next_request(start + 10m) == :write(66)
+  read_at(edit controller, 68, start + 10m)
+  expect controller.next_request(at(start + 10m)) == :write(66)
 }
 
 test "a controller is on target only once that's been read" {
   var controller = read_as(66)
   controller.record_write(65, start)
   expect not controller.is_settled()
-  controller.record_reading(65, start)
+  read_at(edit controller, 65, start)
   expect controller.is_on_target() and controller.due == start + 10m
 }
 
 test "a controller that lags is retried from where it really is" {
   (reached, next): (Celsius, Celsius) = each((70, 68), (69, 67))
   var controller = written()
-  controller.record_reading(reached, start)
+  read_at(edit controller, reached, start)
   expect controller.is_retrying() and controller.due == start + 10m
-  controller.record_reading(reached, start + 10m)
-  expect controller.next_request(start + 10m) == :write(next)
+  read_at(edit controller, reached, start + 10m)
+  expect controller.next_request(at(start + 10m)) == :write(next)
 }
 
 test "a write that shows up late is neither retried nor taken for drift" {
   var controller = written()
-  controller.record_reading(70, start)
+  read_at(edit controller, 70, start)
   if each(false, true) {
     controller.record_failed_write(68, failure(:undelivered), start + 10m)
   }
 
-  controller.record_reading(68, start + 12m)
+  read_at(edit controller, 68, start + 12m)
   expect not controller.is_retrying() and controller.stop is none
 }
 
 test "a reading that no write explains is drift" {
   var controller = written()
-  controller.record_reading(each(70.01, 67.99, 65), start)
+  read_at(edit controller, each(70.01, 67.99, 65), start)
   expect controller.stop == :drifted(68) and not controller.is_on_target()
 }
 
 test "going back after a write was confirmed is drift" {
   var controller = written()
-  controller.record_reading(68, start)
-  controller.record_reading(70, start + 10m)
+  read_at(edit controller, 68, start)
+  read_at(edit controller, 70, start + 10m)
   expect controller.stop == :drifted(68)
 }
 
@@ -81,16 +83,16 @@ test "an undelivered write is retried at once three times, and then less often" 
   for delay in [0s, 0s, 0s, 1m, 1m, 1m, 10m, 10m] {
     controller.record_failed_write(68, failure(:undelivered), start)
     expect controller.due == start + delay and controller.is_retrying()
-    expect controller.next_request(start) == :write(68)
+    expect controller.next_request(at(start)) == :write(68)
   }
 }
 
 test "a write in doubt is read back, and not retried for fifteen minutes" {
   var controller = read_as(70)
   controller.record_failed_write(68, failure(:in_doubt), start)
-  expect controller.next_request(start + 1h) == :read
+  expect controller.next_request(at(start + 1h)) == :read
 
-  controller.record_reading(70, start)
+  read_at(edit controller, 70, start)
   expect controller.is_retrying() and controller.due == start + 15m
 }
 
@@ -100,4 +102,9 @@ test "a refusal stops a controller" {
   reading.record_failed_read(failure(:refused), start)
   expect writing.stop == :refused("trouble on writing 68")
   expect reading.stop == :refused("trouble on a read")
+}
+
+test "a reading is old if just the wall clock says so" {
+  after_pause = Instant { ..at(start + 1s), wall: at(start + 2h).wall }
+  expect read_as(70).next_request(after_pause) == :read
 }

@@ -1,6 +1,30 @@
-// Waiting on the monotonic clock. A proof knows nothing of how long a sleep lasts, so the rules
-// about time all rest on readings of that clock.
+// Measuring time, and waiting on the monotonic clock. A proof knows nothing of how long a wait
+// lasts, so the rules about time all rest on readings of the clocks.
 import tasks
+import unix { Process }
+
+// What each of the machine's clocks says at one time.
+pub data Instant {
+  monotonic: MonotonicTime,  // stands still while the machine is asleep
+  since_boot: Duration,      // counts sleep, and can't be set
+  wall: Moment,              // can be set, but may be alone in noticing that a VM was paused
+}
+
+pub fn now() -> Instant {
+  claim Clock.monotonic() returned result.monotonic and Clock.now() returned result.wall
+  claim any Process.read_clock(which) returned nanos {
+    which is :since_boot and result.since_boot == 1us * (nanos / 1000)
+  }
+
+  since_boot = 1us * (Process.read_clock(:since_boot) / 1000)
+  Instant { monotonic: Clock.monotonic(), since_boot, wall: Clock.now() }
+}
+
+// The most time that any of the clocks says has passed.
+pub fn Instant.longest_since(self, earlier: Instant) -> Duration {
+  steady = max(@monotonic - earlier.monotonic, @since_boot - earlier.since_boot)
+  max(steady, @wall - earlier.wall)
+}
 
 // Returns false if the task is canceled, or reaches its deadline, first.
 pub fn sleep_until(until: MonotonicTime) -> Bool {
@@ -13,7 +37,7 @@ pub fn sleep_until(until: MonotonicTime) -> Bool {
 }
 
 pub spec fn has_reached(time: MonotonicTime) -> Bool {
-  any Clock.monotonic() returned now { now >= time }
+  any Clock.monotonic() returned reading { reading >= time }
 }
 
 // Whether two readings of the clock are at least this far apart.

@@ -3,7 +3,7 @@ import rate_limit { WindowLimit }
 import system
 import tasks
 import ./controller { Controller, Pace }
-import ./elapsed
+import ./elapsed { Instant }
 import ./gateway { Failure, Gateway, HttpGateway }
 import ./plan { Plan }
 import ./ramp { Celsius }
@@ -162,7 +162,7 @@ fn take_turn(
   require limit.n >= 1
 
   // The one request has had its turn, and is judged by a time that the clock has really reached.
-  claim before serve(_, now) { Clock.monotonic() returned now }
+  claim before serve(_, now) { Clock.monotonic() returned now.monotonic }
   claim before serve(_, _) { rate_limit.wait_for_turn returned _ and serve never called }
 
   // The schedule hasn't ended by then.
@@ -172,11 +172,12 @@ fn take_turn(
     }
   }
 
-  // Rule 4. If a retried write is ready once the turn has come, one of those gets it.
+  // The clocks are read once the turn has come, so a sleep during the wait is noticed.
   claim before serve(_, now) {
-    after rate_limit.wait_for_turn returned _ { Clock.monotonic() returned now }
+    after rate_limit.wait_for_turn returned _ { elapsed.now() returned now }
   }
 
+  // Rule 4. If a retried write is ready by then, one of those gets the turn.
   claim before serve(chosen, now) {
     turns.is_ready_to_retry(chosen, now)
       or not (old controllers).any(each => turns.is_ready_to_retry(each, now))
@@ -208,7 +209,7 @@ fn take_turn(
   if Clock.now() >= end { return false }
 
   // The choice comes after the wait, so that a retry which fell due meanwhile still goes first.
-  now = Clock.monotonic()
+  now = elapsed.now()
   at = turns.pick(controllers, now) else panic("a controller was due before the wait")
   edit chosen = controllers[at]
   earlier_progress = report.progress(chosen)
@@ -237,7 +238,7 @@ pub proof fn spacing_keeps_the_limit(limit: WindowLimit, arrivals: [MonotonicTim
 }
 
 // Makes a controller's next request, and records the answer. Returns the failure, if it failed.
-fn serve(edit controller: Controller, now: MonotonicTime) -> Failure? {
+fn serve(edit controller: Controller, now: Instant) -> Failure? {
   // One turn is one request, which is a write if one is ready.
   claim Gateway.read.calls.size + Gateway.write.calls.size == 1
   claim before Gateway.read(_) { (old controller).next_request(now) is :read }
@@ -260,11 +261,21 @@ fn serve(edit controller: Controller, now: MonotonicTime) -> Failure? {
       and (old controller).confirmed is some(reading)
       and -2 <= setpoint - reading.setpoint <= 2
       and (old controller).goal.min <= setpoint <= (old controller).goal.max
-      and now >= (old controller).writable_at
+      and now.monotonic >= (old controller).writable_at
       and not (old controller).awaits_read_back
   }
 
-  // It's also the ramp's next step, which is proved to lead to the target.
+  // Rule 8. That value is recent by every clock, counting from before it was asked for.
+  claim before Gateway.write(_, _) {
+    (old controller).confirmed is some(reading)
+      and now.monotonic - reading.asked_at.monotonic <= (old controller).pace.max_reading_age
+      and now.since_boot - reading.asked_at.since_boot <= (old controller).pace.max_reading_age
+      and now.wall - reading.asked_at.wall <= (old controller).pace.max_reading_age
+  }
+
+  claim controller.confirmed == (old controller).confirmed or controller.confirmed?.asked_at == now
+
+  // A write is also the ramp's next step, which is proved to lead to the target.
   claim before Gateway.write(_, setpoint) {
     (old controller).confirmed is some(reading)
       and (old controller).goal.next_setpoint(reading.setpoint, (old controller).pace.step)
@@ -292,20 +303,20 @@ fn serve(edit controller: Controller, now: MonotonicTime) -> Failure? {
   // A hold is only replaced once it's over, and a stop is for good.
   claim if Gateway.write never called { controller.writable_at == (old controller).writable_at }
   claim controller.writable_at == (old controller).writable_at
-    or now >= (old controller).writable_at
+    or now.monotonic >= (old controller).writable_at
   claim (old controller).stop is none or controller.stop is not none
   claim controller.id == (old controller).id and controller.goal == (old controller).goal
 
   match controller.next_request(now) {
-    :read => read_setpoint(edit controller)
+    :read => read_setpoint(edit controller, now)
     :write(setpoint) => write_setpoint(edit controller, setpoint)
   }
 }
 
-fn read_setpoint(edit controller: Controller) -> Failure? {
+fn read_setpoint(edit controller: Controller, asked_at: Instant) -> Failure? {
   failure = match Gateway.read(controller.id) {
     :setpoint(setpoint) => {
-      controller.record_reading(setpoint, Clock.monotonic())
+      controller.record_reading(setpoint, asked_at, Clock.monotonic())
       return none
     }
     :failed(cause) => cause

@@ -2,11 +2,12 @@
 //
 // rate_limit can put retries first too, but it lets a first attempt in after every eight of them.
 import ./controller { Controller }
+import ./elapsed { Instant }
 
 // The most urgent comes first.
 type Urgency = retried_write | read_for_retry | step_under_way | routine_read
 
-fn urgency(controller: Controller, now: MonotonicTime) -> Urgency {
+fn urgency(controller: Controller, now: Instant) -> Urgency {
   if controller.next_request(now) is :write(_) {
     return if controller.is_retrying() { :retried_write } else { :step_under_way }
   }
@@ -16,27 +17,28 @@ fn urgency(controller: Controller, now: MonotonicTime) -> Urgency {
   if controller.awaits_read_back { :step_under_way } else { :routine_read }
 }
 
-fn is_waiting(controller: Controller, now: MonotonicTime) -> Bool {
-  controller.stop is none and controller.due <= now
+fn is_waiting(controller: Controller, now: Instant) -> Bool {
+  controller.stop is none and controller.due <= now.monotonic
 }
 
-pub spec fn is_ready_to_retry(controller: Controller, now: MonotonicTime) -> Bool {
+pub spec fn is_ready_to_retry(controller: Controller, now: Instant) -> Bool {
   controller.stop is none
-    and controller.due <= now
+    and controller.due <= now.monotonic
     and controller.is_retrying()
     and controller.next_request(now) is :write(_)
 }
 
 // Returns the position of the most urgent controller that's waiting. Of those that are equally
 // urgent, it's the one that has waited longest.
-pub fn pick(controllers: [Controller], now: MonotonicTime) -> Size? {
+pub fn pick(controllers: [Controller], now: Instant) -> Size? {
   // A retry that's ready never waits for anything but another retry.
   claim if controllers.any(each => is_ready_to_retry(each, now)) {
     result is some(at) and at < controllers.size and is_ready_to_retry(controllers[at], now)
   }
 
   // No turn is wasted, and none goes to a controller that was stopped.
-  claim (result is none) == controllers.all(each => each.stop is not none or each.due > now)
+  claim (result is none)
+    == controllers.all(each => each.stop is not none or each.due > now.monotonic)
   claim if result is some(at) { at < controllers.size and controllers[at].stop is none }
 
   var best: Size? = none
@@ -54,7 +56,7 @@ pub fn pick(controllers: [Controller], now: MonotonicTime) -> Size? {
   best
 }
 
-fn goes_before(a: Controller, b: Controller, now: MonotonicTime) -> Bool {
+fn goes_before(a: Controller, b: Controller, now: Instant) -> Bool {
   (Int(urgency(a, now)), a.due) < (Int(urgency(b, now)), b.due)
 }
 

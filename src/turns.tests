@@ -1,5 +1,6 @@
 import ./controller { Pace }
 import ./gateway { Failure }
+import ./helpers { at, read_at }
 import ./ramp
 
 const now = MonotonicTime.distant_past() + 24h
@@ -12,21 +13,21 @@ fn controller_in(situation: Situation) -> Controller {
   var made = Controller("N1", ramp.Goal { min: 55, max: 85, target: 65 }, pace, now - 2h)
   match situation {
     :throttled => {
-      made.record_reading(70, now)
+      read_at(edit made, 70, now)
       made.record_failed_write(68, Failure { kind: :undelivered, reason: "" }, now)
     }
     :lagging | :silent | :resting => {
       written_at = if situation is :resting { now } else { now - 1h }
-      made.record_reading(70, written_at)
+      read_at(edit made, 70, written_at)
       made.record_write(68, written_at)
-      made.record_reading(70, written_at)
+      read_at(edit made, 70, written_at)
       if situation is :silent {
         for _ in 0..4 {
           made.record_failed_read(Failure { kind: :in_doubt, reason: "" }, now - 1m)
         }
       }
     }
-    :ready_to_write => made.record_reading(70, now)
+    :ready_to_write => read_at(edit made, 70, now)
     :unread => {}
     :refused => made.record_failed_read(Failure { kind: :refused, reason: "" }, now)
   }
@@ -39,7 +40,7 @@ test "retries go first, then steps under way, then whoever has waited longest" (
 ) {
   first = situations.min_by(situation => Int(situation)) else :refused
   expected = if first is :resting | :refused { none } else { situations.find(first) }
-  expect pick(situations.map(situation => controller_in(situation)), now) == expected
+  expect pick(situations.map(situation => controller_in(situation)), at(now)) == expected
 }
 
 test "a stopped controller is never due" {

@@ -5,12 +5,13 @@ import fake_net
 import format
 import json
 import test_peers { with_peers }
+import unix { FakeProcess, Process }
 import ./controller { Controller }
 import ./plan { Plan }
 import ./ramp { Celsius }
 import ./rollout
 
-with fake_net, Http = client.new_pool(quiet: true)
+with fake_net, Http = client.new_pool(quiet: true), Process = FakeProcess.new()
 
 // A request as a gateway received it. `setpoint` is none for a read.
 data Arrival { at_ms: Int, port: Int, id: Text, setpoint: Celsius? }

@@ -13,11 +13,12 @@ import ./ramp { Celsius }
 
 type Habit =
   | obeys
-  | ignores_writes
+  | ignores_writes(status: Int)
+  | takes_every_third_write
   | refuses_writes
   | hangs_on_writes
   | fails_after_writes
-  | queues_writes  // Its gateway answers 202, and passes the write on four minutes later.
+  | queues_writes(Duration)  // Its gateway answers 202, and passes the write on this much later.
 
 // What the plan says of a substation.
 data Limits { min: Celsius = 55, max: Celsius = 85, target: Celsius = 65 }
@@ -52,14 +53,19 @@ Network is Peers {
     expect (setpoint - found.setpoint).abs() <= 2
     expect found.limits.min <= setpoint <= found.limits.max
     if found.writes.last() is some(last) { expect request.at - last >= 10m }
-    if found.habit is :queues_writes {
-      found.writes.push(request.at + 4m)
+    if found.habit is :queues_writes(delay) {
+      found.writes.push(request.at + delay)
       found.queued = setpoint
       return FakeResponse { status: 202 }
     }
 
     found.writes.push(request.at)
     if found.habit is :obeys | :fails_after_writes { found.setpoint = setpoint }
+    if found.habit is :takes_every_third_write and found.writes.size % 3 == 0 {
+      found.setpoint = setpoint
+    }
+
+    if found.habit is :ignores_writes(status) { return FakeResponse { status } }
     if found.habit is :hangs_on_writes { return FakeResponse { delay_ms: 60_000 } }
     FakeResponse { status: if found.habit is :refuses_writes { 403 } else { 204 } }
   }
@@ -149,7 +155,7 @@ test "the report names the controllers that lag, refuse or drift" {
   with_tool(() => {
     install("good", 70)
     install("slow", 85)
-    install("stuck", 70, :ignores_writes)
+    install("stuck", 70, :ignores_writes(204))
     install("locked", 70, :refuses_writes)
     install("changed", 75)
     install("hot", 95)
@@ -178,7 +184,8 @@ test "the report names the controllers that lag, refuse or drift" {
 }
 
 test "a write of the target doesn't count until a reading shows it" {
-  (habit, detail): (Habit, Str) = each((:ignores_writes, ""), (:fails_after_writes, "; status 500"))
+  (habit, detail): (Habit, Str) =
+    each((:ignores_writes(204), ""), (:fails_after_writes, "; status 500"))
   with_tool(() => {
     install("N1", 66, habit)
     write_plan(`"duration_minutes": 5`, ["N1"])
@@ -196,13 +203,47 @@ test "a write of the target doesn't count until a reading shows it" {
 
 test "a write that a gateway only queued is still ten minutes from the next" {
   with_tool(() => {
-    install("N1", 69, :queues_writes)
+    install("N1", 69, :queues_writes(4m))
     write_plan(one_hour, ["N1"])
     process = start_command("plan.json")
     wait(1m)
     Peers.controllers["N1"].habit = :obeys
     expect process.wait_for_exit(1h) == 0
     expect installed("N1").writes is [first, second] and second - first >= 10m
+  })
+}
+
+test "controllers whose writes have no effect are given up on, and don't starve the rest" {
+  status = each(200, 504)
+  ids = List.filled_by(30, i => "N{i.zero_pad(2)}")
+  with_tool(() => {
+    for at, id in ids {
+      habit: Habit = if at < 25 { :ignores_writes(status) } else { :obeys }
+      install(id, 76, habit, Limits { max: 90, target: 70 })
+    }
+
+    write_plan_of(`"duration_minutes": 180`, [gateway_json("north", ids.map(id => Str(id)), 10, 1)])
+    since = checkpoint()
+    run = run_command("plan.json")
+    expect run.stdout.ends_with("\n5 on target, 0 lagging, 25 refused, 0 drifted, 0 out of range\n")
+    expect run.exit_code == 1
+    for id in ids[..25] {
+      expect run.stdout.contains(
+        "{id}         refused  76        70      3 writes of 74 had no effect\n"
+      )
+      expect since.outgoing_calls("PUT /controllers/{id}").map(call => call.body)
+        == List.filled(3, `{"setpoint":74.00}`)
+    }
+  })
+}
+
+test "a controller that takes only some writes, or takes them late, isn't given up on" {
+  (habit, writes): (Habit, Int) = each((:takes_every_third_write, 9), (:queues_writes(2m), 3))
+  with_tool(() => {
+    install("N1", 76, habit, Limits { max: 90, target: 70 })
+    write_plan_of(`"duration_minutes": 180`, [gateway_json("north", ["N1"], 10, 1)])
+    expect run_command("plan.json").exit_code == 0
+    expect installed("N1").setpoint == 70 and installed("N1").writes.size == writes
   })
 }
 

@@ -57,14 +57,14 @@ with Gateway = FakeGateway { setpoints: Map.of_pairs([("a", 70.5), ("b", 61), ("
 
 fn drive_to_target(moods: [Mood]) -> List<Controller> {
   for mood in moods { Gateway.moods.push_back(mood) }
-  pace = Pace { step: 2, interval: 10m, max_reading_age: 1m }
-  goal = ramp.Goal { min: 55, max: 85, target: 65 }
-  var controllers =
-    Gateway.setpoints.keys().map(id => Controller(id, goal, pace, Clock.monotonic()))
-  with Ramping = Countdown { left: 1 } {
-    drive(edit controllers, WindowLimit { n: 3, per: 1s }, Clock.now() + forever)
-  }
+  drive_all(Gateway.setpoints.keys(), WindowLimit { n: 3, per: 1s }, 1m)
+}
 
+fn drive_all(ids: [Text], limit: WindowLimit, max_reading_age: Duration) -> List<Controller> {
+  pace = Pace { step: 2, interval: 10m, max_reading_age }
+  goal = ramp.Goal { min: 55, max: 85, target: 65 }
+  var controllers = ids.map(id => Controller(id, goal, pace, Clock.monotonic()))
+  with Ramping = Countdown { left: 1 } { drive(edit controllers, limit, Clock.now() + forever) }
   controllers
 }
 
@@ -132,4 +132,80 @@ test "whatever happens to the clocks, a write follows a reading from the last mi
 
   expect controllers.all(each => each.is_on_target())
   expect Gateway.oldest_basis <= 1m
+}
+
+// ## Giving up
+
+// What becomes of one write. One that creeps moves the setpoint by 0.01 K, and a late one lands
+// after four minutes.
+type Fate = ignored | lost | throttled | taken | creeps | late | late_and_in_doubt
+
+// A gateway with one controller, which takes every write once its fates have run out.
+shared type FatedGateway {
+  fates: List<Fate>,
+  setpoint: Celsius = 72,
+  pending: (Celsius, MonotonicTime)? = none,
+  sent: List<Celsius> = [],
+}
+
+FatedGateway is Gateway {
+  fn read(edit self, _id: Str) -> Gateway.read {
+    if @pending is some((setpoint, lands_at)) and lands_at <= Clock.monotonic() {
+      (@setpoint, @pending) = (setpoint, none)
+    }
+
+    :setpoint(@setpoint)
+  }
+
+  fn write(edit self, _id: Str, setpoint: Celsius) -> Gateway.write {
+    fate = @fates.get(@sent.size) else :taken
+    @sent.push(setpoint)
+    match fate {
+      :throttled => return :failed(failed(:undelivered))
+      :ignored | :lost => {}
+      :taken => @setpoint = setpoint
+      :creeps => @setpoint -= 0.01
+      :late | :late_and_in_doubt => @pending = (setpoint, Clock.monotonic() + 4m)
+    }
+
+    if fate is :lost | :late_and_in_doubt { :failed(failed(:in_doubt)) } else { :accepted }
+  }
+}
+
+// The writes that such a controller should be sent, and where they leave it.
+fn expected_writes(fates: [Fate]) -> (List<Celsius>, Celsius) {
+  var sent = List<Celsius>(), setpoint: Celsius = 72, without_effect = 0
+  while setpoint != 65 and without_effect < 3 {
+    next: Celsius = max(setpoint - 2, 65)
+    match fates.get(sent.size) else :taken {
+      :throttled => {}
+      :ignored | :lost => without_effect += 1
+      :creeps => (setpoint, without_effect) = (setpoint - 0.01, 0)
+      :taken | :late | :late_and_in_doubt => (setpoint, without_effect) = (next, 0)
+    }
+
+    sent.push(next)
+  }
+
+  (sent, setpoint)
+}
+
+// At the slower gateway, a read-back is still fresh when the next write falls due.
+test "a controller is given up on just when three writes in a row have had no effect" (
+  fates: List<Fate>,
+) {
+  turn = each(1s, 5m)
+  var fake = FatedGateway { fates }
+  controllers = with Gateway = edit fake {
+    drive_all(["a"], WindowLimit { n: 1, per: turn }, 1m + turn * 2)
+  }
+
+  (sent, setpoint) = expected_writes(fates)
+  expect fake.sent == sent and controllers[0].confirmed?.setpoint == setpoint
+  if setpoint == 65 {
+    expect controllers[0].is_on_target()
+  } else {
+    expect controllers[0].stop
+      == :refused("3 writes of {ramp.show(sent[sent.size - 1])} had no effect")
+  }
 }

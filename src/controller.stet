@@ -11,6 +11,9 @@ pub const late_write_allowance = 5m
 // A request that fails is tried again at once, this many times in a row.
 const quick_retries = 3
 
+// A controller is given up on once this many writes in a row have had no effect.
+const max_futile_writes = 3
+
 // A write is only based on a reading that is at most `max_reading_age` old.
 pub data Pace { step: ramp.Step, interval: Duration, max_reading_age: Duration }
   where interval >= ramp.min_interval
@@ -33,9 +36,10 @@ pub type Controller {
   pub readonly writable_at: MonotonicTime,
   pub readonly due: MonotonicTime,  // when it next wants a turn
   pub readonly stop: Stop? = none,
-  pub readonly last_failure: Text? = none,  // cleared once it's been put right
-  failed_reads: Size = 0,                   // in a row
-  undelivered_writes: Size = 0,             // in a row
+  pub readonly last_failure: Text? = none,       // cleared once it's been put right
+  pub readonly writes_since_movement: Size = 0,  // that may have reached it
+  failed_reads: Size = 0,                        // in a row
+  undelivered_writes: Size = 0,                  // in a row
 }
 
 pub fn Controller.new(id: Str, goal: ramp.Goal, pace: Pace, now: MonotonicTime) -> Controller {
@@ -62,6 +66,9 @@ pub fn Controller.next_request(self, now: Instant) -> Request {
   is_fresh = now.longest_since(reading.asked_at) <= @pace.max_reading_age
   if not is_fresh or @awaits_read_back or now.monotonic < @writable_at { return :read }
 
+  // The next reading either shows movement or stops it.
+  if @writes_since_movement >= max_futile_writes { return :read }
+
   :write(@goal.next_setpoint(reading.setpoint, @pace.step) else return :read)
 }
 
@@ -72,6 +79,11 @@ pub fn Controller.is_retrying(self) -> Bool {
 
 // Whether so many reads in a row have failed that it's now only tried once in a while.
 pub fn Controller.is_unresponsive(self) -> Bool { @failed_reads > quick_retries }
+
+// A read-back is too soon to tell, since a write may take effect at any time until the next is due.
+fn Controller.has_had_last_chance(self, now: MonotonicTime) -> Bool {
+  @writes_since_movement >= max_futile_writes and now >= @writable_at
+}
 
 // ## Recording answers
 // Each takes the time at which the answer came, which is never before the request arrived.
@@ -86,10 +98,14 @@ pub fn Controller.record_reading(
   claim @is_retrying()
     == if old @unconfirmed is some(sent) { setpoint != sent } else { (old self).is_retrying() }
 
+  if @confirmed?.setpoint != setpoint { @writes_since_movement = 0 }
+
   if @confirmed is some(last) and not is_between(setpoint, last.setpoint, @unconfirmed) {
     @stop = :drifted(@unconfirmed else last.setpoint)
   } else if setpoint != @goal.target and @goal.next_setpoint(setpoint, @pace.step) is none {
     @stop = :out_of_range
+  } else if @unconfirmed is some(sent) and @has_had_last_chance(now) {
+    @stop = :refused("{@writes_since_movement} writes of {ramp.show(sent)} had no effect")
   }
 
   @confirmed = Reading { setpoint, asked_at }
@@ -118,6 +134,7 @@ pub fn Controller.record_write(edit self, setpoint: Celsius, now: MonotonicTime)
   @unconfirmed = setpoint
   @awaits_read_back = true
   @undelivered_writes = 0
+  @writes_since_movement += 1
   @writable_at = now + @pace.interval
   @due = now
 }

@@ -108,3 +108,21 @@ test "a reading is old if just the wall clock says so" {
   after_pause = Instant { ..at(start + 1s), wall: at(start + 2h).wall }
   expect read_as(70).next_request(after_pause) == :read
 }
+
+test "a third write with no effect has until the next is due, even if its read-back is fresh" {
+  var controller = read_as(70)
+  for minutes in [0, 10, 20] {
+    controller.record_write(68, start + 1m * minutes)
+    read_at(edit controller, 70, start + 1m * minutes + 590s)
+  }
+
+  expect controller.stop is none and controller.due == start + 30m
+  expect controller.next_request(at(start + 30m)) == :read
+
+  var moved = copy controller
+  read_at(edit moved, 68, start + 30m)
+  expect moved.stop is none and moved.next_request(at(start + 30m)) == :write(66)
+
+  read_at(edit controller, 70, start + 30m)
+  expect controller.stop == :refused("3 writes of 68 had no effect")
+}

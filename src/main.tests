@@ -169,14 +169,14 @@ test "the report names the controllers that lag, refuse or drift" {
     expect process.stdout() == """
       SUBSTATION  STATUS        SETPOINT  TARGET  DETAIL
       slow        lagging       73        65
-      stuck       lagging       70        65      sent 68, not confirmed
+      stuck       refused       70        65      3 writes of 68 had no effect
       locked      refused       70        65      status 403 on writing 68
       changed     drifted       80        65      expected 73
       hot         out of range  95        65      over a step outside 55 to 85
       gone        refused       unknown   65      status 404 on a read
       cut         lagging       unknown   65      status 502
 
-      1 on target, 3 lagging, 2 refused, 1 drifted, 1 out of range
+      1 on target, 2 lagging, 3 refused, 1 drifted, 1 out of range
 
       """
     expect ["locked", "changed", "hot"].map(id => installed(id).writes.size) == [1, 0, 0]

@@ -119,11 +119,12 @@ fn Region.run(self, end: Moment) -> List<Controller> {
 fn drive(edit controllers: [Controller], limit: WindowLimit, end: Moment) {
   proved require are_new(controllers)
 
-  // Rules 1, 2, 3 and 6.
+  // Rules 1, 2, 3, 6 and 9.
   claim before Gateway.write(id, setpoint) { rules.is_near_latest_reading(id, setpoint) }
   claim before Gateway.write(id, _) { rules.is_rested(id) }
   claim before Gateway.write(id, setpoint) { is_within_limits(old controllers, id, setpoint) }
   claim before Gateway.write(id, _) { rules.is_read_back(id) }
+  claim before Gateway.write(id, _) { rules.has_moved_within(id, 2) }
 
   // Rule 5, given `spacing_keeps_the_limit`.
   claim before Gateway.read(_) { rules.is_quiet_for(spacing(limit)) }
@@ -199,6 +200,14 @@ fn take_turn(
   claim are_same_substations(controllers, old controllers)
   claim if have_own_ids(old controllers) {
     every at, each in controllers { follows_from(each, (old controllers)[at]) }
+  }
+
+  claim if have_own_ids(old controllers) {
+    every at, each in controllers { counts_writes(each, (old controllers)[at]) }
+  }
+
+  claim if have_own_ids(old controllers) {
+    every each in controllers { has_counted_writes(each) }
   }
 
   due = turns.next_due(controllers) else return false
@@ -299,6 +308,11 @@ fn serve(edit controller: Controller, now: Instant) -> Failure? {
       or ((controller.awaits_read_back or controller.stop is not none)
         and is_ahead_of_clock(controller.writable_at, rules.rest_after(answer)))
   }
+
+  // Rule 9. Each write that may have arrived is counted, and only movement clears the count.
+  claim before Gateway.write(_, _) { (old controller).writes_since_movement < 3 }
+  claim counts_writes(controller, old controller) and has_counted_writes(controller)
+  claim every other: Text { other == controller.id or rules.count_writes(other) == 0 }
 
   // A hold is only replaced once it's over, and a stop is for good.
   claim if Gateway.write never called { controller.writable_at == (old controller).writable_at }

@@ -10,8 +10,9 @@ shared type FakeGateway {
   setpoints: Map<Text, Celsius>,
   moods: Deque<Mood> = Deque(),
   written_at: Map<Text, MonotonicTime> = Map(),
-  read_at: Map<Text, Duration> = Map(),  // in real time
-  oldest_basis: Duration = 0s,           // the age of the oldest reading that a write has followed
+  futile_writes: Map<Text, Int> = Map(),  // in a row
+  read_at: Map<Text, Duration> = Map(),   // in real time
+  oldest_basis: Duration = 0s,            // the age of the oldest reading that a write has followed
 }
 
 // This counts the machine's sleep, and ignores what's done to its wall clock.
@@ -47,7 +48,12 @@ FakeGateway is Gateway {
     if @written_at.get(id) is some(last) { expect now - last >= 10m }
     @written_at[id] = now
 
-    if mood is not (:fail_before | :ignore_write) { @setpoints[id] = setpoint }
+    if mood is :fail_before | :ignore_write {
+      @futile_writes.increment(id)
+    } else {
+      (@setpoints[id], @futile_writes[id]) = (setpoint, 0)
+    }
+
     if mood is :fail_before | :fail_after { :failed(failed(:in_doubt)) } else { :accepted }
   }
 }
@@ -66,6 +72,17 @@ fn drive_all(ids: [Text], limit: WindowLimit, max_reading_age: Duration) -> List
   var controllers = ids.map(id => Controller(id, goal, pace, Clock.monotonic()))
   with Ramping = Countdown { left: 1 } { drive(edit controllers, limit, Clock.now() + forever) }
   controllers
+}
+
+// Each is on target, unless its last three writes had no effect.
+fn check_outcome(controllers: [Controller]) {
+  for each in controllers {
+    if Gateway.futile_writes.get(each.id) == 3 {
+      expect each.stop is some(:refused(_))
+    } else {
+      expect each.is_on_target() and Gateway.setpoints.get(each.id) == 65
+    }
+  }
 }
 
 // The positions, among all calls, of the writes to a controller that may have reached it.
@@ -89,11 +106,10 @@ test "each controller takes full steps to its target" {
     == "a=68.5 b=63 c=84 a=66.5 b=65 c=82 a=65 c=80 c=78 c=76 c=74 c=72 c=70 c=68 c=66 c=65"
 }
 
-test "whatever fails, each write is read back before the next, and the ramp ends on target" (
+test "whatever fails, each write is read back before the next, and a ramp that can finish does" (
   moods: List<Mood>,
 ) {
-  expect drive_to_target(moods).all(each => each.is_on_target())
-  expect Gateway.setpoints.values() == [65, 65, 65]
+  check_outcome(drive_to_target(moods))
   expect before Gateway.write(id, _) { is_read_back(id) }
 }
 
@@ -130,7 +146,7 @@ test "whatever happens to the clocks, a write follows a reading from the last mi
     },
   )
 
-  expect controllers.all(each => each.is_on_target())
+  check_outcome(controllers)
   expect Gateway.oldest_basis <= 1m
 }
 

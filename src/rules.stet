@@ -54,3 +54,21 @@ pub spec fn is_read_back(id: Str) -> Bool {
     written != id or not may_have_arrived(answer) or was_read(id)
   }
 }
+
+// Rule 9. Since each reading of the controller, it has either been read at another setpoint or had
+// at most this many writes.
+pub spec fn has_moved_within(id: Str, writes: Int) -> Bool {
+  after Gateway.read(asked) returned :setpoint(value) {
+    asked != id or has_moved_from(id, value) or count_writes(id) <= writes
+  }
+}
+
+pub spec fn has_moved_from(id: Str, setpoint: Celsius) -> Bool {
+  any Gateway.read(asked) returned :setpoint(value) { asked == id and value != setpoint }
+}
+
+pub spec fn count_writes(id: Str) -> Int {
+  Gateway.write.calls.count(call => {
+    call.args.id == id and call.result is some(answer) and may_have_arrived(answer)
+  })
+}

@@ -75,6 +75,29 @@ spec fn holds_back_writes(controller: Controller) -> Bool {
   }
 }
 
+// One turn's write is added to the count, which only falls if a reading shows movement.
+spec fn counts_writes(later: Controller, earlier: Controller) -> Bool {
+  if later.stop is none {
+    earlier.stop is none
+      and if earlier.confirmed is some(reading) {
+        rules.has_moved_from(later.id, reading.setpoint)
+          or later.writes_since_movement
+            >= earlier.writes_since_movement + rules.count_writes(later.id)
+      }
+  }
+}
+
+// The count covers every write since the setpoint was last seen to move.
+spec fn has_counted_writes(controller: Controller) -> Bool {
+  controller.stop is not none
+    or after Gateway.read(id) returned :setpoint(value) {
+      id != controller.id
+        or rules.has_moved_from(id, value)
+        or (controller.confirmed?.setpoint == value
+          and rules.count_writes(id) <= controller.writes_since_movement)
+    }
+}
+
 // Whether the controller can't be written to as things stand, however much time passes.
 spec fn is_barred(controller: Controller) -> Bool {
   controller.awaits_read_back or controller.stop is not none
@@ -84,6 +107,7 @@ spec fn agree_with_calls(controllers: [Controller]) -> Bool {
   have_own_ids(controllers) and every each in controllers {
     has_latest_reading(each)
       and holds_back_writes(each)
+      and has_counted_writes(each)
       and (is_barred(each) or rules.is_read_back(each.id))
   }
 }
@@ -94,6 +118,7 @@ spec fn may_be_sent(controller: Controller, setpoint: Celsius) -> Bool {
     and controller.goal.min <= setpoint <= controller.goal.max
     and elapsed.has_reached(controller.writable_at)
     and not is_barred(controller)
+    and controller.writes_since_movement < 3
 }
 
 // How one turn's calls may change a controller.

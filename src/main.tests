@@ -15,6 +15,8 @@ type Habit =
   | obeys
   | ignores_writes(status: Int)
   | takes_every_third_write
+  | keeps_single_precision
+  | reads_as(Text)
   | refuses_writes
   | hangs_on_writes
   | fails_after_writes
@@ -29,6 +31,15 @@ data FakeController {
   limits: Limits = Limits {},
   writes: List<Moment> = [],  // when each reaches it
   queued: Celsius? = none,
+}
+
+fn FakeController.reading(self) -> Text {
+  exact = @setpoint.text()
+  match @habit {
+    :reads_as(number) => number
+    :keeps_single_precision => "{F64(exact.to_f32() else panic("a setpoint is a number"))}"
+    else => exact
+  }
 }
 
 shared type Network { controllers: Map<Text, FakeController> = Map() }
@@ -46,7 +57,7 @@ Network is Peers {
     }
 
     if method == "GET" {
-      return FakeResponse { body: "\{\"setpoint\": {found.setpoint}}" }
+      return FakeResponse { body: "\{\"setpoint\": {found.reading()}}" }
     }
 
     setpoint = json.parse(request.body).at("setpoint").decode<Celsius>() catch e { panic("{e}") }
@@ -60,7 +71,10 @@ Network is Peers {
     }
 
     found.writes.push(request.at)
-    if found.habit is :obeys | :fails_after_writes { found.setpoint = setpoint }
+    if found.habit is :obeys | :fails_after_writes | :keeps_single_precision {
+      found.setpoint = setpoint
+    }
+
     if found.habit is :takes_every_third_write and found.writes.size % 3 == 0 {
       found.setpoint = setpoint
     }
@@ -244,6 +258,24 @@ test "a controller that takes only some writes, or takes them late, isn't given 
     write_plan_of(`"duration_minutes": 180`, [gateway_json("north", ["N1"], 10, 1)])
     expect run_command("plan.json").exit_code == 0
     expect installed("N1").setpoint == 70 and installed("N1").writes.size == writes
+  })
+}
+
+test "readings are rounded to the nearest hundredth" {
+  with_tool(() => {
+    install("N1", 72.3, :keeps_single_precision, Limits { max: 90, target: 68.3 })
+    install("N2", 68.7, :reads_as("68.69999694824219"), Limits { max: 90, target: 68.7 })
+    install("N3", 68.31, :reads_as("68.305"), Limits { max: 90, target: 68.31 })
+    install("N4", 68.3, :reads_as("68.3049"), Limits { max: 90, target: 68.3 })
+    expect installed("N1").reading() == "72.30000305175781"
+
+    write_plan(one_hour, ["N1", "N2", "N3", "N4"])
+    since = checkpoint()
+    run = run_command("plan.json")
+    expect run.stdout == "4 on target, 0 lagging, 0 refused, 0 drifted, 0 out of range\n"
+    expect run.stderr.contains("N1 at 72.3\n")
+    expect since.outgoing_calls("PUT").map(call => call.body)
+      == [`{"setpoint":70.30}`, `{"setpoint":68.30}`]
   })
 }
 
@@ -579,6 +611,21 @@ test "a plan with a mistake is refused" {
     run = run_command("plan.json")
     expect run.exit_code == 2 and run.stdout == ""
     expect run.stderr.contains(mistake.message)
+  })
+}
+
+test "a plan's numbers are never rounded" {
+  (field, from, to) = each(
+    ("target", "65", "68.30000305"),
+    ("step_kelvin", "2", "2.004"),
+    ("min", "55", "54.996"),
+    ("max", "85", "89.995"),
+  )
+  with_tool(() => {
+    write_file("plan.json", valid_plan.replace("\"{field}\": {from}", "\"{field}\": {to}"))
+    run = run_command("plan.json")
+    expect run.exit_code == 2 and run.stdout == ""
+    expect run.stderr.contains(field) and run.stderr.contains("at most 2 digits after the point")
   })
 }
 

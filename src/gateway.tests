@@ -55,6 +55,38 @@ test "a request names its controller in full, whatever the id" (id: plan.Id) {
   }
 }
 
+fn read_number(number: Str) -> Gateway.read {
+  against([reply(200, body: "\{\"setpoint\": {number}}")], north => north.read("N1")).0
+}
+
+// These are the digits that decide a tie, or that a second rounding would carry.
+type Digit = Int where it is 0 | 4 | 5 | 9
+
+test "a reading is the nearest hundredth, however many digits it has and wherever its point is" (
+  truncated: Celsius,
+  further: List<Digit>,
+) {
+  sign = if truncated < 0 { "-" } else { "" }
+  digits = "{truncated.units.abs()}{further.map(digit => "{digit}").join("")}"
+  places = 2 + further.size
+  padded = digits.pad_start(places + 1, '0')
+  point = padded.size - places
+  number = each("{padded[..point]}.{padded[point..]}", "0.{digits}E{digits.size - places}")
+
+  away = if (further.first() else 0) < 5 { 0 } else if truncated < 0 { -1 } else { 1 }
+  answer = read_number(sign + number)
+  if Celsius.of(ramp.Degrees.units(truncated.units + away)) is some(nearest) {
+    expect answer == :setpoint(nearest)
+  } else {
+    expect answer is :failed(Failure { kind: :in_doubt, .. })
+  }
+}
+
+test "any setpoint that's kept in single precision reads as it was written" (written: Celsius) {
+  kept = written.text().to_f32() else panic("a setpoint is a number")
+  expect read_number("{F64(kept)}") == :setpoint(written)
+}
+
 test "an answer that isn't a temperature is no reading" {
   body = each("<html>", `{}`, `{"setpoint": null}`, `{"setpoint": 1e30}`, `{"setpoint": 70.001}`)
   (answer, _) = against([reply(200, body: body)], north => north.read("N1"))

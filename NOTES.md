@@ -29,7 +29,8 @@
 - A write that was accepted, but that its read-back doesn't show, is retried one interval later from the value that was read. If it got no clear answer, the retry waits five minutes more.
 - A write has had no effect if the reading that the next would be based on shows the setpoint unchanged. After a third, that reading is always taken once the fourth is due, and the controller is then refused for this run. Every write that counts toward the ten minutes counts here, an undelivered one neither counts nor clears the count, and any movement clears it.
 - A failed read, or a write that wasn't delivered, is tried again at once three times, then three times a minute apart, and then every ten minutes. A controller whose last four reads failed loses its priority until one succeeds.
-- A reading is drift unless it lies between the previous reading and a write that's still unconfirmed. There's no tolerance, and a reading with more than two decimal places counts as a failed read.
+- A reading is drift unless it lies between the previous reading and a write that's still unconfirmed. There's no tolerance.
+- A reading is rounded once, to the nearest hundredth with halves away from zero, and that's its value for every rule and in the report. A plan's numbers are never rounded, and one with more places is refused.
 - A controller that has reached its target is read again at each interval until the run ends, to notice drift.
 - A plan is refused if it has an unknown field, no substations, a gateway or an id that appears twice, an id that has a space or a slash or that a server might decode into another path (such as `%2e%2e`), or a schedule that runs out before the run could begin.
 - Two URLs are the same gateway if they differ only in the host's case or final dot, how an IP address is written, extra slashes or percent-encoding in the path.

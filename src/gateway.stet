@@ -25,6 +25,9 @@ pub data HttpGateway { site: web.Site, window: Duration }
 
 data Body is Json { setpoint: Celsius }
 
+// A gateway may answer with any number of decimal places.
+data Answer is Json { setpoint: json.Number }
+
 pub HttpGateway is Gateway {
   fn read(self, id: Str) -> Gateway.read {
     claim Http.send.calls.size <= 1
@@ -32,19 +35,19 @@ pub HttpGateway is Gateway {
       to == self and asked == id and method == "GET"
     }
 
-    // A reading is what a successful answer says.
+    // A reading is what a successful answer says, rounded.
     claim if result is :setpoint(setpoint) {
       any HttpGateway.send returned response {
-        json.decode<Body>(response.body) returns body and body.setpoint == setpoint
+        json.decode<Answer>(response.body) returns answer
+          and ramp.round_to_celsius(answer.setpoint.source) == setpoint
       }
     }
 
     response = @send(id, "GET", :empty) catch failure { return :failed(failure) }
-    body = json.decode<Body>(response.body) catch e {
-      return :failed(Failure { kind: :in_doubt, reason: "unreadable answer: {e}" })
-    }
-
-    :setpoint(body.setpoint)
+    answer = json.decode<Answer>(response.body) catch e { return unreadable("{e}") }
+    setpoint = ramp.round_to_celsius(answer.setpoint.source)
+      else return unreadable(`"setpoint": must be -273.15 to 1000`)
+    :setpoint(setpoint)
   }
 
   fn write(self, id: Str, setpoint: Celsius) -> Gateway.write {
@@ -71,6 +74,10 @@ pub HttpGateway is Gateway {
     response = @send(id, "PUT", :json(body)) catch failure { return :failed(failure) }
     if response.status is 200 | 201 | 204 { :accepted } else { :failed(@failure_for(response)) }
   }
+}
+
+fn unreadable(reason: Str) -> Gateway.read {
+  :failed(Failure { kind: :in_doubt, reason: "unreadable answer: {reason}" })
 }
 
 spec fn was_throttled_or_not_sent() -> Bool {

@@ -88,7 +88,7 @@ test "any setpoint that's kept in single precision reads as it was written" (wri
 }
 
 test "an answer that isn't a temperature is no reading" {
-  body = each("<html>", `{}`, `{"setpoint": null}`, `{"setpoint": 1e30}`, `{"setpoint": 70.001}`)
+  body = each("<html>", `{}`, `{"setpoint": null}`, `{"setpoint": 1e30}`, `{"setpoint": "70"}`)
   (answer, _) = against([reply(200, body: body)], north => north.read("N1"))
   expect answer is :failed(Failure { kind: :in_doubt, .. })
 }

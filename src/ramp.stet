@@ -1,4 +1,5 @@
 // How far and how often a setpoint may move.
+import decimal
 
 // A temperature in °C. The range only keeps out nonsense: each substation has its own limits.
 pub type Celsius = Degrees where -273.15 <= it <= 1000
@@ -27,6 +28,20 @@ pub fn Goal.next_setpoint(self, current: Celsius, step: Step) -> Celsius? {
 
   next = @target.clamp(current - step, current + step)
   if next != current and @min <= next <= @max { next } else { none }
+}
+
+// Reads a number of any length, to the nearest hundredth with halves away from zero. Returns none
+// if that isn't a temperature. Going through a float would round it twice.
+pub fn round_to_celsius(number: Str) -> Celsius? {
+  written = try decimal.split(number)
+  (digits, scale) = written.significant()
+
+  // Nothing after the thousandths can change which hundredth it is.
+  dropped = max(-3 - scale, 0)
+  kept = try "0{digits.first_bytes(max(digits.size - dropped, 0))}".to_int()
+  thousandths =
+    try decimal.from_digits(if written.is_negative { -kept } else { kept }, scale + dropped, 3)
+  Celsius.of(try Degrees.from_ratio(thousandths, 1000, :half_up))
 }
 
 // Formats a temperature for people, as in "68" or "68.5".

@@ -4,7 +4,7 @@ import json
 import tasks
 import unix
 import server/scenarios {
-  CommandResult, FakeResponse, PeerRequest, Peers, checkpoint, move_clock, peer_address,
+  Checkpoint, CommandResult, FakeResponse, PeerRequest, Peers, checkpoint, move_clock, peer_address,
   run_command, set_peer, start_command, wait, write_file,
 }
 import ./ramp { Celsius }
@@ -42,11 +42,16 @@ fn FakeController.reading(self) -> Text {
   }
 }
 
-shared type Network { controllers: Map<Text, FakeController> = Map() }
+shared type Network {
+  controllers: Map<Text, FakeController> = Map(),
+  next_answers: Map<Text, FakeResponse> = Map(),  // by gateway, whatever the request is
+}
 
 Network is Peers {
   fn respond(edit self, request: PeerRequest) -> FakeResponse {
     [method, "controllers", id, "setpoint"] = request.route else panic("unknown route")
+    if @next_answers.swap_remove(request.peer) is some(answer) { return answer }
+
     edit found = @controllers.get(id) else return FakeResponse { status: 404 }
     if found.habit is :fails_after_writes and not found.writes.is_empty() {
       return FakeResponse { status: 500 }
@@ -569,6 +574,65 @@ test "whatever fails, no rule is broken and the next run finishes the job" {
     _ = simulate(() => run_command("plan.json"))
     expect start_command("plan.json").wait_for_exit(1h) == 0
     expect installed("N1").setpoint == 65
+  })
+}
+
+// ## Gateways that ask for quiet
+
+fn ask_for_quiet(gateway: Str, period: Duration, status: Int = 503) {
+  Peers.next_answers[gateway] = FakeResponse {
+    status,
+    headers: [("retry-after", "{period.seconds()}")],
+  }
+}
+
+// When a gateway got each of its requests, by a clock that's never set.
+fn request_times(since: Checkpoint, gateway: Str) -> List<Duration> {
+  since.outgoing_calls("").filter(call => call.peer == gateway).map(call => 1ms * call.at)
+}
+
+fn with_final_slash(gateway: Str) -> Text {
+  gateway.replace(`","max_requests"`, `/","max_requests"`)
+}
+
+test "a Retry-After holds in later runs, for that gateway alone" {
+  with_tool(() => {
+    for id in ["N1", "S1"] { install(id, 65) }
+    north = gateway_json("north", ["N1"])
+    south = gateway_json("south", ["S1"])
+    since = checkpoint()
+
+    ask_for_quiet("north", 1800s)
+    write_plan_of(one_hour, [north])
+    killed = start_command("plan.json")
+    wait(30s)
+    killed.signal(:kill)
+    expect killed.wait_for_exit(1s) is not none
+
+    write_plan_of(one_hour, [south])
+    expect run_command("plan.json").exit_code == 0
+
+    write_plan_of(`"duration_minutes": 5`, [north, south])
+    began = Clock.now()
+    short = run_command("plan.json")
+    expect short.exit_code == 1 and 5m <= Clock.now() - began < 5m + 15s
+    expect short.stdout == """
+      SUBSTATION  STATUS   SETPOINT  TARGET  DETAIL
+      N1          lagging  unknown   65      gateway asked to wait
+
+      1 on target, 1 lagging, 0 refused, 0 drifted, 0 out of range
+
+      """
+    expect short.stderr.contains("{peer_address("north")} asked to wait until 2027-03-01T09:30:00.")
+    expect request_times(since, "north").size == 1
+
+    write_plan_of(one_hour, [with_final_slash(north), south])
+    last_run = checkpoint()
+    process = start_command("plan.json")
+    wait(15s)
+    expect request_times(last_run, "south").size == 1
+    expect process.wait_for_exit(1h) == 0
+    expect request_times(since, "north") is [first, second] and 1800s <= second - first < 1803s
   })
 }
 

@@ -4,8 +4,8 @@ import json
 import tasks
 import unix
 import server/scenarios {
-  Checkpoint, CommandResult, FakeResponse, PeerRequest, Peers, checkpoint, move_clock, peer_address,
-  run_command, set_peer, start_command, wait, write_file,
+  Checkpoint, CommandResult, FakeResponse, PeerRequest, Peers, checkpoint, main_host, move_clock,
+  peer_address, run_command, set_peer, start_command, wait, write_file,
 }
 import ./ramp { Celsius }
 
@@ -44,13 +44,18 @@ fn FakeController.reading(self) -> Text {
 
 shared type Network {
   controllers: Map<Text, FakeController> = Map(),
-  next_answers: Map<Text, FakeResponse> = Map(),  // by gateway, whatever the request is
+  next_waits: Map<Text, (Duration, Int)> = Map(),  // a Retry-After and its status, by gateway
+  quiet_until: Map<Text, MonotonicTime> = Map(),
 }
 
 Network is Peers {
   fn respond(edit self, request: PeerRequest) -> FakeResponse {
     [method, "controllers", id, "setpoint"] = request.route else panic("unknown route")
-    if @next_answers.swap_remove(request.peer) is some(answer) { return answer }
+    if @quiet_until.get(request.peer) is some(until) { expect Clock.monotonic() >= until }
+    if @next_waits.swap_remove(request.peer) is some((period, status)) {
+      @quiet_until[request.peer] = Clock.monotonic() + min(period, 24h)
+      return FakeResponse { status, headers: [("retry-after", "{period.seconds()}")] }
+    }
 
     edit found = @controllers.get(id) else return FakeResponse { status: 404 }
     if found.habit is :fails_after_writes and not found.writes.is_empty() {
@@ -578,12 +583,10 @@ test "whatever fails, no rule is broken and the next run finishes the job" {
 }
 
 // ## Gateways that ask for quiet
+// The fake gateways check at every request that they've had it.
 
 fn ask_for_quiet(gateway: Str, period: Duration, status: Int = 503) {
-  Peers.next_answers[gateway] = FakeResponse {
-    status,
-    headers: [("retry-after", "{period.seconds()}")],
-  }
+  Peers.next_waits[gateway] = (period, status)
 }
 
 // When a gateway got each of its requests, by a clock that's never set.
@@ -633,6 +636,80 @@ test "a Retry-After holds in later runs, for that gateway alone" {
     expect request_times(last_run, "south").size == 1
     expect process.wait_for_exit(1h) == 0
     expect request_times(since, "north") is [first, second] and 1800s <= second - first < 1803s
+  })
+}
+
+table Ask   | period: Duration | status: Int {
+  brief     | 5s               | 429
+  half_hour | 1800s            | 503
+  refusal   | 7200s            | 403
+  two_days  | 172_800s         | 429
+}
+
+type Listed = north | south | both | both_respelled
+type Ending = interrupted | terminated | killed | power_cut
+
+// One run, in which each gateway may answer its first request with a Retry-After.
+data Attempt {
+  listed: Listed,
+  north: Ask?,
+  south: Ask?,
+  is_long: Bool,
+  ending: Ending,
+  then_sets_back: Bool,
+}
+
+fn write_plan_listing(listed: Listed) {
+  (north, south) = (gateway_json("north", ["N1"]), gateway_json("south", ["S1"]))
+  gateways: List<Text> = match listed {
+    :north => [north]
+    :south => [south]
+    :both => [north, south]
+    :both_respelled => [south, with_final_slash(north)]
+  }
+
+  write_plan_of(`"duration_minutes": 3000`, gateways)
+}
+
+fn make_attempt(attempt: Attempt) {
+  write_plan_listing(attempt.listed)
+  if attempt.north is some(ask) { ask_for_quiet("north", ask.period, ask.status) }
+  if attempt.south is some(ask) { ask_for_quiet("south", ask.period, ask.status) }
+  process = start_command("plan.json")
+  wait(if attempt.is_long { 17m } else { 20s }, jumps: 10)
+
+  // A kill at the very moment of an answer is allowed to lose it.
+  Peers.next_waits.clear()
+  wait(1s)
+  match attempt.ending {
+    :interrupted => process.signal(:int)
+    :terminated => process.signal(:term)
+    :killed => process.signal(:kill)
+    :power_cut => main_host().power_loss()
+  }
+
+  expect process.wait_for_exit(1s) is not none
+  if attempt.ending is :power_cut { main_host().start() }
+  if attempt.then_sets_back { move_clock(-100h) }
+}
+
+test "whatever runs come between, a gateway gets the quiet that it asked for, and no more" (
+  attempts: [Attempt; 3],
+) {
+  with_tool(() => {
+    for id in ["N1", "S1"] { install(id, 65) }
+    for attempt in attempts { make_attempt(attempt) }
+
+    // After the clock has been set back, there's no telling how much of a wait has passed.
+    asks = attempts.flat_map(each => [each.north, each.south].filter_map(ask => ask?.period))
+    left = if attempts.any(each => each.then_sets_back) {
+      min(asks.max() else 0s, 24h)
+    } else {
+      Peers.quiet_until.values().map(until => until - Clock.monotonic()).max() else 0s
+    }
+
+    write_plan_listing(:both)
+    expect start_command("plan.json").wait_for_exit(max(left, 15m) + 5s) == 0
   })
 }
 

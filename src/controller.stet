@@ -174,6 +174,9 @@ pub fn Controller.record_failed_write(
   @last_failure = failure.reason
 }
 
+// The run has ended during a wait that its gateway asked of an earlier run.
+pub fn Controller.record_gateway_wait(edit self) { @last_failure = "gateway asked to wait" }
+
 // Whether a reading can be explained by the last one, and by a write that may be partway done.
 fn is_between(setpoint: Celsius, last: Celsius, written: Celsius?) -> Bool {
   end = written else last

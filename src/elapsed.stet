@@ -20,10 +20,14 @@ pub fn now() -> Instant {
   Instant { monotonic: Clock.monotonic(), since_boot, wall: Clock.now() }
 }
 
+// The time that has passed, including sleep, whatever has been done to the wall clock.
+pub fn Instant.since(self, earlier: Instant) -> Duration {
+  max(@monotonic - earlier.monotonic, @since_boot - earlier.since_boot)
+}
+
 // The most time that any of the clocks says has passed.
 pub fn Instant.longest_since(self, earlier: Instant) -> Duration {
-  steady = max(@monotonic - earlier.monotonic, @since_boot - earlier.since_boot)
-  max(steady, @wall - earlier.wall)
+  max(@since(earlier), @wall - earlier.wall)
 }
 
 // Returns false if the task is canceled, or reaches its deadline, first.

@@ -1,5 +1,6 @@
 import client
 import fake_net
+import tasks
 import test_peers { with_peers }
 import ./plan
 
@@ -122,6 +123,15 @@ test "a 429 whose body breaks off is still obeyed" {
   throttled = Failure { kind: :undelivered, reason: "status 429", retry_after: 30s }
   expect write_failure(script) == throttled
   expect against([script], north => north.read("N1")).0 == :failed(throttled)
+}
+
+test "a Retry-After is seen even if the run is stopped while the body is stalled" {
+  head = test_peers.send(20, "HTTP/1.1 503 X\r\nretry-after: 1800\r\ncontent-length: 99\r\n\r\n")
+  (answer, _) = against([[head]], north => {
+    tasks.cancel_when(() => north.read("N1"), () => { _ = tasks.sleep(3s) })
+  })
+
+  expect answer is :failed(Failure { retry_after, .. }) and retry_after == 1800s
 }
 
 test "a 429 whose headers break off is followed by one window" {

@@ -11,6 +11,7 @@ import ./ramp
 
 pub type Handover {
   lock: io.Lock,
+  pub readonly folder: Path,                // which the lock is on
   path: Path,                               // of the note
   pub readonly quiet_until: MonotonicTime,  // nothing may be sent before this
 }
@@ -80,11 +81,11 @@ pub fn take_over(planned: Plan) -> Handover {
 
   path: Path = "{folder}/quiet-until"
   left = io.read(path) catch io.Error { reason: :missing, .. } {
-    return Handover { lock, path, quiet_until: Clock.monotonic() }
+    return Handover { lock, folder, path, quiet_until: Clock.monotonic() }
   }
 
   wait = time_to_wait(left, Clock.now(), planned)
-  Handover { lock, path, quiet_until: Clock.monotonic() + wait }
+  Handover { lock, folder, path, quiet_until: Clock.monotonic() + wait }
 }
 
 // The note may be from a run of another plan, whose gateways have longer windows than this one's.

@@ -11,6 +11,7 @@ import ./elapsed
 import ./gateway
 import ./handover
 import ./plan { Plan }
+import ./quiet
 import ./report
 import ./rollout
 
@@ -27,8 +28,13 @@ claim before roll_out(planned) {
   roll_out never called and any settings.read_json<Plan>(_) returned loaded { loaded == planned }
 }
 
-// A run's note is only ever replaced by another.
-claim never uses files except [files.read, handover.take_over, handover.Handover.leave]
+// A run's note is only ever replaced by another, and a gateway's is only removed once it's over.
+claim never uses files except [
+  files.read,
+  handover.take_over,
+  handover.Handover.leave,
+  quiet.Wait.save,
+]
 
 // Ramps substation setpoints to the targets in a plan.
 data Options { plan: cli.File }
@@ -84,7 +90,7 @@ fn roll_out(planned: Plan) -> List<Controller> {
       and any handover.take_over(_) returned held { wait_to_begin(_, held.quiet_until) returned _ }
   }
 
-  claim before rollout.run(running, _) {
+  claim before rollout.run(running, _, _) {
     running == planned
       and handover.Handover.mark_running returned _
       and handover.Handover.mark_finished never called
@@ -92,25 +98,28 @@ fn roll_out(planned: Plan) -> List<Controller> {
   }
 
   // The run ends when the plan's schedule does.
-  claim before rollout.run(_, until) {
+  claim before rollout.run(_, _, until) {
     any wait_to_begin(schedule, _) returned end { schedule == planned.schedule and until == end }
   }
 
   // The last note, and the report, are about the controllers as the run left them.
   claim before handover.Handover.mark_finished(_, marked, controllers) {
-    marked == planned and any rollout.run(_, _) returned left { left == controllers }
+    marked == planned and any rollout.run(_, _, _) returned left { left == controllers }
   }
 
   claim if succeeds {
-    any rollout.run(_, _) returned left { left == result }
+    any rollout.run(_, _, _) returned left { left == result }
   }
 
   held = handover.take_over(planned)
+
+  // These run down during the wait to begin, and aren't added to it.
+  waits = planned.gateways.map(each => quiet.Wait.load(held.folder, each))
   end = wait_to_begin(planned.schedule, held.quiet_until)
   held.mark_running(planned)
 
   // The rollout logs its own failures, so the HTTP client needn't.
-  controllers = with Http = client.new_pool(quiet: true) { rollout.run(planned, end) }
+  controllers = with Http = client.new_pool(quiet: true) { rollout.run(planned, waits, end) }
 
   as_cleanup(() => held.mark_finished(planned, controllers)) catch e {
     Log.line("the next run may wait longer than it needs to: {e}")

@@ -1,11 +1,14 @@
 // These tests run the real main against fake gateways, on a simulated machine. Each begins on
 // 2027-03-01 at 09:00 UTC.
+import codec
 import json
+import sha256
 import tasks
 import unix
 import server/scenarios {
-  Checkpoint, CommandResult, FakeResponse, PeerRequest, Peers, checkpoint, main_host, move_clock,
-  peer_address, run_command, set_peer, start_command, wait, write_file,
+  Checkpoint, CommandResult, FakeResponse, HostProcess, PeerRequest, Peers, checkpoint, main_host,
+  move_clock, peer_address, run_command, set_disk_fault, set_peer, start_command, wait, wait_for,
+  write_file,
 }
 import ./ramp { Celsius }
 
@@ -636,6 +639,136 @@ test "a Retry-After holds in later runs, for that gateway alone" {
     expect request_times(last_run, "south").size == 1
     expect process.wait_for_exit(1h) == 0
     expect request_times(since, "north") is [first, second] and 1800s <= second - first < 1803s
+  })
+}
+
+// Starts a run of N1 alone, whose gateway asks for half an hour of quiet.
+fn start_told_to_wait() -> HostProcess {
+  install("N1", 65)
+  ask_for_quiet("north", 1800s)
+  write_plan_of(one_hour, [gateway_json("north", ["N1"])])
+  start_command("plan.json")
+}
+
+fn stop(process: HostProcess, signal: unix.SignalKind = :int) {
+  process.signal(signal)
+  expect process.wait_for_exit(5s) is not none
+}
+
+// How long a run takes to get every controller on target.
+fn time_next_run() -> Duration {
+  began = Clock.monotonic()
+  expect start_command("plan.json").wait_for_exit(25h) == 0
+  Clock.monotonic() - began
+}
+
+test "a signal that comes while a wait is being saved doesn't lose it" {
+  with_tool(() => {
+    set_disk_fault(:slow(300ms))
+    process = start_told_to_wait()
+    wait_for(10s, () => Peers.quiet_until.has("north"))
+    wait(100ms)
+    stop(process)
+    expect time_next_run() > 29m
+  })
+}
+
+test "a wait that couldn't be saved at once is saved when the run ends" {
+  with_tool(() => {
+    install("N1", 66)
+    write_plan_of(one_hour, [gateway_json("north", ["N1"])])
+    process = start_command("plan.json")
+    wait(200ms)
+    set_disk_fault(:full)
+    ask_for_quiet("north", 1800s)
+    wait(1m)
+    expect process.stderr().contains("the next run won't know how long the gateway")
+    set_disk_fault(:ok)
+    stop(process)
+    expect time_next_run() > 28m
+  })
+}
+
+test "setting the clock during a run doesn't change the wait that it leaves, and sleep shortens it" {
+  (change, asleep) = each((-24h, 0m), (24h, 0m), (0h, 20m))
+  with_tool(() => {
+    process = start_told_to_wait()
+    wait(1m)
+    move_clock(change)
+    sleep_machine(asleep)
+    stop(process)
+
+    // The fake goes by the monotonic clock, which missed the sleep.
+    Peers.quiet_until["north"] -= asleep
+    expect 29m <= time_next_run() + asleep < 29m + 3s
+  })
+}
+
+test "setting the clock back never makes a run wait longer than was asked, or wait again" {
+  with_tool(() => {
+    process = start_told_to_wait()
+    wait(1m)
+    stop(process, :kill)
+    move_clock(-24h)
+    expect 30m <= time_next_run() < 30m + 3s
+    move_clock(-24h)
+    expect time_next_run() < 15m + 3s
+  })
+}
+
+test "a gateway's wait is only given as the reason while it lasts" {
+  with_tool(() => {
+    process = start_told_to_wait()
+    wait(1m)
+    stop(process)
+
+    interrupted = start_command("plan.json")
+    wait(1m)
+    stop(interrupted)
+    expect interrupted.stdout().contains("unknown   65      gateway asked to wait\n")
+
+    // The wait ends in time for just one of these to be read.
+    install("N2", 65)
+    write_plan_of(`"duration_minutes": 30`, [gateway_json("north", ["N1", "N2"], 600, 1)])
+    expect run_command("plan.json").stdout.contains("N2          lagging  unknown   65\n")
+  })
+}
+
+test "a waiting gateway that has no substations doesn't keep the run going" {
+  with_tool(() => {
+    process = start_told_to_wait()
+    wait(1m)
+    stop(process)
+    install("S1", 65)
+    write_plan(one_hour, [], ["S1"])
+    expect time_next_run() < 15s
+  })
+}
+
+test "a gateway whose note can't be understood is left alone for a day, once" {
+  with_tool(() => {
+    process = start_told_to_wait()
+    wait(1m)
+    stop(process)
+    address = peer_address("north").trim_prefix("http://")
+    name = codec.hex(sha256.sha256("{address}/?"))
+    write_file("/home/.local/state/rollout/retry-after-{name}", "")
+
+    write_plan(`"duration_minutes": 720`, ["N1"])
+    expect start_command("plan.json").wait_for_exit(13h) == 1
+    write_plan(`"duration_minutes": 2000`, ["N1"])
+    expect 11h + 59m < time_next_run() < 12h
+  })
+}
+
+test "a note that was left before gateways had their own is still honored" {
+  (left, period) =
+    each((`{"until":"2027-03-01T09:07:00.000Z","longest":900}`, 7m), (`{"longest":3610}`, 3610s))
+  with_tool(() => {
+    install("N1", 65)
+    write_plan(one_hour, ["N1"])
+    write_file("/home/.local/state/rollout/quiet-until", left)
+    expect period - 1s < time_next_run() < period + 1s
   })
 }
 

@@ -124,7 +124,7 @@ pub fn Plan.check(self) {
 }
 
 // Gives the same text for the spellings that a server usually takes for one address.
-fn normalized_address(site: web.Site) -> Text {
+pub fn normalized_address(site: web.Site) -> Text {
   to = site.destination() else panic("a site that was made from a URL has a destination")
   name = Str(to.host).trim_suffix(".").lower_ascii()
   host = addr.parse(name).map(ip => "{ip.unmapped()}") else name

@@ -6,6 +6,7 @@ import ./controller { Controller, Pace }
 import ./elapsed { Instant }
 import ./gateway { Failure, Gateway, HttpGateway }
 import ./plan { Plan }
+import ./quiet { Wait }
 import ./ramp { Celsius }
 import ./report
 import ./rules
@@ -26,9 +27,14 @@ fn Countdown.count_down(edit self) -> Size {
 }
 
 // A gateway, and the controllers behind it.
-type Region { gateway: HttpGateway, limit: WindowLimit, controllers: List<Controller> }
+type Region { gateway: HttpGateway, limit: WindowLimit, wait: Wait, controllers: List<Controller> }
 
-fn Region.new(planned: plan.Gateway, schedule: plan.Schedule, now: MonotonicTime) -> Region {
+fn Region.new(
+  planned: plan.Gateway,
+  wait: Wait,
+  schedule: plan.Schedule,
+  now: MonotonicTime,
+) -> Region {
   claim if succeeds {
     result.is_for(planned) and every each in result.controllers { each.confirmed is none }
   }
@@ -42,13 +48,15 @@ fn Region.new(planned: plan.Gateway, schedule: plan.Schedule, now: MonotonicTime
   Region {
     gateway: HttpGateway { site: planned.site(), window },
     limit,
+    wait,
     controllers: planned.substations.map(each => Controller(each.id, each.goal.value, pace, now)),
   }
 }
 
 // Runs until every controller has settled, the wall clock reaches `end` or the task is canceled.
-// Returns the controllers in the plan's order.
-pub fn run(planned: Plan, end: Moment) -> List<Controller> {
+// `waits` and the result are in the plan's order.
+pub fn run(planned: Plan, waits: [Wait], end: Moment) -> List<Controller> {
+  require waits.size == planned.gateways.size
   proved require plan.are_distinct(planned.substations())
 
   // Each gateway has one task, with the address, the limit and the substations from the plan.
@@ -63,7 +71,7 @@ pub fn run(planned: Plan, end: Moment) -> List<Controller> {
   }
 
   // Each turn is held to this end.
-  claim before take_turn(_, _, _, until) { until == end }
+  claim before take_turn(_, _, _, _, until) { until == end }
 
   // Every substation is accounted for, under its own id and goal, as its gateway's task left it.
   claim if succeeds { stand_for(result, planned.substations()) }
@@ -80,7 +88,8 @@ pub fn run(planned: Plan, end: Moment) -> List<Controller> {
   }
 
   now = Clock.monotonic()
-  regions = planned.gateways.map(each => Region(each, planned.schedule, now))
+  regions =
+    List.filled_by(waits.size, at => Region(planned.gateways[at], waits[at], planned.schedule, now))
   prove regions.size == planned.gateways.size
   prove every at, region in regions {
     region.is_for(planned.gateways[at]) and are_new(region.controllers)
@@ -106,17 +115,18 @@ fn Region.run(self, end: Moment) -> List<Controller> {
   claim before HttpGateway.read(to, _) { to == @gateway }
   claim before HttpGateway.write(to, _, _) { to == @gateway }
   claim before Gateway.write(id, setpoint) { is_within_limits(@controllers, id, setpoint) }
-  claim before drive(_, limit) { limit == @limit and drive never called }
-  claim any drive(left, _) returned _ { left == result }
+  claim before drive(_, _, limit) { limit == @limit and drive never called }
+  claim any drive(left, _, _) returned _ { left == result }
   claim are_same_substations(result, @controllers)
 
-  var controllers = copy @controllers
-  with Gateway = copy @gateway { drive(edit controllers, @limit, end) }
+  var controllers = copy @controllers, wait = copy @wait
+  with Gateway = copy @gateway { drive(edit controllers, edit wait, @limit, end) }
+  wait.save()
   controllers
 }
 
 // Makes all of one gateway's requests for a run, so its claims are about the whole run.
-fn drive(edit controllers: [Controller], limit: WindowLimit, end: Moment) {
+fn drive(edit controllers: [Controller], edit wait: Wait, limit: WindowLimit, end: Moment) {
   proved require are_new(controllers)
 
   // Rules 1, 2, 3, 6 and 9.
@@ -130,9 +140,19 @@ fn drive(edit controllers: [Controller], limit: WindowLimit, end: Moment) {
   claim before Gateway.read(_) { rules.is_quiet_for(spacing(limit)) }
   claim before Gateway.write(_, _) { rules.is_quiet_for(spacing(limit)) }
 
+  // Rule 10. The wait that an earlier run left comes first.
+  claim before Gateway.read(_) { Wait.sit_out returned true }
+  claim before Gateway.write(_, _) { Wait.sit_out returned true }
+
   // The report and the next run can rely on what's remembered at the end.
   claim are_same_substations(controllers, old controllers)
   claim every each in controllers { has_latest_reading(each) and holds_back_writes(each) }
+
+  // A gateway with no controllers has nothing to wait for, and mustn't keep the run going.
+  if not controllers.is_empty() and not wait.sit_out() {
+    for edit each in controllers { each.record_gateway_wait() }
+    return
+  }
 
   var free_at = Clock.monotonic()
   with Limiter = rate_limit.Limiter.new(limit) {
@@ -140,12 +160,12 @@ fn drive(edit controllers: [Controller], limit: WindowLimit, end: Moment) {
       invariant agree_with_calls(controllers) and are_same_substations(controllers, old controllers)
       invariant holds_back_requests(free_at, spacing(limit))
 
-      if not take_turn(edit controllers, edit free_at, limit, end) { break }
+      if not take_turn(edit controllers, edit free_at, edit wait, limit, end) { break }
     }
 
     // The last gateway to finish ends the run. Until then, the others watch for drift.
     if Ramping.count_down() == 0 { return tasks.cancel_siblings() }
-    while take_turn(edit controllers, edit free_at, limit, end) {
+    while take_turn(edit controllers, edit free_at, edit wait, limit, end) {
       invariant agree_with_calls(controllers) and are_same_substations(controllers, old controllers)
       invariant holds_back_requests(free_at, spacing(limit))
     }
@@ -157,6 +177,7 @@ fn drive(edit controllers: [Controller], limit: WindowLimit, end: Moment) {
 fn take_turn(
   edit controllers: [Controller],
   edit free_at: MonotonicTime,
+  edit wait: Wait,
   limit: WindowLimit,
   end: Moment,
 ) -> Bool {
@@ -189,6 +210,11 @@ fn take_turn(
   claim before Gateway.write(_, _) { is_first_request() and elapsed.has_reached(old free_at) }
   claim holds_back_requests(free_at, spacing(limit))
   claim free_at == old free_at or is_ahead_of_clock(free_at, spacing(limit))
+
+  // Rule 10. A wait that the gateway asks for is noted for later runs.
+  claim after serve(_, _) returned some(failure) {
+    failure.retry_after <= 0s or Wait.begin(period: failure.retry_after) called
+  }
 
   // A write is allowed by what's remembered of its controller.
   claim before Gateway.write(id, setpoint) {
@@ -225,7 +251,9 @@ fn take_turn(
   failure = serve(edit chosen, now)
 
   // The pause counts from the answer, so that delays in the network can't bunch requests together.
-  free_at = Clock.monotonic() + max(spacing(limit), failure?.retry_after else 0s)
+  retry_after = failure?.retry_after else 0s
+  free_at = Clock.monotonic() + max(spacing(limit), retry_after)
+  if retry_after > 0s { wait.begin(retry_after) }
 
   progress = report.progress(chosen)
   if progress != earlier_progress { Log.line("{Clock.now()} {system.unquoted_line(progress)}") }

@@ -1,6 +1,7 @@
 // These tests drive one gateway through its port, with any mix of failures.
 import clock { FakeClock }
 import sim
+import system { FakeDisk }
 import unix { FakeProcess, Process }
 
 // What the gateway does with one request.
@@ -59,6 +60,7 @@ FakeGateway is Gateway {
 }
 
 with Clock = FakeClock.new(), Process = FakeProcess.new()
+with Fs, Disk, FileInfo, FileControl = FakeDisk.new()
 with Gateway = FakeGateway { setpoints: Map.of_pairs([("a", 70.5), ("b", 61), ("c", 86)]) }
 
 fn drive_to_target(moods: [Mood]) -> List<Controller> {
@@ -70,7 +72,18 @@ fn drive_all(ids: [Text], limit: WindowLimit, max_reading_age: Duration) -> List
   pace = Pace { step: 2, interval: 10m, max_reading_age }
   goal = ramp.Goal { min: 55, max: 85, target: 65 }
   var controllers = ids.map(id => Controller(id, goal, pace, Clock.monotonic()))
-  with Ramping = Countdown { left: 1 } { drive(edit controllers, limit, Clock.now() + forever) }
+  var wait = Wait(".", plan.Gateway {
+    url: "http://north",
+    max_requests: 1,
+    substations: [],
+  }) catch e {
+    panic("{e}")
+  }
+
+  with Ramping = Countdown { left: 1 } {
+    drive(edit controllers, edit wait, limit, Clock.now() + forever)
+  }
+
   controllers
 }
 

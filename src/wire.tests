@@ -4,14 +4,17 @@ import client
 import fake_net
 import format
 import json
+import system { FakeDisk }
 import test_peers { with_peers }
 import unix { FakeProcess, Process }
 import ./controller { Controller }
 import ./plan { Plan }
+import ./quiet { Wait }
 import ./ramp { Celsius }
 import ./rollout
 
 with fake_net, Http = client.new_pool(quiet: true), Process = FakeProcess.new()
+with Fs, Disk, FileInfo, FileControl = FakeDisk.new()
 
 // A request as a gateway received it. `setpoint` is none for a read.
 data Arrival { at_ms: Int, port: Int, id: Text, setpoint: Celsius? }
@@ -49,6 +52,7 @@ fn run_against(
   script: fn(Arrival, [Arrival]) -> Reply,
 ) -> (List<Controller>, List<Arrival>) {
   planned = Plan { schedule: plan.Schedule { duration_minutes: 120 }, gateways }
+  waits = gateways.map(each => Wait(".", each)) catch e { panic("{e}") }
   servers = [test_peers.Server { port: 80 }, test_peers.Server { port: 81 }]
   var arrivals = List<Arrival>(), setpoints = Map<Text, Celsius>()
   outcome = with_peers(
@@ -69,7 +73,7 @@ fn run_against(
       text = "HTTP/1.1 {reply.status} X\r\n{header}content-length: {body.size}\r\n\r\n{body}"
       [test_peers.send(reply.after_ms, text), test_peers.Step { action: :close }]
     },
-    () => rollout.run(planned, Clock.now() + 2h) catch e { panic("{e}") },
+    () => rollout.run(planned, waits, Clock.now() + 2h) catch e { panic("{e}") },
   )
 
   (outcome.result else panic("the rollout didn't end"), arrivals)

@@ -61,6 +61,14 @@ fn wait_to_begin(schedule: plan.Schedule, quiet_until: MonotonicTime) -> Moment 
     result == start + 1m * schedule.duration_minutes
   }
 
+  // The schedule has started, by the wall clock or within the wait for `quiet_until`.
+  claim if succeeds and schedule.start is some(start) {
+    clock.sleep_until(start) returned :woke
+      or any Clock.now() returned wall {
+        any Clock.monotonic() returned now { start <= wall + max(quiet_until - now, 0s) }
+      }
+  }
+
   quiet_for = quiet_until - Clock.monotonic()
   earliest = Clock.now() + max(quiet_for, 0s)
   start = schedule.start else earliest
@@ -97,7 +105,7 @@ fn roll_out(planned: Plan) -> List<Controller> {
       and rollout.run never called
   }
 
-  // The run ends when the plan's schedule does.
+  // The run begins and ends when the plan's schedule does.
   claim before rollout.run(_, _, until) {
     any wait_to_begin(schedule, _) returned end { schedule == planned.schedule and until == end }
   }

@@ -492,6 +492,22 @@ test "a run that's stopped in the middle of a write allows for it to land late" 
   })
 }
 
+test "a run that follows a write waits for both the interval and its schedule's start" {
+  (start, delay) = each(("09:30", 30m), ("09:11", 11m), ("09:05", 10m), ("08:50", 10m))
+  with_tool(() => {
+    install("N1", 66)
+    write_plan(one_hour, ["N1"])
+    expect run_command("plan.json").exit_code == 0
+
+    write_plan("\"start\": \"2027-03-01T{start}:00Z\", {one_hour}", ["N1"])
+    since = checkpoint()
+    process = start_command("plan.json")
+    wait(delay - 5s)
+    expect since.outgoing_calls("").is_empty()
+    expect process.wait_for_exit(10s) == 0
+  })
+}
+
 test "a run that follows one with no writes only waits for the rate limit" {
   with_tool(() => {
     install("N1", 65)

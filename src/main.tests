@@ -617,6 +617,19 @@ fn with_final_slash(gateway: Str) -> Text {
   gateway.replace(`","max_requests"`, `/","max_requests"`)
 }
 
+test "a Retry-After is obeyed in full, up to a day" {
+  (asked, minutes) = each((7200s, 180), (86_400s, 1500), (172_800s, 1500))
+  with_tool(() => {
+    install("N1", 65)
+    ask_for_quiet("north", asked, 429)
+    write_plan("\"duration_minutes\": {minutes}", ["N1"])
+    since = checkpoint()
+    expect start_command("plan.json").wait_for_exit(25h) == 0
+    expect request_times(since, "north") is [first, second]
+      and 0s <= second - first - min(asked, 24h) < 3s
+  })
+}
+
 test "a Retry-After holds in later runs, for that gateway alone" {
   with_tool(() => {
     for id in ["N1", "S1"] { install(id, 65) }

@@ -140,9 +140,9 @@ fn drive(edit controllers: [Controller], edit wait: Wait, limit: WindowLimit, en
   claim before Gateway.read(_) { rules.is_quiet_for(spacing(limit)) }
   claim before Gateway.write(_, _) { rules.is_quiet_for(spacing(limit)) }
 
-  // Rule 10. The wait that an earlier run left comes first.
-  claim before Gateway.read(_) { Wait.sit_out returned true }
-  claim before Gateway.write(_, _) { Wait.sit_out returned true }
+  // Rule 10. It's kept for the wait that an earlier run left, and for each since.
+  claim before Gateway.read(_) { Wait.sit_out returned true and rules.has_had_its_quiet() }
+  claim before Gateway.write(_, _) { Wait.sit_out returned true and rules.has_had_its_quiet() }
 
   // The report and the next run can rely on what's remembered at the end.
   claim are_same_substations(controllers, old controllers)
@@ -159,6 +159,7 @@ fn drive(edit controllers: [Controller], edit wait: Wait, limit: WindowLimit, en
     while not controllers.all(each => each.is_settled()) {
       invariant agree_with_calls(controllers) and are_same_substations(controllers, old controllers)
       invariant holds_back_requests(free_at, spacing(limit))
+      invariant holds_back_as_asked(free_at)
 
       if not take_turn(edit controllers, edit free_at, edit wait, limit, end) { break }
     }
@@ -168,6 +169,7 @@ fn drive(edit controllers: [Controller], edit wait: Wait, limit: WindowLimit, en
     while take_turn(edit controllers, edit free_at, edit wait, limit, end) {
       invariant agree_with_calls(controllers) and are_same_substations(controllers, old controllers)
       invariant holds_back_requests(free_at, spacing(limit))
+      invariant holds_back_as_asked(free_at)
     }
   }
 }
@@ -211,7 +213,9 @@ fn take_turn(
   claim holds_back_requests(free_at, spacing(limit))
   claim free_at == old free_at or is_ahead_of_clock(free_at, spacing(limit))
 
-  // Rule 10. A wait that the gateway asks for is noted for later runs.
+  // Rule 10. A wait that the gateway asks for is kept in full, and noted for later runs.
+  claim holds_back_as_asked(free_at)
+  claim free_at == old free_at or elapsed.has_reached(old free_at)
   claim after serve(_, _) returned some(failure) {
     failure.retry_after <= 0s or Wait.begin(period: failure.retry_after) called
   }
@@ -279,6 +283,15 @@ fn serve(edit controller: Controller, now: Instant) -> Failure? {
   // One turn is one request, which is a write if one is ready.
   claim Gateway.read.calls.size + Gateway.write.calls.size == 1
   claim before Gateway.read(_) { (old controller).next_request(now) is :read }
+
+  // A failure is passed on as the gateway gave it.
+  claim every Gateway.read(_) returned answer {
+    if answer is :failed(failure) { result == failure }
+  }
+
+  claim every Gateway.write(_, _) returned answer {
+    if answer is :failed(failure) { result == failure }
+  }
 
   // A write that wasn't delivered counts as a retry from then on.
   claim if Gateway.write returned :failed(Failure { kind: :undelivered, .. }) {

@@ -72,3 +72,11 @@ pub spec fn count_writes(id: Str) -> Int {
     call.args.id == id and call.result is some(answer) and may_have_arrived(answer)
   })
 }
+
+// Rule 10. The gateway has had all the quiet that it asked for in each answer.
+pub spec fn has_had_its_quiet() -> Bool {
+  (after Gateway.read(_) returned :failed(failure) { elapsed.has_passed(failure.retry_after) })
+    and after Gateway.write(_, _) returned :failed(failure) {
+      elapsed.has_passed(failure.retry_after)
+    }
+}

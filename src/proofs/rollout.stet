@@ -139,4 +139,16 @@ spec fn holds_back_requests(free_at: MonotonicTime, gap: Duration) -> Bool {
     and after Gateway.write(_, _) returned _ { is_ahead_of_clock(free_at, gap) }
 }
 
+// Each wait that the gateway asked for is over already, or will be by `free_at`.
+spec fn holds_back_as_asked(free_at: MonotonicTime) -> Bool {
+  (after Gateway.read(_) returned :failed(failure) { is_over_by(free_at, failure.retry_after) })
+    and after Gateway.write(_, _) returned :failed(failure) {
+      is_over_by(free_at, failure.retry_after)
+    }
+}
+
+spec fn is_over_by(time: MonotonicTime, period: Duration) -> Bool {
+  elapsed.has_passed(period) or is_ahead_of_clock(time, period)
+}
+
 spec fn is_first_request() -> Bool { Gateway.read never called and Gateway.write never called }

@@ -1,19 +1,13 @@
 # Notes
 
 ## Open questions
-- **Does a failed write count toward the ten minutes?** The spec wants ten minutes between writes, and also wants a retry to take the gateway's next turn. Here a write that can't have reached the controller (a 429, or no connection) doesn't count, and can be retried at the next turn. Any other counts, so its retry waits out the interval, and then goes first. A refused write isn't retried, but holds back the next run.
-- **What do the gateways speak?** The spec gives no protocol, so README.md defines a small one. It has no sign-in.
-- **Should a controller that drifts be pulled back?** Here it's reported and left alone, since somebody on site may have changed it on purpose.
-- **How late can a request arrive?** No client can stop one that it has given up on. Rule 5 assumes that a request reaches its gateway within ten seconds or never, and one that takes longer can put the gateway one over its limit. Rule 2 assumes that a 200, 201 or 204 means the controller has the write, and that any other lands within five minutes or never. Longer allowances are safer, and slow the rollout after each failure.
-- **Does rule 4 hold for a write that keeps failing?** Here a write that wasn't delivered takes the next turn three times. After that it waits a minute, and later ten, while first attempts go ahead. Otherwise one controller that's always throttled would block its whole gateway.
-- **Can the machine's clock be set forward between runs?** The wait between runs is measured by it, so that would shorten the wait, and could break rules 2 and 5. The alternative is for every run to begin by waiting up to 15 minutes, however long ago the last one was.
-- **Can one host be several gateways?** Here URLs with different host names, ports, paths or queries each get their own limit, so a gateway that's listed under two of them gets both. The alternative, one gateway for each host, would rule out several behind one proxy.
+None.
 
 ## Rules that must always hold
 1. No write moves a controller's setpoint more than 2 K from its last confirmed value.
 2. No two writes to one controller are less than ten minutes apart, even if the tool is restarted.
 3. Every setpoint sent lies within that substation's minimum and maximum.
-4. A write that failed and is retried takes its gateway's next turn, ahead of first attempts.
+4. A write that failed and is retried takes its gateway's next turn, ahead of first attempts. The exception is one that has gone undelivered four times in a row: it backs off, and first attempts go ahead until it's due again.
 5. No gateway ever receives more requests than its limit allows in any window.
 6. Each write is read back before the next write to that controller.
 7. A controller is only reported as on target if its latest reading was the target.
@@ -22,10 +16,15 @@
 10. A gateway that asks for quiet gets it, even if the tool is restarted.
 
 ## Other rules
+- A write that can't have reached the controller (a 429, or no connection) doesn't count toward the ten minutes, and can be retried at the next turn. Any other counts, so its retry waits out the interval, and then goes first. A refused write isn't retried, but holds back the next run.
+- Gateways speak the protocol in README.md, which has no sign-in.
+- A controller that drifts is reported and left alone, since somebody on site may have changed it on purpose.
+- Rule 5 allows a request ten seconds to reach its gateway. Rule 2 takes a 200, 201 or 204 to mean that the controller has the write, and allows one with no clear answer five minutes to land.
+- The waits between runs are measured by the wall clock, so setting it forward between runs shortens them. Rules 2, 5 and 10 assume that it isn't.
 - A gateway gets one request at a time. The next follows the answer by at least its window divided by `max_requests`, so a slow gateway's ramps take longer.
 - If a connection breaks with no answer, its gateway gets nothing for ten seconds.
 - After a failure with Retry-After, a gateway gets nothing for that long, up to a day. After a 429 without one, it gets nothing for one window.
-- That wait holds in later runs of any plan, for that gateway alone, and runs down during their wait to begin. It doesn't move the schedule's end. Setting the clock back between runs can make it start again, but no run waits longer than was asked.
+- A gateway's wait holds in later runs of any plan, for that gateway alone, and runs down during their wait to begin. It doesn't move the schedule's end. Setting the clock back between runs can make it start again, but no run waits longer than was asked.
 - If a gateway's wait can't be saved, the run says so, carries on, and tries again when it ends. If its note can't be understood, the gateway is left alone for a day.
 - A write needs a reading that's at most a minute plus two turns old, where a turn is the gateway's window divided by `max_requests`. Its age counts from the request, and includes time asleep. Setting the clock back doesn't make it younger, and setting it forward may cost an extra read. If a retry needs a new one, that read goes ahead of first attempts too.
 - A write that was accepted, but that its read-back doesn't show, is retried one interval later from the value that was read. If it got no clear answer, the retry waits five minutes more.
@@ -35,7 +34,7 @@
 - A reading is rounded once, to the nearest hundredth with halves away from zero, and that's its value for every rule and in the report. A plan's numbers are never rounded, and one with more places is refused.
 - A controller that has reached its target is read again at each interval until the run ends, to notice drift.
 - A plan is refused if it has an unknown field, no substations, a gateway or an id that appears twice, an id that has a space or a slash or that a server might decode into another path (such as `%2e%2e`), or a schedule that runs out before the run could begin.
-- Two URLs are the same gateway if they differ only in the host's case or final dot, how an IP address is written, extra slashes or percent-encoding in the path.
+- Two URLs are the same gateway if they differ only in the host's case or final dot, how an IP address is written, extra slashes or percent-encoding in the path. Any others are separate gateways, each with its own limit and its own Retry-After, even if they lead to the same machine.
 - The schedule ends by the wall clock. Time that the machine spends asleep counts toward that, but not toward a step's interval or a wait that the run is sitting out. It does come off the wait that a gateway carries into the next run.
 - A run holds the lock while it waits for its schedule to start. If a gateway in its plan, or in the last run's, has a window of over 15 minutes, the wait between runs can be that long.
 - If the last run was killed, or its note can't be understood, the next waits the longest time.

@@ -47,7 +47,7 @@ up, or at Ctrl-C. It then prints the controllers that aren't on target:
 | Status | Meaning |
 |-|-|
 | lagging | It hadn't been read at its target when the run ended. It was retried until then. |
-| refused | A read or a write was turned down, so it was left alone. |
+| refused | A read or a write was turned down, or three writes in a row had no effect, so it was left alone. |
 | drifted | Its setpoint changed in a way that no write explains, so it was left alone. |
 | out of range | It's more than a step outside its limits, so no write would be allowed. |
 
@@ -55,10 +55,31 @@ The exit code is 0 if all are on target, 1 if some aren't, 2 if the run couldn't
 report couldn't be written.
 
 To carry on after a run has stopped, run it again. It first waits until the last run's requests are
-old enough, which takes up to 15 minutes unless a gateway's window is longer. That, and allowing one
-run at a time, rely on the folder `$XDG_STATE_HOME/rollout` or `~/.local/state/rollout`. **So run
-all rollouts for a network from one account on one machine,** with `XDG_STATE_HOME` unset or always
-the same absolute path, and list each gateway under just one address.
+old enough, which takes up to 15 minutes unless a gateway's window is longer. A gateway that asked
+for longer with Retry-After gets the rest of that, up to a day, while the others begin. A progress
+line says until when, and if the run ends first, its controllers are lagging with the detail
+`gateway asked to wait`.
+
+Those waits, and allowing one run at a time, rely on the folder `$XDG_STATE_HOME/rollout` or
+`~/.local/state/rollout`. **So run all rollouts for a network from one account on one machine,**
+with `XDG_STATE_HOME` unset or always the same absolute path.
+
+## Limits
+
+- **List each gateway under just one address.** One that has two host names, ports or paths is taken
+  for two gateways. It gets both limits, and a Retry-After holds for only one of them.
+- **Don't set the clock forward between runs.** That shortens the waits, so writes can be under ten
+  minutes apart, and a gateway can get too many requests or be called early. Setting it back is safe.
+- A request that reaches its gateway over ten seconds late can put it one over its limit. A write
+  with no clear answer that lands over five minutes late can be under ten minutes from the next.
+- A write follows a reading that's at most a minute plus two of its gateway's turns old, counting
+  any time asleep. A change on site within that time is overwritten, and so is one during a sleep
+  that begins just as the write is being sent.
+- A controller that has drifted isn't pulled back in that run. The next run ramps it from where it
+  is, and also tries the refused ones again.
+- A write that's throttled or can't connect takes its gateway's next turn three times. It then waits
+  a minute, and later ten, while other controllers go ahead.
+- A Retry-After is saved once its answer has ended. A kill or a power cut at that moment loses it.
 
 ## What a gateway has to answer
 
@@ -68,14 +89,14 @@ the same absolute path, and list each gateway under just one address.
 A 429 means that the request was throttled and not passed on. Any other 4xx but 408 is a refusal.
 After any other answer, such as a 202, or ten seconds without one, a write may have happened or may
 still happen, so the next waits five minutes more. A status counts even if the rest of the answer
-breaks off, and only the first 64 KiB of a body are read.
+breaks off, and only the first 64 KiB of a body are read. A reading may have any number of
+decimal places, and is rounded to the nearest hundredth. There's no sign-in.
 
 ## What's proved and what's tested
 
 ### Proved of a whole run, whatever the gateways answer
 
-- Every setpoint sent is within 2 K of that controller's latest reading. That the reading is recent
-  is only tested.
+- Every setpoint sent is within 2 K of that controller's latest reading.
 - Every setpoint sent is within the minimum and maximum that the plan gives that substation, and
   goes to the gateway that the plan lists it under.
 - After a write, a controller gets no other until it has been read again, and ten minutes have
@@ -83,6 +104,10 @@ breaks off, and only the first 64 KiB of a body are read.
   write that got a 429, or that the HTTP client says wasn't sent, doesn't count.
 - A gateway's next request follows its last answer by at least its window divided by `max_requests`.
   So one request more than that takes at least a whole window.
+- A controller gets no fourth write until a reading shows that it has moved since before the last
+  three. That it's then reported as refused, and no sooner, is only tested.
+- After a failure that asks for a wait, the gateway gets nothing until all of it has passed. Reading
+  that wait from Retry-After, and the limit of a day, are only tested.
 - The report counts a controller as on target only if its latest reading was the plan's target. Any
   whose latest reading wasn't has a row in the table, with another status, and the exit code isn't
   0.
@@ -95,46 +120,53 @@ the same address is only tested, and a gateway with two names isn't noticed.
 ### Proved of each turn
 
 - No request is made if the wall clock has reached the schedule's end when its turn comes.
+- When a write's turn comes, its reading is within the age limit by the monotonic clock, the time
+  since boot and the wall clock. That the limit is a minute plus two turns is only tested.
 - If a retried write is ready when a gateway's turn comes, the turn goes to a retried write.
 - A write counts as a retry if the last wasn't delivered, or its read-back didn't show it. One that
   wasn't delivered is due again at once, the first three times. When any other is ready, and when a
   retry needs a new reading first, is only tested.
 - A write moves toward the target and never past it, by a whole step unless it reaches the target.
 - A read or a write is one call of the HTTP client at most, with no redirects. A write's body has
-  the setpoint, and a reading is what the body of a 2xx answer says. That the URL's path names the
-  right controller, and that the client doesn't repeat a request, are only tested.
+  the setpoint, and a reading comes from the number in a 2xx answer. How that's rounded, that the
+  URL's path names the right controller, and that the client doesn't repeat a request, are only
+  tested.
 - The HTTP client is called nowhere else. Its timeout is ten seconds, and a call whose connection
   breaks with no answer lasts another ten, unless the run ends first.
 
 ### Proved of the handover between runs
 
 - A run sends nothing until it has taken the lock, waited out the last run's note and saved its own.
+- It also waits for its schedule's start, unless that falls within the wait for the last run.
 - While it lasts, its note asks the next run to wait 15 minutes, and for every gateway's window plus
   the timeout.
 - When it ends, its note asks for those windows, and for the rest of every controller's 10 or 15
   minutes.
 - A note is read back as it was saved, and only the time that has passed by the wall clock is taken
   off the wait.
+- A turn in which a gateway asks for a wait ends with an attempt to save it. When that's read back,
+  it lasts until its time, but never for longer than was asked. A gateway's task sends nothing until
+  it has sat out the wait that it was given. That each gateway is given its own is only tested.
 
-Each of those is about one run. That together they keep the ten minutes and the rate limits from one
-run to the next is only tested: with interrupts, kills, changed plans and a clock that's set back,
-and for the ten minutes with power cuts too. So is the lock, and what happens if the note is
-damaged.
+Each of those is about one run. That together they keep the ten minutes, the rate limits and a
+Retry-After from one run to the next is only tested: with interrupts, kills, changed plans and a
+clock that's set back, and for the ten minutes and Retry-After with power cuts too. So is the lock,
+and what happens if a note is damaged.
 
 ### Only tested
 
 The tests use simulated gateways, and the built program against 600 controllers (test/network.py,
-and slow/two_steps.sh in real time).
+and slow/two_steps.sh in real time) and 100 gateways that ask to wait (test/rerun.py). A machine's
+sleep is only simulated.
 - Controllers reach their targets, and gateways are kept busy. A run that sent nothing would meet
   the proofs.
 - The plan file's text is read correctly, and its step size and interval are the ones used.
-- Nothing is written before the schedule starts, one with no `start` lasts as long as it should, and
-  Retry-After is obeyed.
+- A schedule with no `start` lasts as long as it should.
 - Which of lagging, refused, drifted and out of range a controller is, the table's layout and
   details, the progress lines, and how the program exits.
 
 ### Checked at run time, or assumed
 
 The plan's ranges, such as a target between its minimum and maximum, are checked when it's read. The
-proofs measure time by this machine's clocks, from a request's answer. NOTES.md has what the rules
-assume of the network and the wall clock.
+proofs measure time by this machine's clocks, from a request's answer, or for a reading's age from
+its request. Limits, above, has what the rules assume of the network and the wall clock.

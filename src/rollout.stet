@@ -2,7 +2,7 @@
 import rate_limit { WindowLimit }
 import system
 import tasks
-import ./controller { Controller, Pace }
+import ./controller { Controller, Pace, Reading }
 import ./elapsed { Instant }
 import ./gateway { Failure, Gateway, HttpGateway }
 import ./plan { Plan }
@@ -254,6 +254,12 @@ fn take_turn(
   earlier_progress = report.progress(chosen)
   failure = serve(edit chosen, now)
 
+  // The proof is steadier with the chosen controller and the others taken apart.
+  prove follows_from(chosen, (old controllers)[at])
+  prove if have_own_ids(old controllers) {
+    every other, each in old controllers { other == at or is_left_alone(each.id) }
+  }
+
   // The pause counts from the answer, so that delays in the network can't bunch requests together.
   retry_after = failure?.retry_after else 0s
   free_at = Clock.monotonic() + max(spacing(limit), retry_after)
@@ -315,15 +321,13 @@ fn serve(edit controller: Controller, now: Instant) -> Failure? {
       and not (old controller).awaits_read_back
   }
 
-  // Rule 8. That value is recent by every clock, counting from before it was asked for.
+  // Rule 8. That value is recent by every clock.
   claim before Gateway.write(_, _) {
     (old controller).confirmed is some(reading)
       and now.monotonic - reading.asked_at.monotonic <= (old controller).pace.max_reading_age
       and now.since_boot - reading.asked_at.since_boot <= (old controller).pace.max_reading_age
       and now.wall - reading.asked_at.wall <= (old controller).pace.max_reading_age
   }
-
-  claim controller.confirmed == (old controller).confirmed or controller.confirmed?.asked_at == now
 
   // A write is also the ramp's next step, which is proved to lead to the target.
   claim before Gateway.write(_, setpoint) {
@@ -332,10 +336,13 @@ fn serve(edit controller: Controller, now: Instant) -> Failure? {
         == setpoint
   }
 
-  // The confirmed value is always the latest reading, and only a reading counts as a read-back.
+  // The confirmed value is always the latest reading, dated from before it was asked for, and only
+  // a reading counts as a read-back.
   claim every Gateway.read(id) returned answer {
     id == controller.id
-      and if answer is :setpoint(value) { controller.confirmed?.setpoint == value }
+      and if answer is :setpoint(value) {
+        controller.confirmed == Reading { setpoint: value, asked_at: now }
+      }
   }
 
   claim if not any Gateway.read(_) returned answer { answer is :setpoint(_) } {
@@ -353,14 +360,13 @@ fn serve(edit controller: Controller, now: Instant) -> Failure? {
   // Rule 9. Each write that may have arrived is counted, and only movement clears the count.
   claim before Gateway.write(_, _) { (old controller).writes_since_movement < 3 }
   claim counts_writes(controller, old controller) and has_counted_writes(controller)
-  claim every other: Text { other == controller.id or rules.count_writes(other) == 0 }
+  claim every other: Text { other == controller.id or is_left_alone(other) }
 
   // A hold is only replaced once it's over, and a stop is for good.
   claim if Gateway.write never called { controller.writable_at == (old controller).writable_at }
   claim controller.writable_at == (old controller).writable_at
     or now.monotonic >= (old controller).writable_at
-  claim (old controller).stop is none or controller.stop is not none
-  claim controller.id == (old controller).id and controller.goal == (old controller).goal
+  claim keeps_identity(controller, old controller)
 
   match controller.next_request(now) {
     :read => read_setpoint(edit controller, now)
@@ -369,6 +375,9 @@ fn serve(edit controller: Controller, now: Instant) -> Failure? {
 }
 
 fn read_setpoint(edit controller: Controller, asked_at: Instant) -> Failure? {
+  claim keeps_identity(controller, old controller)
+  claim controller.writable_at == (old controller).writable_at
+
   failure = match Gateway.read(controller.id) {
     :setpoint(setpoint) => {
       controller.record_reading(setpoint, asked_at, Clock.monotonic())
@@ -384,6 +393,9 @@ fn read_setpoint(edit controller: Controller, asked_at: Instant) -> Failure? {
 }
 
 fn write_setpoint(edit controller: Controller, setpoint: Celsius) -> Failure? {
+  claim keeps_identity(controller, old controller)
+  claim controller.confirmed == (old controller).confirmed
+
   failure = match Gateway.write(controller.id, setpoint) {
     :accepted => {
       controller.record_write(setpoint, Clock.monotonic())

@@ -53,7 +53,20 @@ spec fn are_same_substations(later: [Controller], earlier: [Controller]) -> Bool
     and every at, each in later { each.id == earlier[at].id and each.goal == earlier[at].goal }
 }
 
+// It's for the same substation, and is still stopped if it was.
+spec fn keeps_identity(later: Controller, earlier: Controller) -> Bool {
+  later.id == earlier.id
+    and later.goal == earlier.goal
+    and (earlier.stop is none or later.stop is not none)
+}
+
 // ## The calls
+
+spec fn is_left_alone(id: Str) -> Bool {
+  not rules.was_read(id)
+    and rules.count_writes(id) == 0
+    and every Gateway.write(written, _) returned _ { written != id }
+}
 
 spec fn has_latest_reading(controller: Controller) -> Bool {
   if controller.confirmed is some(reading) {

@@ -69,7 +69,8 @@ with `XDG_STATE_HOME` unset or always the same absolute path.
 - **List each gateway under just one address.** One that has two host names, ports or paths is taken
   for two gateways. It gets both limits, and a Retry-After holds for only one of them.
 - **Don't set the clock forward between runs.** That shortens the waits, so writes can be under ten
-  minutes apart, and a gateway can get too many requests or be called early. Setting it back is safe.
+  minutes apart, and a gateway can get too many requests or be called early. Setting it back
+  never shortens a wait.
 - A request that reaches its gateway over ten seconds late can put it one over its limit. A write
   with no clear answer that lands over five minutes late can be under ten minutes from the next.
 - A write follows a reading that's at most a minute plus two of its gateway's turns old, counting
@@ -104,8 +105,8 @@ decimal places, and is rounded to the nearest hundredth. There's no sign-in.
   write that got a 429, or that the HTTP client says wasn't sent, doesn't count.
 - A gateway's next request follows its last answer by at least its window divided by `max_requests`.
   So one request more than that takes at least a whole window.
-- A controller gets no fourth write until a reading shows that it has moved since before the last
-  three. That it's then reported as refused, and no sooner, is only tested.
+- A controller gets at most three writes in a row that may have reached it, unless a reading shows
+  that it has moved. That it's then reported as refused, and no sooner, is only tested.
 - After a failure that asks for a wait, the gateway gets nothing until all of it has passed. Reading
   that wait from Retry-After, and the limit of a day, are only tested.
 - The report counts a controller as on target only if its latest reading was the plan's target. Any

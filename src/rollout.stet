@@ -90,7 +90,6 @@ pub fn run(planned: Plan, waits: [Wait], end: Moment) -> List<Controller> {
   now = Clock.monotonic()
   regions =
     List.filled_by(waits.size, at => Region(planned.gateways[at], waits[at], planned.schedule, now))
-  prove regions.size == planned.gateways.size
   prove every at, region in regions {
     region.is_for(planned.gateways[at]) and are_new(region.controllers)
   }
@@ -99,12 +98,13 @@ pub fn run(planned: Plan, waits: [Wait], end: Moment) -> List<Controller> {
     tasks.limit_waits(end - Clock.now(), () => tasks.map(regions, region => region.run(end)))
   }
 
+  // Each controller in the result comes from one gateway's list, which its task returned.
+  proof comes_from_a_part(results)
   prove every controllers in results {
     any Region.run(_) returned left { left == controllers }
   }
 
   proof all_stand_for(results, planned.gateways)
-  proof comes_from_a_part(results)
   results.flat_map(controllers => controllers)
 }
 

@@ -855,6 +855,24 @@ fn make_attempt(attempt: Attempt) {
   if attempt.then_sets_back { move_clock(-100h) }
 }
 
+test "a wait that's passed on by one run after another loses nothing" {
+  passing = Attempt {
+    listed: :north,
+    north: none,
+    south: none,
+    is_long: false,
+    ending: :terminated,
+    then_sets_back: false,
+  }
+
+  with_tool(() => {
+    for id in ["N1", "S1"] { install(id, 65) }
+    make_attempt(Attempt { ..passing, north: :two_days })
+    for _ in 0..2 { make_attempt(passing) }
+    expect time_next_run() > 23h + 58m
+  })
+}
+
 test "whatever runs come between, a gateway gets the quiet that it asked for, and no more" (
   attempts: [Attempt; 3],
 ) {

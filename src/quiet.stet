@@ -12,6 +12,10 @@ import ./plan
 // The HTTP client cuts a longer Retry-After down to this.
 const longest_retry_after = 24h
 
+// The clocks aren't read at quite the same instant, so without this each run that passed a wait on
+// could take a little off it.
+const margin = 100ms
+
 // A wait of `longest` is always enough, even if the clock has been set back.
 data Note { until: Moment, longest: time.Seconds }
 
@@ -108,18 +112,17 @@ pub fn Wait.save(self) {
 
   claim before io.save(path, saved, is_durable) {
     path == @path and is_durable and any elapsed.now() returned now {
-      json.spells(saved, Note { until: now.wall + @time_left(now), longest: @time_left(now) })
+      left = @time_left(now)
+      json.spells(saved, Note { until: now.wall + left + margin, longest: left })
     }
   }
 
   if @asked is none { return }
   now = elapsed.now()
   left = @time_left(now)
-  note = Note { until: now.wall + left, longest: left }
-  as_cleanup(() => if left > 0s {
-    io.save(@path, json.encode(note))
-  } else {
-    io.remove(@path)
+  note = Note { until: now.wall + left + margin, longest: left }
+  as_cleanup(() => {
+    if left > 0s { io.save(@path, json.encode(note)) } else { io.remove(@path) }
   }) catch e {
     Log.line("the next run won't know how long the gateway {@url} asked to wait: {e}")
   }

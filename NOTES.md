@@ -27,6 +27,7 @@ None.
 - A gateway's wait holds in later runs of any plan, for that gateway alone, and runs down during their wait to begin. It doesn't move the schedule's end. Setting the clock back between runs can make it start again, but no run waits longer than was asked.
 - If a gateway's wait can't be saved, the run says so, carries on, and tries again when it ends. If its note can't be understood, the gateway is left alone for a day.
 - A write needs a reading that's at most a minute plus two turns old, where a turn is the gateway's window divided by `max_requests`. Its age counts from the request, and includes time asleep. Setting the clock back doesn't make it younger, and setting it forward may cost an extra read. If a retry needs a new one, that read goes ahead of first attempts too.
+- Rule 8 is judged as a write is handed to the HTTP client, and one that's on its way when the machine sleeps isn't called back.
 - A write that was accepted, but that its read-back doesn't show, is retried one interval later from the value that was read. If it got no clear answer, the retry waits five minutes more.
 - A write has had no effect if the reading that the next would be based on shows the setpoint unchanged. After a third, that reading is always taken once the fourth is due, and the controller is then refused for this run. Every write that counts toward the ten minutes counts here, an undelivered one neither counts nor clears the count, and any movement clears it.
 - A failed read, or a write that wasn't delivered, is tried again at once three times, then three times a minute apart, and then every ten minutes. A controller whose last four reads failed loses its priority until one succeeds.

@@ -144,6 +144,10 @@ table ClockEvent     | asleep: Duration | wall_change: Duration {
   set_forward        | 0s               | 3h
 }
 
+fn is_writing() -> Bool {
+  Gateway.write.calls.last() is some(call) and call.end_index is none
+}
+
 type Tenths = Int where 0 <= it <= 100
 
 test "whatever happens to the clocks, a write follows a reading from the last minute" (
@@ -154,6 +158,9 @@ test "whatever happens to the clocks, a write follows a reading from the last mi
     () => drive_to_target(moods),
     () => for (tenths, event) in events {
       _ = tasks.sleep(100ms * tenths)
+
+      // A write that's already on its way can't be called back.
+      while event.asleep > 0s and is_writing() { _ = tasks.sleep(100ms) }
       Process.time_asleep += event.asleep
       Clock.ms += event.wall_change.ms()
     },

@@ -14,6 +14,9 @@ None.
 8. No write is based on an old reading, even after the machine has slept.
 9. A controller gets at most three writes in a row that have no effect in one run.
 10. A gateway that asks for quiet gets it, even if the tool is restarted.
+11. With a journal, no write is ever sent that the journal doesn't already have.
+12. However often a rollout or its undo is stopped, even by a power cut or a full disk, the journal still opens and gives the same originals.
+13. An undo never writes to a controller whose setpoint the journal can't explain.
 
 ## Other rules
 - A write that can't have reached the controller (a 429, or no connection) doesn't count toward the ten minutes, and can be retried at the next turn. Any other counts, so its retry waits out the interval, and then goes first. A refused write isn't retried, but holds back the next run.
@@ -40,3 +43,8 @@ None.
 - A run holds the lock while it waits for its schedule to start. If a gateway in its plan, or in the last run's, has a window of over 15 minutes, the wait between runs can be that long.
 - If the last run was killed, or its note can't be understood, the next waits the longest time.
 - After a signal, the tool prints its report and then ends by that signal.
+- Each attempt at a write has its own line, saved when its turn comes. The turn is judged again once the line is saved. If the reading has grown old, the schedule has ended or a retry has fallen due, the write isn't sent, and it gets another line if it's tried later.
+- A journal's line has to be spelled just as the tool writes it, so `76.0`, a time with a fraction or an offset, a blank line and CR LF all refuse the run. A file that has only the heading, with no line ending, counts as empty.
+- A journal has to be a regular file that can be written, even for an undo with nothing to write. It's checked, and a new one is given its heading, before the run looks for another run or at its schedule.
+- A journal that's moved, removed or changed during a run stops the run at its next line, as a full disk does. Requests that are under way at other gateways are then cut off, as at Ctrl-C.
+- An undo judges only a controller's first reading by the journal, and later ones by the usual rule for drift. One that the journal can't explain is drifted even if it's also out of range.

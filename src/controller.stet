@@ -2,6 +2,7 @@
 // read-back. Nothing here does any I/O: the caller passes in the answers and the time.
 import ./elapsed { Instant }
 import ./gateway { Failure }
+import ./history { Entry }
 import ./ramp { Celsius }
 
 // A write that got no clear answer is taken to reach its controller within this time, or never.
@@ -70,6 +71,13 @@ pub fn Controller.next_request(self, now: Instant) -> Request {
   if @writes_since_movement >= max_futile_writes { return :read }
 
   :write(@goal.next_setpoint(reading.setpoint, @pace.step) else return :read)
+}
+
+// The journal's entry for the next request, if that's a write.
+pub fn Controller.next_entry(self, now: Instant) -> Entry? {
+  :write(setpoint) = @next_request(now) else return none
+  reading = @confirmed else panic("a write follows a reading")
+  Entry { id: @id, from: reading.setpoint, to: setpoint }
 }
 
 // Whether the last write failed: it wasn't delivered, or its read-back didn't show it.

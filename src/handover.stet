@@ -41,7 +41,7 @@ spec fn honors(left: [u8], wait: Duration, now: Moment) -> Bool {
   }
 }
 
-pub type AlreadyRunning {}
+pub data AlreadyRunning {}
 
 AlreadyRunning is Shown {
   fn text(self) -> LogLine { "another rollout is running" }

@@ -1,4 +1,4 @@
-// rollout PLAN
+// rollout [--journal FILE] PLAN
 import cli
 import client
 import clock
@@ -10,6 +10,7 @@ import ./controller { Controller }
 import ./elapsed
 import ./gateway
 import ./handover
+import ./journal { Journal, Keeper }
 import ./plan { Plan }
 import ./quiet
 import ./report
@@ -29,15 +30,22 @@ claim before roll_out(planned) {
 }
 
 // A run's note is only ever replaced by another, and a gateway's is only removed once it's over.
+// The journal is only started and added to.
 claim never uses files except [
   files.read,
   handover.take_over,
   handover.Handover.leave,
   quiet.Wait.save,
+  journal.start,
+  journal.open,
+  journal.Writer.add,
 ]
 
 // Ramps substation setpoints to the targets in a plan.
-data Options { plan: cli.File }
+data Options {
+  plan: cli.File,
+  journal: cli.File?,  // add a line to FILE before each write
+}
 
 Options is cli.Cli { plan as "PLAN" }
 
@@ -51,6 +59,19 @@ fn load_plan() -> Plan {
   loaded = settings.load(() => settings.read_json<Plan>(cli.given<Options>().plan.path()))
   loaded.check()
   loaded
+}
+
+// Returns the plan to run and its journal, without waiting for anything but the disk.
+fn prepare(options: Options) -> (Plan, Keeper) {
+  path = options.journal?.path() else return (load_plan(), Keeper.without_file())
+
+  // The journal is checked first, since the limits deny reading a plan that's also named as the
+  // journal. A new one is only started for a valid plan.
+  if io.exists(path) { _ = journal.open(path) }
+  loaded = load_plan()
+  journal.start(path)
+  (keeper, _) = journal.open(path)
+  (loaded, keeper)
 }
 
 // Waits until the schedule has started and an earlier run's writes are old enough. Returns the
@@ -136,7 +157,7 @@ fn roll_out(planned: Plan) -> List<Controller> {
   controllers
 }
 
-fn run_and_report() -> u8 {
+fn run_and_report(options: Options) -> u8 {
   // Rule 7 holds of the exit code, and what's printed is the report on this run.
   claim if result == 0 {
     any roll_out(_) returned controllers {
@@ -148,17 +169,25 @@ fn run_and_report() -> u8 {
     any roll_out(_) returned controllers { printed == report.summary(controllers) }
   }
 
-  controllers = roll_out(load_plan()) catch e { return io.report(2, "rollout: {e}") }
+  (controllers, has_journal_failed) = {
+    (planned, keeper) = prepare(options)
+    with Journal = keeper { (roll_out(planned), Journal.has_failed()) }
+  } catch e {
+    return io.report(2, "rollout: {e}")
+  }
+
   as_cleanup(() => io.write_stdout(report.summary(controllers))) catch e {
     return io.report(3, "rollout: the report was lost: {e}")
   }
 
+  if has_journal_failed { return 3 }
   if controllers.all(each => each.is_on_target()) { 0 } else { 1 }
 }
 
 fn main() -> u8 {
-  _ = cli.read<Options>("rollout") catch e { return cli.report(e) }
-  (exit_code, received) = sockets.until_signal([:int, :term, :hup], 5s, run_and_report)
+  options = cli.read<Options>("rollout") catch e { return cli.report(e) }
+  (exit_code, received) =
+    sockets.until_signal([:int, :term, :hup], 5s, () => run_and_report(options))
   if received is some(signal) { Signals.exit_with_signal(signal) }
   exit_code
 }

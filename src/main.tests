@@ -7,8 +7,8 @@ import tasks
 import unix
 import server/scenarios {
   Checkpoint, CommandResult, FakeResponse, HostProcess, PeerRequest, Peers, checkpoint, main_host,
-  move_clock, peer_address, run_command, set_disk_fault, set_peer, start_command, wait, wait_for,
-  write_file,
+  move_clock, peer_address, read_file, remove_file, run_command, set_disk_fault, set_peer,
+  start_command, wait, wait_for, write_file,
 }
 import ./ramp { Celsius }
 
@@ -890,6 +890,218 @@ test "whatever runs come between, a gateway gets the quiet that it asked for, an
 
     write_plan_listing(:both)
     expect start_command("plan.json").wait_for_exit(max(left, 15m) + 5s) == 0
+  })
+}
+
+// ## The journal
+
+const two_hours = `"duration_minutes": 120`
+const journaled = "--journal spring.journal plan.json"
+const heading = "TIME SUBSTATION FROM TO\n"
+
+fn install_with_target(id: Str, setpoint: Celsius, target: Celsius, habit: Habit = :obeys) {
+  install(id, setpoint, habit, Limits { max: 90, target })
+}
+
+fn journal_text() -> Text { read_file("spring.journal") else panic("there's no journal") }
+
+// How a controller's finished lines end, as in "76 74".
+fn lines_of(id: Str) -> List<Text> {
+  journal_text().cut_last('\n').0.lines().filter_map(line => line.cut_text("Z {id} ").1)
+}
+
+// The setpoints that a controller has been sent, as in "74 72.5".
+fn sent_to(since: Checkpoint, id: Str) -> Text {
+  since.outgoing_calls("PUT /controllers/{id}")
+    .map(call => call.body.cut(':').1?.trim_suffix("}").to_float() else panic("no setpoint"))
+    .map(setpoint => "{setpoint}")
+    .join(" ")
+}
+
+fn methods_sent(since: Checkpoint) -> Text {
+  since.outgoing_calls("").map(call => call.text.first_bytes(3)).join(" ")
+}
+
+test "a journal that's missing or empty is started, and has a line for each write" {
+  existing = each(none, "", "TIME SUBSTATION FROM TO")
+  with_tool(() => {
+    install_with_target("A", 76, 72.5)
+    install_with_target("B", 68, 68)
+    write_plan(two_hours, ["A", "B"])
+    if existing is some(text) { write_file("spring.journal", text) }
+    expect run_command(journaled).exit_code == 0
+    expect journal_text() == """
+      TIME SUBSTATION FROM TO
+      2027-03-01T09:00:00Z A 76 74
+      2027-03-01T09:10:01Z A 74 72.5
+
+      """
+  })
+}
+
+test "a journal is continued, without a line that was cut short" {
+  earlier = "{heading}2031-01-01T00:00:00Z A 78 76\n"
+  fragment = each("", "2031-01-01T00:10:00Z A 76 7", "2031-01-01T00:10:00Z A-long-name 76 74.25")
+  with_tool(() => {
+    install_with_target("A", 76, 74)
+    write_plan(two_hours, ["A"])
+    write_file("spring.journal", earlier + fragment)
+    expect run_command(journaled).exit_code == 0
+    expect journal_text() == "{earlier}2027-03-01T09:00:00Z A 76 74\n"
+  })
+}
+
+test "each attempt at a write has a line, even if it's throttled" {
+  with_tool(() => {
+    install_with_target("A", 76, 74)
+    write_plan(two_hours, ["A"])
+    process = start_command(journaled)
+    wait(200ms)
+    ask_for_quiet("north", 5s, 429)
+    expect process.wait_for_exit(1m) == 0 and lines_of("A") == ["76 74", "76 74"]
+  })
+}
+
+// Runs a command that has to be refused at once, though the last run asks for a wait.
+fn expect_refusal(arguments: Str, message: Str) {
+  write_file("/home/.local/state/rollout/quiet-until", `{"longest":900}`)
+  files = ["spring.journal", "plan.json"].map(name => read_file(name))
+  since = checkpoint()
+  process = start_command(arguments)
+  expect process.wait_for_exit(1s) == 2 and process.stdout() == "" and methods_sent(since) == ""
+  expect process.stderr().contains(message)
+  expect ["spring.journal", "plan.json"].map(name => read_file(name)) == files
+}
+
+test "a journal that's damaged or can't be opened refuses the run" {
+  with_tool(() => {
+    install_with_target("N-001", 76, 68)
+    write_plan(two_hours, ["N-001"])
+    write_file(
+      "spring.journal",
+      """
+        TIME SUBSTATION FROM TO
+        2027-04-12T04:00:01Z N-001 76 74
+        2027-04-12T04:10:03Z N-001 74
+        2027-04-12T04:20:05Z N-001 72 70
+        2027-04-12T04:30:05Z N-0
+        """,
+    )
+    expect_refusal(journaled, `"spring.journal": line 3 `)
+    expect_refusal("--journal plan.json plan.json", `"plan.json": line 1 `)
+    expect_refusal("--journal nowhere/spring.journal plan.json", "nowhere/spring.journal")
+    expect_refusal("--journal /home plan.json", "/home")
+  })
+}
+
+test "a journal whose heading can't be saved refuses the run, and isn't left behind" {
+  with_tool(() => {
+    install_with_target("A", 76, 70)
+    write_plan(two_hours, ["A"])
+    main_host().edit_disk(disk => disk.max_file_size = 20)
+    expect_refusal(journaled, "spring.journal")
+  })
+}
+
+test "a plan that's refused doesn't start a journal" {
+  with_tool(() => {
+    write_plan(two_hours, [])
+    expect_refusal(journaled, "the plan has no substations")
+  })
+}
+
+test "of two runs that start one journal at once, one is turned away" {
+  with_tool(() => {
+    install_with_target("A", 76, 72)
+    write_plan(two_hours, ["A"])
+    runs = simulate(only: [], () => tasks.map_index(2, _ => run_command(journaled)))
+    expect runs.count(run => run.exit_code == 0) == 1 and lines_of("A") == ["76 74", "74 72"]
+    expect runs.has(CommandResult { exit_code: 2, stderr: "rollout: another rollout is running\n" })
+  })
+}
+
+test "gateways that write at the same time each get whole lines" {
+  ids = ["A", "B", "C"]
+  with_tool(() => {
+    for id in ids { install_with_target(id, 76, 72) }
+    write_plan_of(two_hours, ids.map(id => gateway_json(id.lower_ascii(), [id])))
+    set_disk_fault(:slow(50ms))
+    expect simulate(only: [], () => run_command(journaled)).exit_code == 0
+    expect journal_text().lines().size == 7 and ids.all(id => lines_of(id) == ["76 74", "74 72"])
+  })
+}
+
+test "a line that can't be saved stops every gateway, and its write isn't sent" {
+  trouble = each("full", "unsynced", "ending unsynced", "removed", "replaced")
+  with_tool(() => {
+    install_with_target("A", 76, 70)
+    install_with_target("B", 68, 68)
+    write_plan(two_hours, ["A"], ["B"])
+    since = checkpoint()
+    process = start_command(journaled)
+    wait(5m)
+    match trouble {
+      "full" => main_host().edit_disk(disk => disk.free_bytes = 26)
+      "unsynced" => set_disk_fault(:error)
+      "ending unsynced" => set_disk_fault(:error_after(1))
+      "removed" => remove_file("spring.journal")
+      else => write_file("spring.journal", heading)
+    }
+
+    expect process.wait_for_exit(5m + 5s) == 3 and sent_to(since, "A") == "74"
+    expect process.stderr().contains(`couldn't be saved in the journal: "spring.journal"`)
+    expect process.stdout() == """
+      SUBSTATION  STATUS   SETPOINT  TARGET  DETAIL
+      A           lagging  74        70
+
+      1 on target, 1 lagging, 0 refused, 0 drifted, 0 out of range
+
+      """
+  })
+}
+
+// Starts a run whose disk is slow, and returns once A's first line is being saved.
+fn start_until_saving(schedule: Str) -> HostProcess {
+  install_with_target("A", 76, 74)
+  write_plan(schedule, ["A"])
+  process = start_command(journaled)
+  wait(200ms)
+  set_disk_fault(:slow(1s))
+  wait_for(1s, () => journal_text() != heading)
+  process
+}
+
+test "a write isn't sent if the machine sleeps while its line is being saved" {
+  on_waking: Celsius = each(80, 76)
+  with_tool(() => {
+    process = start_until_saving(two_hours)
+    sleep_machine(1h)
+    Peers.controllers["A"].setpoint = on_waking
+    since = checkpoint()
+    exit_code = process.wait_for_exit(1m)
+    if on_waking == 76 {
+      expect exit_code == 0 and methods_sent(since) == "GET PUT GET"
+      expect lines_of("A") == ["76 74", "76 74"]
+    } else {
+      expect exit_code == 1 and methods_sent(since) == "GET" and lines_of("A") == ["76 74"]
+      expect process.stdout().contains("A           drifted  80        74      expected 76\n")
+    }
+  })
+}
+
+test "a write isn't sent if the run ends while its line is being saved" {
+  ending = each("time up", "clock set", "signal")
+  with_tool(() => {
+    // This leaves a second and a half.
+    late = `"start": "2027-03-01T08:59:01.500Z", "duration_minutes": 1`
+    process = start_until_saving(if ending == "time up" { late } else { `"duration_minutes": 1` })
+    since = checkpoint()
+    if ending == "clock set" { move_clock(58s) }
+    if ending == "signal" { process.signal(:int) }
+    set_disk_fault(:slow(500ms))
+    expect process.wait_for_exit(10s) == if ending == "signal" { 130 } else { 1 }
+    expect methods_sent(since) == "" and lines_of("A") == ["76 74"]
+    expect process.stdout().contains("A           lagging  76        74\n")
   })
 }
 

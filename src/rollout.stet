@@ -5,6 +5,8 @@ import tasks
 import ./controller { Controller, Pace, Reading }
 import ./elapsed { Instant }
 import ./gateway { Failure, Gateway, HttpGateway }
+import ./history { Entry }
+import ./journal { Journal }
 import ./plan { Plan }
 import ./quiet { Wait }
 import ./ramp { Celsius }
@@ -53,8 +55,8 @@ fn Region.new(
   }
 }
 
-// Runs until every controller has settled, the wall clock reaches `end` or the task is canceled.
-// `waits` and the result are in the plan's order.
+// Runs until every controller has settled, the wall clock reaches `end`, the journal fails or the
+// task is canceled. `waits` and the result are in the plan's order.
 pub fn run(planned: Plan, waits: [Wait], end: Moment) -> List<Controller> {
   require waits.size == planned.gateways.size
   proved require plan.are_distinct(planned.substations())
@@ -164,8 +166,9 @@ fn drive(edit controllers: [Controller], edit wait: Wait, limit: WindowLimit, en
       if not take_turn(edit controllers, edit free_at, edit wait, limit, end) { break }
     }
 
-    // The last gateway to finish ends the run. Until then, the others watch for drift.
-    if Ramping.count_down() == 0 { return tasks.cancel_siblings() }
+    // The last gateway to finish ends the run, and so does one whose line couldn't be saved. Until
+    // then, the others watch for drift.
+    if Ramping.count_down() == 0 or Journal.has_failed() { return tasks.cancel_siblings() }
     while take_turn(edit controllers, edit free_at, edit wait, limit, end) {
       invariant agree_with_calls(controllers) and are_same_substations(controllers, old controllers)
       invariant holds_back_requests(free_at, spacing(limit))
@@ -244,12 +247,8 @@ fn take_turn(
   if not elapsed.sleep_until(max(due, free_at)) { return false }
   rate_limit.wait_for_turn(Limiter) catch _ { return false }
 
-  // The run's time limit isn't enough, since it stands still while the machine is asleep.
-  if Clock.now() >= end { return false }
-
   // The choice comes after the wait, so that a retry which fell due meanwhile still goes first.
-  now = elapsed.now()
-  at = turns.pick(controllers, now) else panic("a controller was due before the wait")
+  (at, now) = choose(controllers, end) else return false
   edit chosen = controllers[at]
   earlier_progress = report.progress(chosen)
   failure = serve(edit chosen, now)
@@ -268,6 +267,26 @@ fn take_turn(
   progress = report.progress(chosen)
   if progress != earlier_progress { Log.line("{Clock.now()} {system.unquoted_line(progress)}") }
   true
+}
+
+// Returns the position of the controller that gets this turn, and the time at which it was chosen.
+// If it's to be sent a write, the journal has that. Returns none if the run is over.
+fn choose(controllers: [Controller], end: Moment) -> (Size, Instant)? {
+  var saved: Entry? = none
+  loop {
+    // The run's time limit isn't enough, since it stands still while the machine is asleep.
+    if Clock.now() >= end { return none }
+
+    now = elapsed.now()
+    at = turns.pick(controllers, now) else panic("a controller was due before the wait")
+    entry = controllers[at].next_entry(now) else return (at, now)
+    if saved == entry or not Journal.is_kept() { return (at, now) }
+
+    // Saving can take any time, so the choice is made again afterward. By then the reading may be
+    // old, or a retry due.
+    if not journal.add(entry) or tasks.is_canceled() { return none }
+    saved = entry
+  }
 }
 
 // The gap that spreads a gateway's allowance evenly over its window, since it refuses bursts.

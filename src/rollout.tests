@@ -1,5 +1,6 @@
 // These tests drive one gateway through its port, with any mix of failures.
 import clock { FakeClock }
+import io
 import sim
 import system { FakeDisk }
 import unix { FakeProcess, Process }
@@ -61,6 +62,7 @@ FakeGateway is Gateway {
 
 with Clock = FakeClock.new(), Process = FakeProcess.new()
 with Fs, Disk, FileInfo, FileControl = FakeDisk.new()
+with Journal = journal.Keeper.without_file()
 with Gateway = FakeGateway { setpoints: Map.of_pairs([("a", 70.5), ("b", 61), ("c", 86)]) }
 
 fn drive_to_target(moods: [Mood]) -> List<Controller> {
@@ -168,6 +170,23 @@ test "whatever happens to the clocks, a write follows a reading from the last mi
 
   check_outcome(controllers)
   expect Gateway.oldest_basis <= 1m
+}
+
+test "a retry that falls due while another write's line is being saved takes the turn" {
+  journal.start("journal")
+  (keeper, _) = journal.open("journal")
+
+  pace = Pace { step: 2, interval: 10m, max_reading_age: 1m }
+  goal = ramp.Goal { min: 55, max: 85, target: 65 }
+  now = elapsed.now()
+  var controllers = ["first", "retry"].map(id => Controller(id, goal, pace, now.monotonic))
+  for edit each in controllers { each.record_reading(70, now, now.monotonic) }
+  controllers[1].record_failed_write(68, failed(:undelivered), now.monotonic + 1ms)
+
+  chosen = with Journal = keeper { choose(controllers, now.wall + 1h) }
+  expect chosen is some((1, _))
+  expect io.read_text("journal").lines()[1..].filter_map(line => line.cut(' ').1)
+    == ["first 70 68", "retry 70 68"]
 }
 
 // ## Giving up

@@ -8,6 +8,7 @@ import system { FakeDisk }
 import test_peers { with_peers }
 import unix { FakeProcess, Process }
 import ./controller { Controller }
+import ./journal { Journal, Keeper }
 import ./plan { Plan }
 import ./quiet { Wait }
 import ./ramp { Celsius }
@@ -15,6 +16,7 @@ import ./rollout
 
 with fake_net, Http = client.new_pool(quiet: true), Process = FakeProcess.new()
 with Fs, Disk, FileInfo, FileControl = FakeDisk.new()
+with Journal = Keeper.without_file()
 
 // A request as a gateway received it. `setpoint` is none for a read.
 data Arrival { at_ms: Int, port: Int, id: Text, setpoint: Celsius? }

@@ -4,5 +4,5 @@ stet 55 sha384:26ddffcae810c9e652173bd82c143449b901fbec22662ef3d37be99e9c436ea6b
 limits src/main.stet
   may read $1
   may connect to config
-  may edit $XDG_STATE_HOME/rollout, $HOME/.local/state/rollout, $--journal
+  may edit $XDG_STATE_HOME/rollout, $HOME/.local/state/rollout, $--journal, $--undo
   only src/gateway may use Http.send

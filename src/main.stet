@@ -1,4 +1,4 @@
-// rollout [--journal FILE] PLAN
+// rollout [--journal FILE | --undo FILE] PLAN
 import cli
 import client
 import clock
@@ -15,6 +15,7 @@ import ./plan { Plan }
 import ./quiet
 import ./report
 import ./rollout
+import ./undo
 
 // Every request goes through the functions that are proved to keep the rules.
 claim never uses web.Http.send except [rollout.serve]
@@ -44,8 +45,9 @@ claim never uses files except [
 // Ramps substation setpoints to the targets in a plan.
 data Options {
   plan: cli.File,
-  journal: cli.File?,  // add a line to FILE before each write
-}
+  journal: cli.File?,  // add a line to this file before each write
+  undo: cli.File?,     // put back the setpoints that this journal began from
+} where journal is none or undo is none, "--journal and --undo can't be given together"
 
 Options is cli.Cli { plan as "PLAN" }
 
@@ -63,6 +65,11 @@ fn load_plan() -> Plan {
 
 // Returns the plan to run and its journal, without waiting for anything but the disk.
 fn prepare(options: Options) -> (Plan, Keeper) {
+  if options.undo is some(file) {
+    (keeper, journaled) = journal.open(file.path())
+    return (undo.prepare(load_plan(), journaled), keeper)
+  }
+
   path = options.journal?.path() else return (load_plan(), Keeper.without_file())
 
   // The journal is checked first, since the limits deny reading a plan that's also named as the

@@ -1105,6 +1105,103 @@ test "a write isn't sent if the run ends while its line is being saved" {
   })
 }
 
+// ## Undo
+
+const undo_it = "--undo spring.journal plan.json"
+
+// Writes a journal whose lines end with these, as in "A 76 74".
+fn write_journal(entries: [Text]) {
+  lines = entries.map(entry => "2027-02-27T04:00:01Z {entry}\n")
+  write_file("spring.journal", heading + lines.join(""))
+}
+
+test "an undo ramps back the controllers that were written to, and a second has nothing to write" {
+  with_tool(() => {
+    install_with_target("A", 76, 70.5)
+    install_with_target("B", 68, 68)
+    install_with_target("C", 66, 69)
+    write_plan(two_hours, ["A", "B"], ["C"])
+    expect run_command(journaled).exit_code == 0
+    expect lines_of("A") == ["76 74", "74 72", "72 70.5"] and lines_of("C") == ["66 68", "68 69"]
+    expect lines_of("B").is_empty()
+
+    rolled_out = journal_text()
+    since = checkpoint()
+    run = run_command(undo_it)
+    expect run.exit_code == 0 and not run.stderr.contains("leaves out")
+    expect run.stdout == "2 on target, 0 lagging, 0 refused, 0 drifted, 0 out of range\n"
+    expect sent_to(since, "A") == "72.5 74.5 76" and sent_to(since, "C") == "67 66"
+    expect since.outgoing_calls("GET /controllers/B").is_empty()
+    expect journal_text().starts_with(rolled_out) and journal_text().lines().size == 11
+
+    undone = journal_text()
+    second = checkpoint()
+    again = run_command(undo_it)
+    expect again.exit_code == 0 and again.stdout == run.stdout
+    expect methods_sent(second) == "GET GET" and journal_text() == undone
+  })
+}
+
+test "an undo begins at once whatever the plan's start, and keeps to its steps and duration" {
+  start = each("2027-02-28T09:00:00Z", "2027-03-02T09:00:00Z")
+  with_tool(() => {
+    install_with_target("A", 72, 60)
+    write_journal(["A 76 74", "A 74 72"])
+    steps = `"step_kelvin": 0.5, "step_minutes": 20`
+    write_plan("\"start\": \"{start}\", \"duration_minutes\": 45, {steps}", ["A"])
+    since = checkpoint()
+    expect start_command(undo_it).wait_for_exit(45m + 1s) == 1
+    expect sent_to(since, "A") == "72.5 73 73.5"
+  })
+}
+
+test "an original that's outside the plan's limits gives way to the nearer one" {
+  with_tool(() => {
+    install("A", 74, limits: Limits { max: 75 })
+    install("B", 62, limits: Limits { min: 61.5 })
+    write_journal(["A 76 74", "B 60 62"])
+    write_plan(two_hours, ["A", "B"])
+    run = run_command(undo_it)
+    expect run.exit_code == 0 and ["A", "B"].map(id => installed(id).setpoint) == [75, 61.5]
+    expect run.stderr.lines()[..2] == [
+      "A was at 76, so its target is 75, the nearer of its limits",
+      "B was at 60, so its target is 61.5, the nearer of its limits",
+    ]
+  })
+}
+
+test "an undo is refused if its journal is missing, damaged or covers nothing" {
+  with_tool(() => {
+    install_with_target("N-001", 74, 68)
+    write_plan(two_hours, ["N-001"])
+    expect_refusal(undo_it, "spring.journal")
+    expect_refusal("--undo plan.json plan.json", `"plan.json": line 1 `)
+
+    cut_short = "2027-04-12T04:00:01Z S-007 76 74\n2027-04-12T04:00:02Z N-001 76 74"
+    for text in ["", heading, heading + cut_short] {
+      write_file("spring.journal", text)
+      expect_refusal(undo_it, "nothing to undo")
+    }
+
+    write_journal(["N-001 76 74", "S-007 76"])
+    expect_refusal(undo_it, `"spring.journal": line 3 `)
+  })
+}
+
+test "an undo is refused with --journal, or with a plan that isn't valid" {
+  with_tool(() => {
+    write_journal(["N1 76 74"])
+    write_file("plan.json", valid_plan)
+    expect_refusal("--journal spring.journal {undo_it}", "can't be given together")
+
+    // These are in a substation that the undo doesn't cover.
+    write_file("plan.json", valid_plan.replace(`"target": 70`, `"target": 81`))
+    expect_refusal(undo_it, "target must be between min and max")
+    write_file("plan.json", valid_plan.replace("south", "north"))
+    expect_refusal(undo_it, "is listed twice")
+  })
+}
+
 // ## Plans that are refused
 
 const valid_plan = """

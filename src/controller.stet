@@ -31,6 +31,7 @@ pub type Controller {
   pub readonly id: Text,
   pub readonly goal: ramp.Goal,
   pub readonly pace: Pace,
+  pub readonly last_entry: Entry?,            // in the journal that's being undone
   pub readonly confirmed: Reading? = none,    // the latest reading
   pub readonly unconfirmed: Celsius? = none,  // a write that no reading has shown yet
   pub readonly awaits_read_back: Bool = false,
@@ -43,10 +44,16 @@ pub type Controller {
   undelivered_writes: Size = 0,                  // in a row
 }
 
-pub fn Controller.new(id: Str, goal: ramp.Goal, pace: Pace, now: MonotonicTime) -> Controller {
+pub fn Controller.new(
+  id: Str,
+  goal: ramp.Goal,
+  pace: Pace,
+  now: MonotonicTime,
+  last_entry: Entry? = none,
+) -> Controller {
   claim not result.is_retrying()
 
-  Controller { id, goal, pace, writable_at: now, due: now }
+  Controller { id, goal, pace, last_entry, writable_at: now, due: now }
 }
 
 pub spec fn Controller.was_read_at_target(self) -> Bool {
@@ -93,6 +100,22 @@ fn Controller.has_had_last_chance(self, now: MonotonicTime) -> Bool {
   @writes_since_movement >= max_futile_writes and now >= @writable_at
 }
 
+// Returns the setpoint that was expected, if no write explains this reading. In an undo, the first
+// reading has to be explained by an earlier run's last write, unless it's the target.
+fn Controller.drifted_from(self, setpoint: Celsius) -> Celsius? {
+  if @confirmed is some(last) {
+    if is_between(setpoint, last.setpoint, @unconfirmed) { return none }
+    return @unconfirmed else last.setpoint
+  }
+
+  entry = try @last_entry
+  if setpoint == @goal.target or is_between(setpoint, entry.from, entry.to) {
+    none
+  } else {
+    entry.to
+  }
+}
+
 // ## Recording answers
 // Each takes the time at which the answer came, which is never before the request arrived.
 
@@ -108,8 +131,8 @@ pub fn Controller.record_reading(
 
   if @confirmed?.setpoint != setpoint { @writes_since_movement = 0 }
 
-  if @confirmed is some(last) and not is_between(setpoint, last.setpoint, @unconfirmed) {
-    @stop = :drifted(@unconfirmed else last.setpoint)
+  if @drifted_from(setpoint) is some(expected) {
+    @stop = :drifted(expected)
   } else if setpoint != @goal.target and @goal.next_setpoint(setpoint, @pace.step) is none {
     @stop = :out_of_range
   } else if @unconfirmed is some(sent) and @has_had_last_chance(now) {

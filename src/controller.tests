@@ -74,6 +74,28 @@ test "going back after a write was confirmed is drift" {
   expect controller.stop == :drifted(68)
 }
 
+test "an undo's first reading has to be its target, or lie within its last line" {
+  (from, to): (Celsius, Celsius) = each((72, 70), (70, 72))
+  (first, is_explained): (Celsius, Bool) = each(
+    (70, true),
+    (71.5, true),
+    (72, true),
+    (76, true),
+    (69.99, false),
+    (72.01, false),
+    (75.99, false),
+    (76.01, false),
+    (95, false),
+  )
+  goal = ramp.Goal { min: 55, max: 85, target: 76 }
+  var controller = Controller("N1", goal, pace, start, Entry { id: "N1", from, to })
+
+  // A read that fails isn't a first reading.
+  controller.record_failed_read(failure(:in_doubt), start)
+  read_at(edit controller, first, start)
+  expect controller.stop == if is_explained { none } else { some(Stop.drifted(to)) }
+}
+
 test "a controller far outside its limits is left alone" {
   expect read_as(each(87.01, 52.99)).stop == :out_of_range
 }

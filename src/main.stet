@@ -10,6 +10,7 @@ import ./controller { Controller }
 import ./elapsed
 import ./gateway
 import ./handover
+import ./history { History }
 import ./journal { Journal, Keeper }
 import ./plan { Plan }
 import ./quiet
@@ -26,7 +27,7 @@ claim never uses rollout.Region.run except [rollout.run]
 claim never uses rollout.run except [roll_out]
 
 // They're given the plan as it was read from the file.
-claim before roll_out(planned) {
+claim before roll_out(planned, _) {
   roll_out never called and any settings.read_json<Plan>(_) returned loaded { loaded == planned }
 }
 
@@ -63,14 +64,14 @@ fn load_plan() -> Plan {
   loaded
 }
 
-// Returns the plan to run and its journal, without waiting for anything but the disk.
-fn prepare(options: Options) -> (Plan, Keeper) {
+// Returns the plan to run, what it undoes and its journal. It waits for nothing but the disk.
+fn prepare(options: Options) -> (Plan, History, Keeper) {
   if options.undo is some(file) {
     (keeper, journaled) = journal.open(file.path())
-    return (undo.prepare(load_plan(), journaled), keeper)
+    return (undo.prepare(load_plan(), journaled), journaled, keeper)
   }
 
-  path = options.journal?.path() else return (load_plan(), Keeper.without_file())
+  path = options.journal?.path() else return (load_plan(), History(), Keeper.without_file())
 
   // The journal is checked first, since the limits deny reading a plan that's also named as the
   // journal. A new one is only started for a valid plan.
@@ -78,7 +79,7 @@ fn prepare(options: Options) -> (Plan, Keeper) {
   loaded = load_plan()
   journal.start(path)
   (keeper, _) = journal.open(path)
-  (loaded, keeper)
+  (loaded, History(), keeper)
 }
 
 // Waits until the schedule has started and an earlier run's writes are old enough. Returns the
@@ -116,7 +117,7 @@ fn wait_to_begin(schedule: plan.Schedule, quiet_until: MonotonicTime) -> Moment 
   end
 }
 
-fn roll_out(planned: Plan) -> List<Controller> {
+fn roll_out(planned: Plan, undone: History) -> List<Controller> {
   proved require plan.are_distinct(planned.substations())
 
   // The last run's note stays until it has been waited out, and nothing is sent until it has been
@@ -126,7 +127,7 @@ fn roll_out(planned: Plan) -> List<Controller> {
       and any handover.take_over(_) returned held { wait_to_begin(_, held.quiet_until) returned _ }
   }
 
-  claim before rollout.run(running, _, _) {
+  claim before rollout.run(running, _, _, _) {
     running == planned
       and handover.Handover.mark_running returned _
       and handover.Handover.mark_finished never called
@@ -134,17 +135,17 @@ fn roll_out(planned: Plan) -> List<Controller> {
   }
 
   // The run begins and ends when the plan's schedule does.
-  claim before rollout.run(_, _, until) {
+  claim before rollout.run(_, _, _, until) {
     any wait_to_begin(schedule, _) returned end { schedule == planned.schedule and until == end }
   }
 
   // The last note, and the report, are about the controllers as the run left them.
   claim before handover.Handover.mark_finished(_, marked, controllers) {
-    marked == planned and any rollout.run(_, _, _) returned left { left == controllers }
+    marked == planned and any rollout.run(_, _, _, _) returned left { left == controllers }
   }
 
   claim if succeeds {
-    any rollout.run(_, _, _) returned left { left == result }
+    any rollout.run(_, _, _, _) returned left { left == result }
   }
 
   held = handover.take_over(planned)
@@ -155,7 +156,9 @@ fn roll_out(planned: Plan) -> List<Controller> {
   held.mark_running(planned)
 
   // The rollout logs its own failures, so the HTTP client needn't.
-  controllers = with Http = client.new_pool(quiet: true) { rollout.run(planned, waits, end) }
+  controllers = with Http = client.new_pool(quiet: true) {
+    rollout.run(planned, undone, waits, end)
+  }
 
   as_cleanup(() => held.mark_finished(planned, controllers)) catch e {
     Log.line("the next run may wait longer than it needs to: {e}")
@@ -167,18 +170,18 @@ fn roll_out(planned: Plan) -> List<Controller> {
 fn run_and_report(options: Options) -> u8 {
   // Rule 7 holds of the exit code, and what's printed is the report on this run.
   claim if result == 0 {
-    any roll_out(_) returned controllers {
+    any roll_out(_, _) returned controllers {
       every each in controllers { each.was_read_at_target() }
     }
   }
 
   claim before io.write_stdout(printed) {
-    any roll_out(_) returned controllers { printed == report.summary(controllers) }
+    any roll_out(_, _) returned controllers { printed == report.summary(controllers) }
   }
 
   (controllers, has_journal_failed) = {
-    (planned, keeper) = prepare(options)
-    with Journal = keeper { (roll_out(planned), Journal.has_failed()) }
+    (planned, undone, keeper) = prepare(options)
+    with Journal = keeper { (roll_out(planned, undone), Journal.has_failed()) }
   } catch e {
     return io.report(2, "rollout: {e}")
   }

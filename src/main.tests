@@ -1142,6 +1142,43 @@ test "an undo ramps back the controllers that were written to, and a second has 
   })
 }
 
+test "an undo leaves alone the controllers that have been changed since, or aren't in its plan" {
+  with_tool(() => {
+    starts: [(Str, Celsius)] = [("A", 80), ("B", 76), ("C", 69.99), ("D", 70), ("E", 70)]
+    for (id, setpoint) in starts { install_with_target(id, setpoint, 70) }
+    Peers.controllers["D"].limits.max = 75
+    write_journal(
+      ["76 74", "74 72", "72 70"].flat_map(step => starts.map(((id, _)) => "{id} {step}"))
+    )
+    write_plan("\"start\": \"2027-02-28T09:00:00Z\", {two_hours}", ["A", "B"], ["C", "D"])
+
+    since = checkpoint()
+    process = start_command(undo_it)
+    wait(2s)
+    expect sent_to(since, "D") == "72" and process.wait_for_exit(21m) == 1
+    expect sent_to(since, "D") == "72 74 75" and since.outgoing_calls("PUT").size == 3
+    expect since.outgoing_calls("GET /controllers/E").is_empty()
+    expect process.stderr().contains("the plan leaves out 1 of the journal's substations\n")
+    expect process.stdout() == """
+      SUBSTATION  STATUS   SETPOINT  TARGET  DETAIL
+      A           drifted  80        76      expected 70
+      C           drifted  69.99     76      expected 70
+
+      2 on target, 0 lagging, 0 refused, 2 drifted, 0 out of range
+
+      """
+  })
+}
+
+test "a rollout that continues a journal ramps a controller from wherever it is" {
+  with_tool(() => {
+    install_with_target("A", 80, 78)
+    write_journal(["A 76 74"])
+    write_plan(two_hours, ["A"])
+    expect run_command(journaled).exit_code == 0 and lines_of("A") == ["76 74", "80 78"]
+  })
+}
+
 test "an undo begins at once whatever the plan's start, and keeps to its steps and duration" {
   start = each("2027-02-28T09:00:00Z", "2027-03-02T09:00:00Z")
   with_tool(() => {

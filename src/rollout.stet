@@ -5,7 +5,7 @@ import tasks
 import ./controller { Controller, Pace, Reading }
 import ./elapsed { Instant }
 import ./gateway { Failure, Gateway, HttpGateway }
-import ./history { Entry }
+import ./history { Entry, History }
 import ./journal { Journal }
 import ./plan { Plan }
 import ./quiet { Wait }
@@ -35,6 +35,7 @@ fn Region.new(
   planned: plan.Gateway,
   wait: Wait,
   schedule: plan.Schedule,
+  undone: History,
   now: MonotonicTime,
 ) -> Region {
   claim if succeeds {
@@ -51,13 +52,16 @@ fn Region.new(
     gateway: HttpGateway { site: planned.site(), window },
     limit,
     wait,
-    controllers: planned.substations.map(each => Controller(each.id, each.goal.value, pace, now)),
+    controllers: planned.substations.map(each => {
+      Controller(each.id, each.goal.value, pace, now, undone.get(each.id)?.last)
+    }),
   }
 }
 
 // Runs until every controller has settled, the wall clock reaches `end`, the journal fails or the
-// task is canceled. `waits` and the result are in the plan's order.
-pub fn run(planned: Plan, waits: [Wait], end: Moment) -> List<Controller> {
+// task is canceled. `waits` and the result are in the plan's order. `undone` is empty unless this
+// is an undo.
+pub fn run(planned: Plan, undone: History, waits: [Wait], end: Moment) -> List<Controller> {
   require waits.size == planned.gateways.size
   proved require plan.are_distinct(planned.substations())
 
@@ -90,8 +94,10 @@ pub fn run(planned: Plan, waits: [Wait], end: Moment) -> List<Controller> {
   }
 
   now = Clock.monotonic()
-  regions =
-    List.filled_by(waits.size, at => Region(planned.gateways[at], waits[at], planned.schedule, now))
+  regions = List.filled_by(
+    waits.size,
+    at => Region(planned.gateways[at], waits[at], planned.schedule, undone, now),
+  )
   prove every at, region in regions {
     region.is_for(planned.gateways[at]) and are_new(region.controllers)
   }

@@ -75,7 +75,7 @@ fn run_against(
       text = "HTTP/1.1 {reply.status} X\r\n{header}content-length: {body.size}\r\n\r\n{body}"
       [test_peers.send(reply.after_ms, text), test_peers.Step { action: :close }]
     },
-    () => rollout.run(planned, waits, Clock.now() + 2h) catch e { panic("{e}") },
+    () => rollout.run(planned, Map(), waits, Clock.now() + 2h) catch e { panic("{e}") },
   )
 
   (outcome.result else panic("the rollout didn't end"), arrivals)

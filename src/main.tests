@@ -1239,6 +1239,117 @@ test "an undo is refused with --journal, or with a plan that isn't valid" {
   })
 }
 
+// ## Undo after a failure
+// In each of these, A was at 76.
+
+// Kills a command once A has had its nth write, and before that can be read back.
+fn kill_at_write(arguments: Str, nth: Int) {
+  process = start_command(arguments)
+  while installed("A").writes.size < nth {
+    expect process.exit_code() is none
+    wait(250ms)
+  }
+
+  stop(process, :kill)
+}
+
+// Runs an undo to its end, and returns what it sent to A.
+fn finish_undo() -> Text {
+  since = checkpoint()
+  expect start_command(undo_it).wait_for_exit(2h) == 0 and installed("A").setpoint == 76
+  sent_to(since, "A")
+}
+
+type Sequel = write_landed | write_lost | rerun | undo_killed | line_cut_short
+
+test "a rollout that's killed as a write arrives can be undone" {
+  sequel = each(Sequel.all)
+  with_tool(() => {
+    install_with_target("A", 76, 70)
+    write_plan(two_hours, ["A"])
+    kill_at_write(journaled, 2)
+    expect lines_of("A") == ["76 74", "74 72"]
+
+    (killed_at, finished) = (Clock.now(), journal_text())
+    match sequel {
+      :write_landed => expect finish_undo() == "74 76"
+      :write_lost => {
+        Peers.controllers["A"].setpoint = 74
+        expect finish_undo() == "76"
+      }
+      :rerun => expect run_command(journaled).exit_code == 0 and finish_undo() == "72 74 76"
+      :undo_killed => {
+        kill_at_write(undo_it, 3)
+        expect finish_undo() == "76"
+      }
+      :line_cut_short => {
+        write_file("spring.journal", finished + "2027-03-01T09:20:02Z A 72 7")
+        expect finish_undo() == "74 76" and journal_text().lines().size == 5
+        expect lines_of("A") == ["76 74", "74 72", "72 74", "74 76"]
+      }
+    }
+
+    expect 15m <= installed("A").writes[2] - killed_at < 15m + 5s
+    expect journal_text().starts_with(finished)
+  })
+}
+
+test "a rollout that a full disk stopped can be undone once there's room" {
+  // The second line has 28 bytes before its ending.
+  room = each(0, 26, 28)
+  with_tool(() => {
+    install_with_target("A", 76, 70)
+    write_plan(two_hours, ["A"])
+    process = start_command(journaled)
+    wait(5m)
+    main_host().edit_disk(disk => disk.free_bytes = room)
+    expect process.wait_for_exit(6m) == 3 and lines_of("A") == ["76 74"]
+
+    main_host().edit_disk(disk => disk.free_bytes = 1_000_000)
+    expect finish_undo() == "76" and lines_of("A") == ["76 74", "74 76"]
+  })
+}
+
+// Cuts the power, and checks that the journal still has each write that A has been sent.
+fn check_journal_after_power_cut(since: Checkpoint) {
+  main_host().power_loss()
+  main_host().start()
+  for setpoint in sent_to(since, "A").words() {
+    expect lines_of("A").any(line => line.ends_with(" {setpoint}"))
+  }
+}
+
+test "whatever fails during a rollout, its journal has each write and can be undone" {
+  with_tool(() => {
+    install_with_target("A", 76, 72)
+    write_plan(`"duration_minutes": 30`, ["A"])
+    main_host().edit_disk(disk => disk.garbles_torn_writes = true)
+    since = checkpoint()
+    _ = simulate(() => run_command(journaled))
+    check_journal_after_power_cut(since)
+
+    expect run_command(journaled).exit_code == 0 and installed("A").setpoint == 72
+    expect finish_undo() == "74 76"
+  })
+}
+
+test "whatever fails during an undo, its journal has each write and the next undo finishes" {
+  with_tool(() => {
+    install_with_target("A", 72.5, 72.5)
+    write_plan(`"duration_minutes": 30`, ["A"])
+    write_journal(["A 76 74", "A 74 72.5"])
+    finished = journal_text()
+    write_file("spring.journal", finished + "2027-02-27T04:20:02Z A-long-name 72 7")
+    main_host().edit_disk(disk => disk.garbles_torn_writes = true)
+    since = checkpoint()
+    _ = simulate(() => run_command(undo_it))
+    check_journal_after_power_cut(since)
+
+    _ = finish_undo()
+    expect journal_text().starts_with(finished)
+  })
+}
+
 // ## Plans that are refused
 
 const valid_plan = """

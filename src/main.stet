@@ -50,7 +50,9 @@ data Options {
   undo: cli.File?,     // put back the setpoints that this journal began from
 } where journal is none or undo is none, "--journal and --undo can't be given together"
 
-Options is cli.Cli { plan as "PLAN" }
+Options is cli.Cli {
+  plan as "PLAN", journal as "--journal FILE", undo as "--undo FILE"
+}
 
 type NotStarted { reason: LogLine }
 

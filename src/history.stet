@@ -28,13 +28,31 @@ pub fn is_unstarted(contents: [u8]) -> Bool { contents.is_empty() or contents ==
 // Where the finished lines end. Anything after that was cut short.
 pub fn finished_size(contents: [u8]) -> Size { contents.find_last('\n').map(at => at + 1) else 0 }
 
-pub fn parse(contents: [u8]) -> History {
+pub fn parse(contents: [u8]) -> History { summarize(entries(contents)) }
+
+fn summarize(all: [Entry]) -> History {
+  claim describes(result, all)
+
   var history = History()
-  for entry in entries(contents) {
+  for done, entry in all {
+    invariant describes(history, all[..done])
+
     history.get_or_insert(entry.id, Record { original: entry.from, last: entry }).last = entry
   }
 
   history
+}
+
+// Each controller's original is from its first entry, so later ones never change it.
+spec fn describes(history: History, all: [Entry]) -> Bool {
+  every id: Text {
+    own = all.filter(entry => entry.id == id)
+    if history.get(id) is some(record) {
+      own.size > 0 and record.original == own[0].from and record.last == own[own.size - 1]
+    } else {
+      own.size == 0
+    }
+  }
 }
 
 fn entries(contents: [u8]) -> List<Entry> {

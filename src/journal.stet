@@ -68,6 +68,12 @@ pub fn open(path: Path) -> (Keeper, History) {
 // Saves the entry's line, in a run that has a journal. Returns false if the run ends first, or if
 // this line or an earlier one couldn't be saved.
 pub fn add(entry: Entry) -> Bool {
+  claim if result {
+    any Writer.add(_, line) returned _ {
+      any Clock.now() returned now { line == entry.line(now) }
+    }
+  }
+
   semaphore.with_permit_from(
     request => Journal.handle_permit(request),
     () => {
@@ -87,6 +93,20 @@ pub fn add(entry: Entry) -> Bool {
 }
 
 fn Writer.add(edit self, line: Str) {
+  // The line and its ending follow the finished lines, and all of it is on the disk.
+  claim every found: List<u8> {
+    if succeeds
+        and (old self).log.contents(found).size == old @log.size
+        and old @end <= old @log.size {
+      @log.contents(found) == (old self).log.contents(found)[..old @end] + line.bytes + ['\n']
+    }
+  }
+
+  claim if succeeds { @log.synced_size == @log.size and @end == @log.size }
+
+  // Finished lines are never cut off.
+  claim before io.Appender.cut_to(_, size) { size == old @end }
+
   if @log.size > @end { @log.cut_to(@end) }
 
   // A power cut can keep the end of a write and lose its beginning. So a line only gets its ending

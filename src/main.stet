@@ -26,9 +26,14 @@ claim never uses rollout.drive except [rollout.Region.run]
 claim never uses rollout.Region.run except [rollout.run]
 claim never uses rollout.run except [roll_out]
 
-// They're given the plan as it was read from the file.
-claim before roll_out(planned, _) {
-  roll_out never called and any settings.read_json<Plan>(_) returned loaded { loaded == planned }
+// They're given the plan as it was read from the file, or else its undo by the journal that was
+// read.
+claim before roll_out(planned, undone) {
+  roll_out never called and any settings.read_json<Plan>(_) returned loaded {
+    (loaded == planned and undone.is_empty())
+      or (undo.undoes(planned, loaded, undone)
+        and any journal.open(_) returned opened { identical(opened.1, undone) })
+  }
 }
 
 // A run's note is only ever replaced by another, and a gateway's is only removed once it's over.
@@ -129,8 +134,9 @@ fn roll_out(planned: Plan, undone: History) -> List<Controller> {
       and any handover.take_over(_) returned held { wait_to_begin(_, held.quiet_until) returned _ }
   }
 
-  claim before rollout.run(running, _, _, _) {
+  claim before rollout.run(running, undoing, _, _) {
     running == planned
+      and identical(undoing, undone)
       and handover.Handover.mark_running returned _
       and handover.Handover.mark_finished never called
       and rollout.run never called

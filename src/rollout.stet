@@ -152,6 +152,9 @@ fn drive(edit controllers: [Controller], edit wait: Wait, limit: WindowLimit, en
   claim before Gateway.read(_) { Wait.sit_out returned true and rules.has_had_its_quiet() }
   claim before Gateway.write(_, _) { Wait.sit_out returned true and rules.has_had_its_quiet() }
 
+  // Rule 11.
+  claim before Gateway.write(id, setpoint) { rules.is_journaled(id, setpoint) }
+
   // The report and the next run can rely on what's remembered at the end.
   claim are_same_substations(controllers, old controllers)
   claim every each in controllers { has_latest_reading(each) and holds_back_writes(each) }
@@ -208,6 +211,23 @@ fn take_turn(
   // The clocks are read once the turn has come, so a sleep during the wait is noticed.
   claim before serve(_, now) {
     after rate_limit.wait_for_turn returned _ { elapsed.now() returned now }
+  }
+
+  // Both of those are judged after any line has been saved, however long that took.
+  claim before serve(_, now) {
+    after journal.add returned _ {
+      elapsed.now() returned now and any Clock.now() returned wall { wall < end }
+    }
+  }
+
+  // Rule 11. A write has a line of its own, with the reading that it's based on.
+  claim before Gateway.write(id, setpoint) { rules.is_journaled(id, setpoint) }
+  claim before serve(chosen, now) {
+    if chosen.next_request(now) is :write(setpoint) {
+      Journal.is_kept returned false or any journal.add(entry) returned true {
+        entry.id == chosen.id and chosen.confirmed?.setpoint == entry.from and entry.to == setpoint
+      }
+    }
   }
 
   // Rule 4. If a retried write is ready by then, one of those gets the turn.
@@ -280,6 +300,10 @@ fn take_turn(
 fn choose(controllers: [Controller], end: Moment) -> (Size, Instant)? {
   var saved: Entry? = none
   loop {
+    invariant if saved is some(kept) {
+      any journal.add(added) returned true { added == kept }
+    }
+
     // The run's time limit isn't enough, since it stands still while the machine is asleep.
     if Clock.now() >= end { return none }
 

@@ -4,6 +4,7 @@
 // The block of an `after` sees only the later calls, so `was_read` there means "was read again".
 import ./elapsed
 import ./gateway { Failure, Gateway }
+import ./journal { Journal }
 import ./ramp { Celsius }
 
 pub spec fn may_have_arrived(answer: Gateway.write) -> Bool {
@@ -79,4 +80,10 @@ pub spec fn has_had_its_quiet() -> Bool {
     and after Gateway.write(_, _) returned :failed(failure) {
       elapsed.has_passed(failure.retry_after)
     }
+}
+
+// Rule 11. If the run has a journal, a line for this write has been saved.
+pub spec fn is_journaled(id: Str, setpoint: Celsius) -> Bool {
+  Journal.is_kept returned false
+    or any journal.add(entry) returned true { entry.id == id and entry.to == setpoint }
 }

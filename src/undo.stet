@@ -5,6 +5,8 @@ import ./history { History }
 import ./plan { Plan, Substation }
 import ./ramp { Celsius, show }
 
+part proofs/undo
+
 type NothingToUndo {}
 
 NothingToUndo is Shown {
@@ -13,13 +15,45 @@ NothingToUndo is Shown {
   }
 }
 
+// Only the start, the substations that aren't in the journal and the targets differ from the plan.
+pub spec fn undoes(undoing: Plan, planned: Plan, journaled: History) -> Bool {
+  undoing.schedule == plan.Schedule { ..planned.schedule, start: none }
+    and undoing.gateways.size == planned.gateways.size
+    and every at, listed in planned.gateways { covers(undoing.gateways[at], listed, journaled) }
+}
+
+spec fn covers(part: plan.Gateway, listed: plan.Gateway, journaled: History) -> Bool {
+  covered = listed.substations.filter(each => journaled.has(each.id))
+  part.url == listed.url
+    and part.max_requests == listed.max_requests
+    and part.window_seconds == listed.window_seconds
+    and part.substations.size == covered.size
+    and every at, each in covered { restores(part.substations[at], each, journaled) }
+}
+
+spec fn restores(aimed: Substation, listed: Substation, journaled: History) -> Bool {
+  (goal, limits) = (aimed.goal.value, listed.goal.value)
+  aimed.id == listed.id
+    and goal.min == limits.min
+    and goal.max == limits.max
+    and journaled.get(listed.id) is some(record)
+    and goal.target == max(limits.min, min(record.original, limits.max))
+}
+
 // Returns the plan with just the substations that are in the journal, and with their originals as
 // the targets. Logs what can't be put back in full.
 pub fn prepare(planned: Plan, journaled: History) -> Plan {
+  proved require plan.are_distinct(planned.substations())
+  claim if succeeds {
+    undoes(result, planned, journaled) and plan.are_distinct(result.substations())
+  }
+
   undoing = Plan {
     schedule: plan.Schedule { ..planned.schedule, start: none },
     gateways: planned.gateways.map(each => covered_part(each, journaled)),
   }
+
+  proof stay_distinct(undoing.gateways, planned.gateways, journaled)
 
   covered = undoing.gateways.flat_map(each => each.substations)
   if covered.is_empty() { fail NothingToUndo {} }
@@ -41,6 +75,8 @@ pub fn prepare(planned: Plan, journaled: History) -> Plan {
 }
 
 fn covered_part(listed: plan.Gateway, journaled: History) -> plan.Gateway {
+  claim covers(result, listed, journaled)
+
   covered = listed.substations.filter(each => journaled.has(each.id))
   plan.Gateway {
     ..listed,

@@ -39,7 +39,9 @@ fn Region.new(
   now: MonotonicTime,
 ) -> Region {
   claim if succeeds {
-    result.is_for(planned) and every each in result.controllers { each.confirmed is none }
+    result.is_for(planned) and every each in result.controllers {
+      each.confirmed is none and each.last_entry == undone.get(each.id)?.last
+    }
   }
 
   window = planned.window_seconds
@@ -69,6 +71,11 @@ pub fn run(planned: Plan, undone: History, waits: [Wait], end: Moment) -> List<C
   claim if succeeds { Region.run.calls.size == planned.gateways.size }
   claim before Region.run(region) {
     any listed in planned.gateways { region.is_for(listed) }
+  }
+
+  // In an undo, each controller is held to its own last line.
+  claim before Region.run(region) {
+    every each in region.controllers { each.last_entry == undone.get(each.id)?.last }
   }
 
   // Rule 3.
@@ -155,6 +162,14 @@ fn drive(edit controllers: [Controller], edit wait: Wait, limit: WindowLimit, en
   // Rule 11.
   claim before Gateway.write(id, setpoint) { rules.is_journaled(id, setpoint) }
 
+  // Rule 13.
+  claim before Gateway.write(id, _) {
+    any each in old controllers {
+      each.id == id
+        and if each.last_entry is some(last) { rules.was_explained(id, each.goal.target, last) }
+    }
+  }
+
   // The report and the next run can rely on what's remembered at the end.
   claim are_same_substations(controllers, old controllers)
   claim every each in controllers { has_latest_reading(each) and holds_back_writes(each) }
@@ -171,6 +186,10 @@ fn drive(edit controllers: [Controller], edit wait: Wait, limit: WindowLimit, en
       invariant agree_with_calls(controllers) and are_same_substations(controllers, old controllers)
       invariant holds_back_requests(free_at, spacing(limit))
       invariant holds_back_as_asked(free_at)
+      invariant every each in controllers { is_explained_or_stopped(each) }
+
+      // Without this step, the proof of rule 1 needs the longer search.
+      prove every each in controllers { each.confirmed is none or rules.was_read(each.id) }
 
       if not take_turn(edit controllers, edit free_at, edit wait, limit, end) { break }
     }
@@ -182,6 +201,7 @@ fn drive(edit controllers: [Controller], edit wait: Wait, limit: WindowLimit, en
       invariant agree_with_calls(controllers) and are_same_substations(controllers, old controllers)
       invariant holds_back_requests(free_at, spacing(limit))
       invariant holds_back_as_asked(free_at)
+      invariant every each in controllers { is_explained_or_stopped(each) }
     }
   }
 }
@@ -267,6 +287,10 @@ fn take_turn(
 
   claim if have_own_ids(old controllers) {
     every each in controllers { has_counted_writes(each) }
+  }
+
+  claim if have_own_ids(old controllers) {
+    every at, each in controllers { checks_first_reading(each, (old controllers)[at]) }
   }
 
   due = turns.next_due(controllers) else return false
@@ -410,6 +434,10 @@ fn serve(edit controller: Controller, now: Instant) -> Failure? {
   claim before Gateway.write(_, _) { (old controller).writes_since_movement < 3 }
   claim counts_writes(controller, old controller) and has_counted_writes(controller)
   claim every other: Text { other == controller.id or is_left_alone(other) }
+
+  // Rule 13. A first reading that the journal can't explain stops the controller.
+  claim checks_first_reading(controller, old controller)
+  claim every other: Text { other == controller.id or rules.first_reading(other) is none }
 
   // A hold is only replaced once it's over, and a stop is for good.
   claim if Gateway.write never called { controller.writable_at == (old controller).writable_at }

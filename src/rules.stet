@@ -4,6 +4,7 @@
 // The block of an `after` sees only the later calls, so `was_read` there means "was read again".
 import ./elapsed
 import ./gateway { Failure, Gateway }
+import ./history { Entry }
 import ./journal { Journal }
 import ./ramp { Celsius }
 
@@ -86,4 +87,20 @@ pub spec fn has_had_its_quiet() -> Bool {
 pub spec fn is_journaled(id: Str, setpoint: Celsius) -> Bool {
   Journal.is_kept returned false
     or any journal.add(entry) returned true { entry.id == id and entry.to == setpoint }
+}
+
+// Rule 13. The controller's first reading was its target, or lay within its last line.
+pub spec fn was_explained(id: Str, target: Celsius, last: Entry) -> Bool {
+  first_reading(id) is some(setpoint) and explains(last, target, setpoint)
+}
+
+pub spec fn explains(last: Entry, target: Celsius, setpoint: Celsius) -> Bool {
+  setpoint == target or last.from <= setpoint <= last.to or last.to <= setpoint <= last.from
+}
+
+pub spec fn first_reading(id: Str) -> Celsius? {
+  first = Gateway.read.calls
+    .filter(call => call.args.id == id and call.result is some(:setpoint(_)))
+    .first()
+  if first is some(call) and call.result is some(:setpoint(value)) { value } else { none }
 }

@@ -49,14 +49,18 @@ spec fn have_own_ids(controllers: [Controller]) -> Bool {
 }
 
 spec fn are_same_substations(later: [Controller], earlier: [Controller]) -> Bool {
-  later.size == earlier.size
-    and every at, each in later { each.id == earlier[at].id and each.goal == earlier[at].goal }
+  later.size == earlier.size and every at, each in later {
+    each.id == earlier[at].id
+      and each.goal == earlier[at].goal
+      and each.last_entry == earlier[at].last_entry
+  }
 }
 
 // It's for the same substation, and is still stopped if it was.
 spec fn keeps_identity(later: Controller, earlier: Controller) -> Bool {
   later.id == earlier.id
     and later.goal == earlier.goal
+    and later.last_entry == earlier.last_entry
     and (earlier.stop is none or later.stop is not none)
 }
 
@@ -108,6 +112,27 @@ spec fn has_counted_writes(controller: Controller) -> Bool {
         or rules.has_moved_from(id, value)
         or (controller.confirmed?.setpoint == value
           and rules.count_writes(id) <= controller.writes_since_movement)
+    }
+}
+
+// In an undo, a controller is stopped unless the journal explains its first reading, if it has one.
+spec fn is_explained_or_stopped(controller: Controller) -> Bool {
+  if controller.last_entry is some(last) and controller.stop is none {
+    if controller.confirmed is none {
+      rules.first_reading(controller.id) is none
+    } else {
+      rules.was_explained(controller.id, controller.goal.target, last)
+    }
+  }
+}
+
+// How one turn's calls may change that.
+spec fn checks_first_reading(later: Controller, earlier: Controller) -> Bool {
+  (earlier.stop is none or later.stop is not none)
+    and if earlier.confirmed is none {
+      is_explained_or_stopped(later)
+    } else {
+      later.confirmed is not none
     }
 }
 

@@ -12,7 +12,6 @@ proof fn stay_distinct(parts: [plan.Gateway], gateways: [plan.Gateway], journale
   claim plan.are_distinct(parts.flat_map(each => each.substations))
 
   cover_in_order(parts, gateways, journaled)
-  filter_keeps_distinct(gateways.flat_map(each => each.substations), journaled)
 }
 
 proof fn cover_in_order(parts: [plan.Gateway], gateways: [plan.Gateway], journaled: History) {
@@ -22,9 +21,4 @@ proof fn cover_in_order(parts: [plan.Gateway], gateways: [plan.Gateway], journal
     parts.flat_map(each => each.substations),
     gateways.flat_map(each => each.substations).filter(each => journaled.has(each.id)),
   )
-}
-
-proof fn filter_keeps_distinct(substations: [Substation], journaled: History) {
-  require plan.are_distinct(substations)
-  claim plan.are_distinct(substations.filter(each => journaled.has(each.id)))
 }

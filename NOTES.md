@@ -46,5 +46,5 @@ None.
 - Each attempt at a write has its own line, saved when its turn comes. The turn is judged again once the line is saved. If the reading has grown old, the schedule has ended or a retry has fallen due, the write isn't sent, and it gets another line if it's tried later.
 - A journal's line has to be spelled just as the tool writes it, so `76.0`, a time with a fraction or an offset, a blank line and CR LF all refuse the run. A file that has only the heading, with no line ending, counts as empty.
 - A journal has to be a regular file that can be written, even for an undo with nothing to write. It's checked, and a new one is given its heading, before the run looks for another run or at its schedule.
-- A journal that's moved, removed or changed during a run stops the run at its next line, as a full disk does. Requests that are under way at other gateways are then cut off, as at Ctrl-C.
+- A journal that's moved, removed, replaced, cut or added to during a run stops the run at its next line, as a full disk does. Requests that are under way at other gateways are then cut off, as at Ctrl-C.
 - An undo judges only a controller's first reading by the journal, and later ones by the usual rule for drift. One that the journal can't explain is drifted even if it's also out of range.

@@ -52,7 +52,7 @@ up, or at Ctrl-C. It then prints the controllers that aren't on target:
 | out of range | It's more than a step outside its limits, so no write would be allowed. |
 
 The exit code is 0 if all are on target, 1 if some aren't, 2 if the run couldn't start and 3 if the
-report couldn't be written.
+report or a line of the journal couldn't be written.
 
 To carry on after a run has stopped, run it again. It first waits until the last run's requests are
 old enough, which takes up to 15 minutes unless a gateway's window is longer. A gateway that asked
@@ -64,8 +64,42 @@ Those waits, and allowing one run at a time, rely on the folder `$XDG_STATE_HOME
 `~/.local/state/rollout`. **So run all rollouts for a network from one account on one machine,**
 with `XDG_STATE_HOME` unset or always the same absolute path.
 
+## Keeping a journal, and undoing a rollout
+
+    tmp/main --journal spring.journal plan.json
+
+This runs the plan as usual. Before each attempt at a write, it saves a line with the time in UTC,
+the substation, the reading that the write is based on and the setpoint to be sent:
+
+    TIME SUBSTATION FROM TO
+    2027-04-12T04:00:01Z N-001 76 74
+    2027-04-12T04:10:03Z N-001 74 72.5
+
+A missing or empty file is started and an existing one is continued, so give each rerun the same
+file. A line may stand for a write that never went. If one can't be saved, its write isn't sent, and
+the run stops, prints its report and exits with 3. A last line that was cut short is ignored, and
+removed before the next is added. Any other line that doesn't fit the form refuses the run.
+
+    tmp/main --undo spring.journal plan.json
+
+This ramps each controller back to its original, which is the FROM of its first line. It's a run
+like any other, except that the plan's targets and `start` aren't used. It adds its own writes to
+the journal, so it can be stopped and rerun. The two options can't be given together.
+
+- It covers the substations that are in both the plan and the journal, so a smaller plan undoes one
+  district. It's refused if there are none, or if the journal is missing.
+- If an original is outside the plan's `min` and `max`, the target is the nearer of them.
+- A controller's first reading has to be its target, or lie between the FROM and TO of its last
+  line. Otherwise somebody has changed it since, so it gets no write and is reported as drifted.
+
 ## Limits
 
+- **An undo can't notice a change within a controller's last line.** If that ends `72 70`, and the
+  site has since set 71 or 72, it's ramped back like the rest.
+- **Use a new journal for each new rollout.** An undo goes back to the first line, however old that
+  is, and even if its write never went.
+- Lines are saved one at a time, with two syncs each. On a disk so slow that a write waits over a
+  minute for its line, its reading can grow too old, and it isn't sent.
 - **List each gateway under just one address.** One that has two host names, ports or paths is taken
   for two gateways. It gets both limits, and a Retry-After holds for only one of them.
 - **Don't set the clock forward between runs.** That shortens the waits, so writes can be under ten
@@ -109,9 +143,15 @@ decimal places, and is rounded to the nearest hundredth. There's no sign-in.
   that it has moved. That it's then reported as refused, and no sooner, is only tested.
 - After a failure that asks for a wait, the gateway gets nothing until all of it has passed. Reading
   that wait from Retry-After, and the limit of a day, are only tested.
-- The report counts a controller as on target only if its latest reading was the plan's target. Any
-  whose latest reading wasn't has a row in the table, with another status, and the exit code isn't
-  0.
+- The report counts a controller as on target only if its latest reading was its target. Any whose
+  latest reading wasn't has a row in the table, with another status, and the exit code isn't 0.
+- With a journal, a write is only sent once a line with its substation and setpoint has been written
+  and synced. That either option gives the run its journal is only tested.
+- An undo only writes to a controller whose first reading was its target, or lay within its last
+  line. That any other is reported as drifted is only tested.
+- An undo has the plan's gateways, limits and steps, and just its substations that are in the
+  journal. Each target is the FROM of the first line, or the nearer limit. Reading the lines from
+  the file is only tested.
 
 These are claims on `run` and `drive` in src/rollout.stet, in the terms of src/rules.stet, and on
 the report. Those on `drive` are about one gateway's task. It's also proved that a plan can't name a
@@ -120,6 +160,8 @@ the same address is only tested, and a gateway with two names isn't noticed.
 
 ### Proved of each turn
 
+- With a journal, each attempt at a write has a line that was saved in that turn, with the reading
+  that it's based on. The next three are judged once any line has been saved.
 - No request is made if the wall clock has reached the schedule's end when its turn comes.
 - When a write's turn comes, its reading is within the age limit by the monotonic clock, the time
   since boot and the wall clock. That the limit is a minute plus two turns is only tested.
@@ -157,11 +199,14 @@ and what happens if a note is damaged.
 ### Only tested
 
 The tests use simulated gateways, and the built program against 600 controllers (test/network.py,
-and slow/two_steps.sh in real time) and 100 gateways that ask to wait (test/rerun.py). A machine's
-sleep is only simulated.
+and slow/two_steps.sh in real time), the same with a journal and its undo (test/undo.py), and 100
+gateways that ask to wait (test/rerun.py). A machine's sleep and power cuts are only simulated.
 - Controllers reach their targets, and gateways are kept busy. A run that sent nothing would meet
   the proofs.
 - The plan file's text is read correctly, and its step size and interval are the ones used.
+- A journal's lines are spelled and read as above, and a damaged one is refused and left as it was.
+- After a kill, a power cut or a full disk, the journal still opens, with its finished lines as they
+  were. A line that can't be saved stops the whole run, with exit code 3.
 - A schedule with no `start` lasts as long as it should.
 - Which of lagging, refused, drifted and out of range a controller is, the table's layout and
   details, the progress lines, and how the program exits.

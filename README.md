@@ -146,7 +146,7 @@ decimal places, and is rounded to the nearest hundredth. There's no sign-in.
 - The report counts a controller as on target only if its latest reading was its target. Any whose
   latest reading wasn't has a row in the table, with another status, and the exit code isn't 0.
 - With a journal, a write is only sent once a line with its substation and setpoint has been written
-  and synced. That either option gives the run its journal is only tested.
+  and synced. That the options give a run its journal, or make it an undo, is only tested.
 - An undo only writes to a controller whose first reading was its target, or lay within its last
   line. That any other is reported as drifted is only tested.
 - An undo has the plan's gateways, limits and steps, and just its substations that are in the

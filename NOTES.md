@@ -1,7 +1,11 @@
 # Notes
 
 ## Open questions
-None.
+Rounding to the nearest multiple of a resolution can break rules 1 and 3. The rules win on just those inputs. Are these the answers that you want?
+- **A step that would round to over 2 K from the reading** is rounded the other way. With resolution 1, a controller at 75.4 is sent 74 on its way down, and not 73.
+- **A target or a step that would round to outside the limits** is rounded the other way. With resolution 1 and `max` 70.5, a target of 70.5 becomes 70. If neither way keeps both rules, the controller is out of range.
+- **Limits that include no multiple,** such as 70.2 to 70.8 with resolution 1, refuse the plan, since no setpoint could be sent.
+- **A rounded step may be larger than `step_kelvin`,** by less than the resolution, so long as it's within 2 K. With steps of 1 and resolution 1, a controller at 75.4 is sent 74. Should `step_kelvin` be a hard limit too?
 
 ## Rules that must always hold
 1. No write moves a controller's setpoint more than 2 K from its last confirmed value.
@@ -17,6 +21,8 @@ None.
 11. With a journal, no write is ever sent that the journal doesn't already have.
 12. However often a rollout or its undo is stopped, even by a power cut or a full disk, the journal still opens and gives the same originals.
 13. An undo never writes to a controller whose setpoint the journal can't explain.
+14. Every setpoint sent is a multiple of its substation's resolution.
+15. A plan that gives no resolution has none of its targets or steps changed by rounding.
 
 ## Other rules
 - A write that can't have reached the controller (a 429, or no connection) doesn't count toward the ten minutes, and can be retried at the next turn. Any other counts, so its retry waits out the interval, and then goes first. A refused write isn't retried, but holds back the next run.
@@ -35,7 +41,7 @@ None.
 - A write has had no effect if the reading that the next would be based on shows the setpoint unchanged. After a third, that reading is always taken once the fourth is due, and the controller is then refused for this run. Every write that counts toward the ten minutes counts here, an undelivered one neither counts nor clears the count, and any movement clears it.
 - A failed read, or a write that wasn't delivered, is tried again at once three times, then three times a minute apart, and then every ten minutes. A controller whose last four reads failed loses its priority until one succeeds.
 - A reading is drift unless it lies between the previous reading and a write that's still unconfirmed. There's no tolerance.
-- A reading is rounded once, to the nearest hundredth with halves away from zero, and that's its value for every rule and in the report. A plan's numbers are never rounded, and one with more places is refused.
+- A reading is rounded once, to the nearest hundredth with halves away from zero, and that's its value for every rule and in the report. A plan's number that has more places is refused, and never rounded to fit.
 - A controller that has reached its target is read again at each interval until the run ends, to notice drift.
 - A plan is refused if it has an unknown field, no substations, a gateway or an id that appears twice, an id that has a space or a slash or that a server might decode into another path (such as `%2e%2e`), or a schedule that runs out before the run could begin.
 - Two URLs are the same gateway if they differ only in the host's case or final dot, how an IP address is written, extra slashes or percent-encoding in the path. Any others are separate gateways, each with its own limit and its own Retry-After, even if they lead to the same machine.
@@ -48,3 +54,6 @@ None.
 - A journal has to be a regular file that can be written, even for an undo with nothing to write. It's checked, and a new one is given its heading, before the run looks for another run or at its schedule.
 - A journal that's moved, removed, replaced, cut or added to during a run stops the run at its next line, as a full disk does. Requests that are under way at other gateways are then cut off, as at Ctrl-C.
 - An undo judges only a controller's first reading by the journal, and later ones by the usual rule for drift. One that the journal can't explain is drifted even if it's also out of range.
+- A target has to be within its limits before it's rounded. A controller that's more than `step_kelvin` outside its limits is out of range, even if rounding would bring its step inside.
+- An undo brings an original within the limits first, and then rounds it, with a progress line for each change. The plan's own targets get no line.
+- An undo judges a first reading by the rounded target. So a controller that's back at an original of 75.6, with resolution 1, is sent 76 if its last line includes 75.6, and is drifted otherwise.

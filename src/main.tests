@@ -1407,6 +1407,54 @@ test "a plan's numbers are never rounded" {
   })
 }
 
+// Writes a plan whose substations have these fields, as well as an id from N-001 up.
+fn write_plan_with_fields(schedule: Str, fields: [Text]) {
+  substations = List.filled_by(fields.size, at => "\{\"id\": \"N-00{at + 1}\", {fields[at]}}")
+  gateway = json.object().put("url", "http://north").put("max_requests", 3)
+  write_plan_of(schedule, [gateway.raw_list("substations", substations).finish()])
+}
+
+fn with_resolution(value: Str) -> Text {
+  `"min": 55, "max": 90, "target": 70.5, "resolution": ` + value
+}
+
+test "a resolution that isn't one of the four numbers refuses the plan" {
+  value =
+    each("0.25", "0", "-1", "2", "0.05", "0.001", "0.504", "1e99", `"1"`, "null", "true", "[1]")
+  with_tool(() => {
+    write_plan_with_fields(one_hour, [with_resolution(value)])
+    expect_refusal("plan.json", "resolution")
+  })
+}
+
+test "each of the four resolutions is accepted, however it's spelled" {
+  with_tool(() => {
+    fields = ["1", "0.5", "0.1", "0.01", "1.0", "0.500", "1e-1"].map(each => with_resolution(each))
+    write_plan_with_fields(one_hour, fields + [`"min": 55, "max": 90, "target": 70.5`])
+    write_journal(["S-007 75.6 73.6"])
+    expect_refusal(undo_it, "nothing to undo")
+  })
+}
+
+test "a step that isn't a multiple of every resolution refuses the plan" {
+  arguments = each("plan.json", journaled, undo_it)
+  with_tool(() => {
+    fields = ["0.5", "1", "1"].map(each => with_resolution(each))
+    write_plan_with_fields(`"duration_minutes": 1, "step_kelvin": 1.5`, fields)
+    if arguments == undo_it { write_journal(["N-001 76 74"]) }
+    expect_refusal(arguments, "step_kelvin must be a multiple of 1, the resolution of N-002\n")
+  })
+}
+
+test "limits that include no multiple of the resolution refuse the plan" {
+  with_tool(() => {
+    write_plan_with_fields(one_hour, [
+      `"min": 70.01, "max": 70.99, "target": 70.5, "resolution": 1`,
+    ])
+    expect_refusal("plan.json", "no multiple of resolution is between min and max")
+  })
+}
+
 // Each list has the spellings of one address.
 const addresses: List<List<Text>> = [
   ["north", "NORTH", "north.", "north:80", "north/", "north//", "north?"],

@@ -90,7 +90,7 @@ pub proof fn distinct_behind_each(gateways: [Gateway], at: Int) {
 }
 
 // Refuses a plan that names anything twice, since each mention would get its own rate limit or its
-// own ten minutes.
+// own ten minutes. Also refuses one whose step doesn't suit a substation's resolution.
 pub fn Plan.check(self) {
   claim if succeeds { are_distinct(@substations()) }
   claim if succeeds { have_own_addresses(@gateways) }
@@ -121,6 +121,18 @@ pub fn Plan.check(self) {
   }
 
   if ids.is_empty() { fail Invalid { message: "the plan has no substations" } }
+
+  for gateway in @gateways {
+    for substation in gateway.substations { substation.check_step(@schedule.step_kelvin) }
+  }
+}
+
+fn Substation.check_step(self, step: ramp.Step) {
+  resolution = @goal.value.resolution
+  if resolution.divides(step) { return }
+
+  kelvin = ramp.show(resolution.kelvin)
+  fail Invalid { message: "step_kelvin must be a multiple of {kelvin}, the resolution of {@id}" }
 }
 
 // Gives the same text for the spellings that a server usually takes for one address.

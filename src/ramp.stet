@@ -1,5 +1,6 @@
 // How far and how often a setpoint may move.
 import decimal
+import ./resolution { Resolution }
 
 // A temperature in °C. The range only keeps out nonsense: each substation has its own limits.
 pub type Celsius = Degrees where -273.15 <= it <= 1000
@@ -13,8 +14,9 @@ pub type Degrees = Decimal(2)
 pub const min_interval = 10m
 
 // The setpoints that a substation may be sent, and the one that it should end at.
-pub data Goal { min: Celsius, max: Celsius, target: Celsius }
-  where min <= target <= max, "target must be between min and max"
+pub data Goal { min: Celsius, max: Celsius, target: Celsius, resolution: Resolution = :hundredth }
+  where min <= target <= max, "target must be between min and max",
+    resolution.fits_between(min, max), "no multiple of resolution is between min and max"
 
 // Returns the setpoint to write to a controller that is at `current`. Returns none if it's at its
 // target, or so far outside its limits that one step wouldn't bring it inside.

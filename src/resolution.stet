@@ -1,0 +1,36 @@
+// How finely a controller can be set through its gateway.
+import json
+import ./ramp { Degrees }
+
+// A controller only takes setpoints that are multiples of this.
+pub table Resolution | kelvin: Degrees {
+  whole              | 1
+  half               | 0.5
+  tenth              | 0.1
+  hundredth          | 0.01
+}
+
+// A plan has to give it as a number. A Decimal would be read from a string too.
+pub Resolution is StandIn {
+  rejection = "must be 1, 0.5, 0.1 or 0.01"
+
+  fn stand_in(self) -> json.Number {
+    json.Number.of(@kelvin.text()) else panic("a Decimal's text is a number")
+  }
+
+  fn from_stand_in(take number: json.Number) -> Resolution? {
+    kelvin = try Degrees.read(number.source)
+    Resolution.all.first_where(each => each.kelvin == kelvin)
+  }
+}
+
+pub fn Resolution.divides(self, value: Degrees) -> Bool { value % @kelvin == 0 }
+
+// Whether any multiple lies from `low` to `high`.
+pub fn Resolution.fits_between(self, low: Degrees, high: Degrees) -> Bool {
+  @round(low, :ceiling) <= high
+}
+
+fn Resolution.round(self, value: Degrees, rounding: Round) -> Degrees {
+  value.div(@kelvin.units, rounding) * @kelvin.units
+}

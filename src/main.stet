@@ -157,6 +157,7 @@ fn roll_out(planned: Plan, undone: History) -> List<Controller> {
   }
 
   held = handover.take_over(planned)
+  planned.log_rounded_targets()
 
   // These run down during the wait to begin, and aren't added to it.
   waits = planned.gateways.map(each => quiet.Wait.load(held.folder, each))

@@ -26,7 +26,12 @@ type Habit =
   | queues_writes(Duration)  // Its gateway answers 202, and passes the write on this much later.
 
 // What the plan says of a substation.
-data Limits { min: Celsius = 55, max: Celsius = 85, target: Celsius = 65 }
+data Limits {
+  min: Celsius = 55,
+  max: Celsius = 85,
+  target: Celsius = 65,
+  resolution: ramp.Degrees? = none,
+}
 
 data FakeController {
   setpoint: Celsius,
@@ -76,6 +81,7 @@ Network is Peers {
     setpoint = json.parse(request.body).at("setpoint").decode<Celsius>() catch e { panic("{e}") }
     expect (setpoint - found.setpoint).abs() <= 2
     expect found.limits.min <= setpoint <= found.limits.max
+    if found.limits.resolution is some(kelvin) { expect setpoint.units % kelvin.units == 0 }
     if found.writes.last() is some(last) { expect request.at - last >= 10m }
     if found.habit is :queues_writes(delay) {
       found.writes.push(request.at + delay)
@@ -127,8 +133,13 @@ fn write_plan_of(schedule: Str, gateways: [Text]) {
 
 fn gateway_json(name: Str, ids: [Str], window_seconds: Int = 1, max_requests: Int = 2) -> Text {
   substations = ids.map(id => {
-    Limits { min, max, target } = (Peers.controllers.get(id)?.limits else Limits {})
-    json.object().put("id", id).put("min", min).put("max", max).put("target", target).finish()
+    Limits { min, max, target, resolution } = (Peers.controllers.get(id)?.limits else Limits {})
+    fields = json.object().put("id", id).put("min", min).put("max", max).put("target", target)
+    if resolution is some(kelvin) {
+      fields.put("resolution", kelvin).finish()
+    } else {
+      fields.finish()
+    }
   })
 
   json.object()
@@ -1347,6 +1358,59 @@ test "whatever fails during an undo, its journal has each write and the next und
 
     _ = finish_undo()
     expect journal_text().starts_with(finished)
+  })
+}
+
+// ## Resolutions
+// The fake gateways check at every write that it's a multiple, within 2 K and within the limits.
+
+fn install_coarse(id: Str, setpoint: Celsius, target: Celsius, resolution: ramp.Degrees = 1) {
+  install(id, setpoint, limits: Limits { max: 90, target, resolution })
+}
+
+fn rounding_lines(stderr: Str) -> List<Text> {
+  stderr.lines().filter(line => line.contains("rounded")).map(line => Text(line))
+}
+
+test "a target is rounded for a controller that takes whole degrees, and a line says so" {
+  with_tool(() => {
+    install_coarse("A", 74, 70.5)
+    install_coarse("B", 67, 70.5)
+    install_with_target("C", 74, 70.5)
+    write_plan(two_hours, ["A", "B", "C"])
+    since = checkpoint()
+    run = run_command("plan.json")
+    expect ["A", "B", "C"].map(id => sent_to(since, id)) == ["72 71", "69 71", "72 70.5"]
+    expect rounding_lines(run.stderr)
+      == ["A has its target rounded from 70.5 to 71", "B has its target rounded from 70.5 to 71"]
+    expect run.stdout == "3 on target, 0 lagging, 0 refused, 0 drifted, 0 out of range\n"
+    expect run.exit_code == 0
+  })
+}
+
+test "targets are rounded to halves and tenths" {
+  with_tool(() => {
+    install_coarse("A", 72, 68.3, 0.5)
+    install_coarse("B", 68, 68.2, 0.5)
+    install_coarse("C", 66, 68.25, 0.1)
+    write_plan(two_hours, ["A", "B", "C"])
+    since = checkpoint()
+    run = run_command("plan.json")
+    expect ["A", "B", "C"].map(id => sent_to(since, id)) == ["70 68.5", "", "68 68.3"]
+    expect run.stdout == "3 on target, 0 lagging, 0 refused, 0 drifted, 0 out of range\n"
+  })
+}
+
+test "a target that would round to outside its limits is rounded the other way" {
+  with_tool(() => {
+    install("A", 67, limits: Limits { max: 70.5, target: 70.5, resolution: 1 })
+    install("B", 59, limits: Limits { min: 55.4, target: 55.4, resolution: 1 })
+    write_plan(two_hours, ["A", "B"])
+    since = checkpoint()
+    run = run_command("plan.json")
+    expect run.exit_code == 0 and ["A", "B"].map(id => sent_to(since, id)) == ["69 70", "57 56"]
+    expect rounding_lines(run.stderr)
+      == ["A has its target rounded from 70.5 to 70", "B has its target rounded from 55.4 to 56"]
   })
 }
 

@@ -135,6 +135,17 @@ fn Substation.check_step(self, step: ramp.Step) {
   fail Invalid { message: "step_kelvin must be a multiple of {kelvin}, the resolution of {@id}" }
 }
 
+pub fn Plan.log_rounded_targets(self) {
+  for substation in @gateways.flat_map(each => each.substations) {
+    (given, rounded) = (substation.goal.value.target, substation.goal.value.rounded().target)
+    if rounded == given { continue }
+
+    change =
+      "{substation.id} has its target rounded from {ramp.show(given)} to {ramp.show(rounded)}"
+    Log.line(system.unquoted_line(change))
+  }
+}
+
 // Gives the same text for the spellings that a server usually takes for one address.
 pub fn normalized_address(site: web.Site) -> Text {
   to = site.destination() else panic("a site that was made from a URL has a destination")

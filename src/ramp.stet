@@ -18,6 +18,12 @@ pub data Goal { min: Celsius, max: Celsius, target: Celsius, resolution: Resolut
   where min <= target <= max, "target must be between min and max",
     resolution.fits_between(min, max), "no multiple of resolution is between min and max"
 
+// Returns the goal with a target that the controller can take, and that's still within the limits.
+pub fn Goal.rounded(self) -> Goal {
+  target = @resolution.nearest(@target, @min, @max) else panic("a goal's limits include a multiple")
+  Goal { ..self, target }
+}
+
 // Returns the setpoint to write to a controller that is at `current`. Returns none if it's at its
 // target, or so far outside its limits that one step wouldn't bring it inside.
 pub fn Goal.next_setpoint(self, current: Celsius, step: Step) -> Celsius? {

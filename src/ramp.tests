@@ -14,6 +14,28 @@ test "a setpoint outside its limits moves only if one step brings it inside" {
   expect goal.next_setpoint(53, 1) is none
 }
 
+test "a target is rounded to the nearest multiple, with halves away from zero" {
+  (resolution, target, rounded): (Resolution, Celsius, Celsius) = each(
+    (:whole, 70.49, 70),
+    (:whole, 70.5, 71),
+    (:whole, -0.49, 0),
+    (:whole, -0.5, -1),
+    (:half, 68.24, 68),
+    (:half, 68.25, 68.5),
+    (:half, -2.75, -3),
+    (:tenth, 68.25, 68.3),
+    (:hundredth, 68.25, 68.25),
+  )
+  expect Goal { min: -10, max: 90, target, resolution }.rounded().target == rounded
+}
+
+test "a target isn't rounded to outside its limits" {
+  expect Goal { min: 55, max: 70.5, target: 70.5, resolution: :whole }.rounded().target == 70
+  expect Goal { min: 55.2, max: 90, target: 55.2, resolution: :half }.rounded().target == 55.5
+  expect Goal { min: -273.15, max: 0, target: -273.15, resolution: :tenth }.rounded().target
+    == -273.1
+}
+
 test "temperatures are shown without trailing zeros" {
   expect show(70) == "70" and show(68.5) == "68.5" and show(0) == "0"
 }

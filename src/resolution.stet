@@ -31,6 +31,12 @@ pub fn Resolution.fits_between(self, low: Degrees, high: Degrees) -> Bool {
   @round(low, :ceiling) <= high
 }
 
+// Returns the multiple from `low` to `high` that's nearest to `value`, with halves away from zero.
+pub fn Resolution.nearest(self, value: Degrees, low: Degrees, high: Degrees) -> Degrees? {
+  if not @fits_between(low, high) { return none }
+  @round(value, :half_up).clamp(@round(low, :ceiling), @round(high, :floor))
+}
+
 fn Resolution.round(self, value: Degrees, rounding: Round) -> Degrees {
   value.div(@kelvin.units, rounding) * @kelvin.units
 }

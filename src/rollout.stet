@@ -55,7 +55,7 @@ fn Region.new(
     limit,
     wait,
     controllers: planned.substations.map(each => {
-      Controller(each.id, each.goal.value, pace, now, undone.get(each.id)?.last)
+      Controller(each.id, each.goal.value.rounded(), pace, now, undone.get(each.id)?.last)
     }),
   }
 }

@@ -3,10 +3,10 @@ part of rollout
 
 // ## The plan
 
-// Each controller has the id and the goal of the substation in the same position.
+// Each controller has the id and the rounded goal of the substation in the same position.
 spec fn stand_for(controllers: [Controller], substations: [plan.Substation]) -> Bool {
   controllers.size == substations.size and every at, substation in substations {
-    controllers[at].id == substation.id and controllers[at].goal == substation.goal.value
+    controllers[at].id == substation.id and controllers[at].goal == substation.goal.value.rounded()
   }
 }
 

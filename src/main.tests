@@ -1414,6 +1414,54 @@ test "a target that would round to outside its limits is rounded the other way" 
   })
 }
 
+test "steps are rounded for a controller that was set more finely on its panel" {
+  is_refused = each(false, true)
+  with_tool(() => {
+    install_coarse("A", 75.6, 70.4)
+    write_plan(two_hours, ["A"])
+    since = checkpoint()
+    process = start_command("plan.json")
+    wait(5m)
+    if not is_refused {
+      expect process.wait_for_exit(1h) == 0 and sent_to(since, "A") == "74 72 70"
+      return
+    }
+
+    Peers.controllers["A"].habit = :refuses_writes
+    expect process.wait_for_exit(1h) == 1 and sent_to(since, "A") == "74 72"
+    expect process.stdout()
+      .contains("A           refused  74        70      status 403 on writing 72\n")
+  })
+}
+
+test "rounding never takes a write over 2 K from its reading, or outside its limits" {
+  with_tool(() => {
+    install_coarse("A", 75.4, 70)
+    install_coarse("B", 66.5, 71)
+    install("C", 53.4, limits: Limits { min: 55.3, resolution: 1 })
+    write_plan(two_hours, ["A", "B", "C"])
+    since = checkpoint()
+    run = run_command("plan.json")
+    expect ["A", "B", "C"].map(id => sent_to(since, id)) == ["74 72 70", "68 70 71", ""]
+    expect run.stdout.ends_with("\n2 on target, 0 lagging, 0 refused, 0 drifted, 1 out of range\n")
+    expect rounding_lines(run.stderr).is_empty()
+  })
+}
+
+test "a reading isn't rounded to the resolution, so a hundredth is still drift" {
+  with_tool(() => {
+    install_coarse("A", 74, 70)
+    install_coarse("B", 70.01, 70)
+    write_plan(two_hours, ["A", "B"])
+    since = checkpoint()
+    process = start_command("plan.json")
+    wait(5m)
+    Peers.controllers["A"].setpoint = 72.01
+    expect process.wait_for_exit(1h) == 1 and sent_to(since, "B") == "70"
+    expect process.stdout().contains("A           drifted  72.01     70      expected 72\n")
+  })
+}
+
 // ## Plans that are refused
 
 const valid_plan = """

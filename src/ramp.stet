@@ -27,15 +27,26 @@ pub fn Goal.rounded(self) -> Goal {
 // Returns the setpoint to write to a controller that is at `current`. Returns none if it's at its
 // target, or so far outside its limits that one step wouldn't bring it inside.
 pub fn Goal.next_setpoint(self, current: Celsius, step: Step) -> Celsius? {
+  require @resolution.divides(@target) and @resolution.divides(step)
+
   claim if result is some(next) { -2 <= next - current <= 2 and @min <= next <= @max }
 
-  // It never moves away from the target or past it, and only the last step is a short one.
+  // It never moves away from the target or past it. Rounding aside, only the last step is short.
   claim if result is some(next) { current < next <= @target or @target <= next < current }
-  claim if result is some(next) { next == @target or (next - current).abs() == step }
-  claim (result is not none) == (current != @target and @min - step <= current <= @max + step)
+  claim if result is some(next) {
+    next == @target or ((next - current).abs() - step).abs() < @resolution.kelvin
+  }
+
+  claim (result is not none)
+    == (current != @target
+      and @min - step <= current <= @max + step
+      and @resolution.fits_between(max(@min, current - 2), min(@max, current + 2)))
 
   next = @target.clamp(current - step, current + step)
-  if next != current and @min <= next <= @max { next } else { none }
+  if next == current or not (@min <= next <= @max) { return none }
+
+  // The nearest multiple of all may be over 2 K away, or outside the limits.
+  try @resolution.nearest(next, max(@min, current - 2), min(@max, current + 2))
 }
 
 // Reads a number of any length, to the nearest hundredth with halves away from zero. Returns none

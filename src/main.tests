@@ -1462,6 +1462,47 @@ test "a reading isn't rounded to the resolution, so a hundredth is still drift" 
   })
 }
 
+test "an undo rounds its target, and a second has nothing to write" {
+  with_tool(() => {
+    install_coarse("A", 72, 70.4)
+    write_journal(["A 75.6 74", "A 74 72"])
+    write_plan(two_hours, ["A"])
+    since = checkpoint()
+    run = run_command(undo_it)
+    expect run.exit_code == 0 and sent_to(since, "A") == "74 76"
+    expect rounding_lines(run.stderr) == ["A has its target rounded from 75.6 to 76"]
+
+    second = checkpoint()
+    expect run_command(undo_it).exit_code == 0 and methods_sent(second) == "GET"
+  })
+}
+
+test "an undo's rounding keeps to 2 K and the limits, and its lines have the readings as they were" {
+  with_tool(() => {
+    install("A", 70.5, limits: Limits { max: 75.5, resolution: 1 })
+    write_journal(["A 76 74", "A 74 72", "A 72 70.5"])
+    write_plan(two_hours, ["A"])
+    run = run_command(undo_it)
+    expect run.exit_code == 0 and lines_of("A")[3..] == ["70.5 72", "72 74", "74 75"]
+    expect run.stderr.lines()[..2] == [
+      "A was at 76, so its target is 75.5, the nearer of its limits",
+      "A has its target rounded from 75.5 to 75",
+    ]
+  })
+}
+
+test "an undo only rounds a controller that's at its original if its last line explains that" {
+  with_tool(() => {
+    for id in ["A", "B"] { install_coarse(id, 75.6, 70) }
+    write_journal(["A 75.6 74", "B 75.6 74", "B 74 72"])
+    write_plan(two_hours, ["A", "B"])
+    since = checkpoint()
+    run = run_command(undo_it)
+    expect run.exit_code == 1 and ["A", "B"].map(id => sent_to(since, id)) == ["76", ""]
+    expect run.stdout.contains("B           drifted  75.6      76      expected 72\n")
+  })
+}
+
 // ## Plans that are refused
 
 const valid_plan = """

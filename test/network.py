@@ -20,6 +20,14 @@ START = 80
 TARGET = START - 2 * STEPS
 
 
+def substation(name):
+    """Every tenth controller takes whole degrees, and has a target that rounds to the others'."""
+    planned = {"id": name, "min": 55, "max": 85, "target": TARGET}
+    if name.endswith("3"):
+        planned.update(target=TARGET - 0.5, resolution=1)
+    return planned
+
+
 class Handler(BaseHTTPRequestHandler):
     def do_GET(self):
         name = self.arrive()
@@ -66,9 +74,7 @@ class Gateway(HTTPServer):
         return {
             "url": f"http://127.0.0.1:{self.server_port}",
             "max_requests": LIMIT,
-            "substations": [
-                {"id": name, "min": 55, "max": 85, "target": TARGET} for name in self.setpoints
-            ],
+            "substations": [substation(name) for name in self.setpoints],
         }
 
     def check(self):
@@ -106,5 +112,6 @@ assert run.stdout.splitlines() == [
     "",
     "598 on target, 0 lagging, 1 refused, 1 drifted, 0 out of range",
 ], run.stdout
+assert run.stderr.count(f" has its target rounded from {TARGET - 0.5} to {TARGET}\n") == 60
 for gateway in gateways:
     gateway.check()

@@ -58,10 +58,11 @@ pub fn Gateway.site(self) -> web.Site {
   web.site(url) catch e { fail Invalid { message: "can't use the URL {@url}: {e}" } }
 }
 
-// Whether a substation behind this gateway has this id, and limits that include the setpoint.
+// Whether a substation behind this gateway has this id, and limits and a resolution that allow the
+// setpoint.
 pub spec fn Gateway.allows(self, id: Str, setpoint: ramp.Celsius) -> Bool {
   any substation in @substations {
-    substation.id == id and substation.goal.value.min <= setpoint <= substation.goal.value.max
+    substation.id == id and substation.goal.value.allows(setpoint)
   }
 }
 
@@ -94,6 +95,11 @@ pub proof fn distinct_behind_each(gateways: [Gateway], at: Int) {
 pub fn Plan.check(self) {
   claim if succeeds { are_distinct(@substations()) }
   claim if succeeds { have_own_addresses(@gateways) }
+  claim if succeeds {
+    every gateway in @gateways {
+      every each in gateway.substations { each.goal.value.resolution.takes(@schedule.step_kelvin) }
+    }
+  }
 
   var addresses = Set<Text>(), ids = Set<Text>()
   spec var seen: [Substation] = []

@@ -18,8 +18,19 @@ pub data Goal { min: Celsius, max: Celsius, target: Celsius, resolution: Resolut
   where min <= target <= max, "target must be between min and max",
     resolution.fits_between(min, max), "no multiple of resolution is between min and max"
 
+// Rules 3 and 14.
+pub spec fn Goal.allows(self, setpoint: Celsius) -> Bool {
+  @min <= setpoint <= @max and @resolution.takes(setpoint)
+}
+
 // Returns the goal with a target that the controller can take, and that's still within the limits.
 pub fn Goal.rounded(self) -> Goal {
+  claim result == Goal { ..self, target: result.target }
+  claim @resolution.is_nearest(result.target, @target, @min, @max)
+
+  // Rule 15.
+  claim if @resolution is :hundredth { result == self }
+
   target = @resolution.nearest(@target, @min, @max) else panic("a goal's limits include a multiple")
   Goal { ..self, target }
 }
@@ -27,9 +38,11 @@ pub fn Goal.rounded(self) -> Goal {
 // Returns the setpoint to write to a controller that is at `current`. Returns none if it's at its
 // target, or so far outside its limits that one step wouldn't bring it inside.
 pub fn Goal.next_setpoint(self, current: Celsius, step: Step) -> Celsius? {
+  // Otherwise a rounded step could pass the target, or go nowhere.
   require @resolution.divides(@target) and @resolution.divides(step)
 
   claim if result is some(next) { -2 <= next - current <= 2 and @min <= next <= @max }
+  claim if result is some(next) { @resolution.takes(next) }
 
   // It never moves away from the target or past it. Rounding aside, only the last step is short.
   claim if result is some(next) { current < next <= @target or @target <= next < current }
@@ -41,6 +54,12 @@ pub fn Goal.next_setpoint(self, current: Celsius, step: Step) -> Celsius? {
     == (current != @target
       and @min - step <= current <= @max + step
       and @resolution.fits_between(max(@min, current - 2), min(@max, current + 2)))
+
+  // Rule 15.
+  claim if @resolution is :hundredth {
+    (result is not none) == (current != @target and @min - step <= current <= @max + step)
+      and if result is some(next) { next == @target or (next - current).abs() == step }
+  }
 
   next = @target.clamp(current - step, current + step)
   if next == current or not (@min <= next <= @max) { return none }

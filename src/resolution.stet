@@ -24,7 +24,38 @@ pub Resolution is StandIn {
   }
 }
 
-pub fn Resolution.divides(self, value: Degrees) -> Bool { value % @kelvin == 0 }
+// Rule 14, for claims.
+pub spec fn Resolution.takes(self, setpoint: Degrees) -> Bool {
+  match self {
+    :whole => setpoint.units % 100 == 0
+    :half => setpoint.units % 50 == 0
+    :tenth => setpoint.units % 10 == 0
+    :hundredth => true
+  }
+}
+
+// No multiple from `low` to `high` is nearer to `value`, or as near and further from zero.
+pub spec fn Resolution.is_nearest(
+  self,
+  chosen: Degrees,
+  value: Degrees,
+  low: Degrees,
+  high: Degrees,
+) -> Bool {
+  @takes(chosen) and low <= chosen <= high and every other: Degrees {
+    if @takes(other) and low <= other <= high {
+      (chosen.units - value.units).abs() < (other.units - value.units).abs()
+        or ((chosen.units - value.units).abs() == (other.units - value.units).abs()
+          and chosen.units.abs() >= other.units.abs())
+    }
+  }
+}
+
+pub fn Resolution.divides(self, value: Degrees) -> Bool {
+  claim result == @takes(value)
+
+  value % @kelvin == 0
+}
 
 // Whether any multiple lies from `low` to `high`.
 pub fn Resolution.fits_between(self, low: Degrees, high: Degrees) -> Bool {
@@ -33,6 +64,11 @@ pub fn Resolution.fits_between(self, low: Degrees, high: Degrees) -> Bool {
 
 // Returns the multiple from `low` to `high` that's nearest to `value`, with halves away from zero.
 pub fn Resolution.nearest(self, value: Degrees, low: Degrees, high: Degrees) -> Degrees? {
+  claim if result is some(chosen) { @is_nearest(chosen, value, low, high) }
+  claim if result is none {
+    every other: Degrees { not (@takes(other) and low <= other <= high) }
+  }
+
   if not @fits_between(low, high) { return none }
   @round(value, :half_up).clamp(@round(low, :ceiling), @round(high, :floor))
 }

@@ -78,7 +78,7 @@ pub fn run(planned: Plan, undone: History, waits: [Wait], end: Moment) -> List<C
     every each in region.controllers { each.last_entry == undone.get(each.id)?.last }
   }
 
-  // Rule 3.
+  // Rules 3 and 14.
   claim before Gateway.write(id, setpoint) {
     any listed in planned.gateways { listed.allows(id, setpoint) }
   }
@@ -86,7 +86,8 @@ pub fn run(planned: Plan, undone: History, waits: [Wait], end: Moment) -> List<C
   // Each turn is held to this end.
   claim before take_turn(_, _, _, _, until) { until == end }
 
-  // Every substation is accounted for, under its own id and goal, as its gateway's task left it.
+  // Every substation is accounted for, under its own id and rounded goal, as its gateway's task
+  // left it.
   claim if succeeds { stand_for(result, planned.substations()) }
   claim if succeeds {
     every each in result {
@@ -129,7 +130,7 @@ fn Region.run(self, end: Moment) -> List<Controller> {
 
   claim before HttpGateway.read(to, _) { to == @gateway }
   claim before HttpGateway.write(to, _, _) { to == @gateway }
-  claim before Gateway.write(id, setpoint) { is_within_limits(@controllers, id, setpoint) }
+  claim before Gateway.write(id, setpoint) { is_allowed(@controllers, id, setpoint) }
   claim before drive(_, _, limit) { limit == @limit and drive never called }
   claim any drive(left, _, _) returned _ { left == result }
   claim are_same_substations(result, @controllers)
@@ -144,10 +145,10 @@ fn Region.run(self, end: Moment) -> List<Controller> {
 fn drive(edit controllers: [Controller], edit wait: Wait, limit: WindowLimit, end: Moment) {
   proved require are_new(controllers)
 
-  // Rules 1, 2, 3, 6 and 9.
+  // Rules 1, 2, 3, 6, 9 and 14.
   claim before Gateway.write(id, setpoint) { rules.is_near_latest_reading(id, setpoint) }
   claim before Gateway.write(id, _) { rules.is_rested(id) }
-  claim before Gateway.write(id, setpoint) { is_within_limits(old controllers, id, setpoint) }
+  claim before Gateway.write(id, setpoint) { is_allowed(old controllers, id, setpoint) }
   claim before Gateway.write(id, _) { rules.is_read_back(id) }
   claim before Gateway.write(id, _) { rules.has_moved_within(id, 2) }
 
@@ -383,13 +384,13 @@ fn serve(edit controller: Controller, now: Instant) -> Failure? {
       or controller.unconfirmed == sent
   }
 
-  // A write is within 2 K of the confirmed value, within the limits, and neither early nor ahead of
-  // the last one's read-back.
+  // A write is within 2 K of the confirmed value, allowed by the limits and the resolution, and
+  // neither early nor ahead of the last one's read-back.
   claim before Gateway.write(id, setpoint) {
     id == (old controller).id
       and (old controller).confirmed is some(reading)
       and -2 <= setpoint - reading.setpoint <= 2
-      and (old controller).goal.min <= setpoint <= (old controller).goal.max
+      and (old controller).goal.allows(setpoint)
       and now.monotonic >= (old controller).writable_at
       and not (old controller).awaits_read_back
   }

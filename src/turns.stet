@@ -43,6 +43,8 @@ pub fn pick(controllers: [Controller], now: Instant) -> Size? {
 
   var best: Size? = none
   for at, controller in controllers {
+    invariant if best is some(found) { found < at and is_waiting(controllers[found], now) }
+
     // Once a retry is the best so far, only another retry can take its place.
     invariant if controllers[..at].any(each => is_ready_to_retry(each, now)) {
       best is some(found) and found < at and is_ready_to_retry(controllers[found], now)

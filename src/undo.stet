@@ -36,6 +36,7 @@ spec fn restores(aimed: Substation, listed: Substation, journaled: History) -> B
   aimed.id == listed.id
     and goal.min == limits.min
     and goal.max == limits.max
+    and goal.resolution == limits.resolution
     and journaled.get(listed.id) is some(record)
     and goal.target == max(limits.min, min(record.original, limits.max))
 }

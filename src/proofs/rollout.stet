@@ -23,8 +23,8 @@ spec fn are_new(controllers: [Controller]) -> Bool {
   have_own_ids(controllers) and every each in controllers { each.confirmed is none }
 }
 
-spec fn is_within_limits(controllers: [Controller], id: Str, setpoint: Celsius) -> Bool {
-  any each in controllers { each.id == id and each.goal.min <= setpoint <= each.goal.max }
+spec fn is_allowed(controllers: [Controller], id: Str, setpoint: Celsius) -> Bool {
+  any each in controllers { each.id == id and each.goal.allows(setpoint) }
 }
 
 proof fn all_stand_for(results: [List<Controller>], gateways: [plan.Gateway]) {
@@ -153,7 +153,7 @@ spec fn agree_with_calls(controllers: [Controller]) -> Bool {
 spec fn may_be_sent(controller: Controller, setpoint: Celsius) -> Bool {
   controller.confirmed is some(reading)
     and -2 <= setpoint - reading.setpoint <= 2
-    and controller.goal.min <= setpoint <= controller.goal.max
+    and controller.goal.allows(setpoint)
     and elapsed.has_reached(controller.writable_at)
     and not is_barred(controller)
     and controller.writes_since_movement < 3

@@ -17,7 +17,8 @@ Build it with `stet build`, which writes tmp/main. Put your gateways and substat
       "max_requests": 3,
       "substations": [
         {"id": "N-001", "min": 55, "max": 90, "target": 68},
-        {"id": "N-002", "min": 60, "max": 85, "target": 70.5}
+        {"id": "N-002", "min": 60, "max": 85, "target": 70.5},
+        {"id": "N-003", "min": 55, "max": 90, "target": 70.5, "resolution": 1}
       ]
     }
   ]
@@ -30,11 +31,20 @@ Build it with `stet build`, which writes tmp/main. Put your gateways and substat
 |-|-|-|
 | `schedule.start` | When to begin, such as `"2027-04-12T06:00:00+02:00"` | as soon as it can |
 | `schedule.duration_minutes` | How long after the start to stop trying | required |
-| `schedule.step_kelvin` | The size of a step, at most 2 | 2 |
+| `schedule.step_kelvin` | The size of a step, at most 2, and a multiple of every `resolution` | 2 |
 | `schedule.step_minutes` | The time between steps, at least 10 | 10 |
 | `max_requests` | The most reads and writes that the gateway takes in a window | required |
 | `window_seconds` | That gateway's window | 1 |
 | `min`, `max`, `target` | In °C, with up to two decimal places | required |
+| `resolution` | What a controller's setpoints have to be multiples of: 1, 0.5, 0.1 or 0.01 | 0.01 |
+
+A target is rounded to the nearest multiple of its `resolution`, with halves away from zero, so
+N-003's is 71, in the report too. A progress line gives both values. Each step is rounded in the
+same way, but readings aren't, since a controller's panel can be set more finely.
+
+Rounding goes the other way if the nearest multiple is outside `min` and `max`, or over 2 K from the
+reading. So with resolution 1, the step down from 75.4 is to 74, and not 73. A plan is refused if a
+substation's limits include no multiple.
 
 Progress goes to standard error. The run ends when there's nothing left to write, when the time is
 up, or at Ctrl-C. It then prints the controllers that aren't on target:
@@ -42,14 +52,14 @@ up, or at Ctrl-C. It then prints the controllers that aren't on target:
     SUBSTATION  STATUS   SETPOINT  TARGET  DETAIL
     N-002       refused  72        70.5    status 403 on writing 70.5
 
-    1 on target, 0 lagging, 1 refused, 0 drifted, 0 out of range
+    2 on target, 0 lagging, 1 refused, 0 drifted, 0 out of range
 
 | Status | Meaning |
 |-|-|
 | lagging | It hadn't been read at its target when the run ended. It was retried until then. |
 | refused | A read or a write was turned down, or three writes in a row had no effect, so it was left alone. |
 | drifted | Its setpoint changed in a way that no write explains, so it was left alone. |
-| out of range | It's more than a step outside its limits, so no write would be allowed. |
+| out of range | It's more than a step outside its limits, or over 2 K from any multiple of its `resolution` within them, so no write would be allowed. |
 
 The exit code is 0 if all are on target, 1 if some aren't, 2 if the run couldn't start and 3 if the
 report or a line of the journal couldn't be written.
@@ -88,7 +98,8 @@ the journal, so it can be stopped and rerun. The two options can't be given toge
 
 - It covers the substations that are in both the plan and the journal, so a smaller plan undoes one
   district. It's refused if there are none, or if the journal is missing.
-- If an original is outside the plan's `min` and `max`, the target is the nearer of them.
+- If an original is outside the plan's `min` and `max`, the target is the nearer of them. Targets
+  and steps are then rounded as in any run.
 - A controller's first reading has to be its target, or lie between the FROM and TO of its last
   line. Otherwise somebody has changed it since, so it gets no write and is reported as drifted.
 
@@ -98,6 +109,10 @@ the journal, so it can be stopped and rerun. The two options can't be given toge
   site has since set 71 or 72, it's ramped back like the rest.
 - **Use a new journal for each new rollout.** An undo goes back to the first line, however old that
   is, and even if its write never went.
+- An undo takes a controller's own rounding for drift, if that went past its last line. One that was
+  sent 70.5 from 69 before it had a `resolution`, and went to 71, is left alone.
+- From a reading that isn't a multiple of the `resolution`, a rounded step can be larger than
+  `step_kelvin`, though never than 2 K.
 - Lines are saved one at a time, with two syncs each. On a disk so slow that a write waits over a
   minute for its line, its reading can grow too old, and it isn't sent.
 - **List each gateway under just one address.** One that has two host names, ports or paths is taken
@@ -134,6 +149,9 @@ decimal places, and is rounded to the nearest hundredth. There's no sign-in.
 - Every setpoint sent is within 2 K of that controller's latest reading.
 - Every setpoint sent is within the minimum and maximum that the plan gives that substation, and
   goes to the gateway that the plan lists it under.
+- Every setpoint sent is a multiple of that substation's resolution.
+- A controller's target is the multiple within its limits that's nearest to the plan's, with halves
+  away from zero. At a resolution of 0.01, it's just the plan's.
 - After a write, a controller gets no other until it has been read again, and ten minutes have
   passed since the answer. That's 15 unless the answer was a 200, 201, 204 or a refusal. Only a
   write that got a 429, or that the HTTP client says wasn't sent, doesn't count.
@@ -149,9 +167,9 @@ decimal places, and is rounded to the nearest hundredth. There's no sign-in.
   and synced. That the options give a run its journal, or make it an undo, is only tested.
 - An undo only writes to a controller whose first reading was its target, or lay within its last
   line. That any other is reported as drifted is only tested.
-- An undo has the plan's gateways, limits and steps, and just its substations that are in the
-  journal. Each target is the FROM of the first line, or the nearer limit. Reading the lines from
-  the file is only tested.
+- An undo has the plan's gateways, limits, resolutions and steps, and just its substations that are
+  in the journal. Before it's rounded, each target is the FROM of the first line, or the nearer
+  limit. Reading the lines from the file is only tested.
 
 These are claims on `run` and `drive` in src/rollout.stet, in the terms of src/rules.stet, and on
 the report. Those on `drive` are about one gateway's task. It's also proved that a plan can't name a
@@ -169,7 +187,9 @@ the same address is only tested, and a gateway with two names isn't noticed.
 - A write counts as a retry if the last wasn't delivered, or its read-back didn't show it. One that
   wasn't delivered is due again at once, the first three times. When any other is ready, and when a
   retry needs a new reading first, is only tested.
-- A write moves toward the target and never past it, by a whole step unless it reaches the target.
+- A write moves toward the target and never past it. Unless it reaches the target, it moves by a
+  whole step, give or take less than the resolution, so at 0.01 by exactly that. Which way a step is
+  rounded is only tested.
 - A read or a write is one call of the HTTP client at most, with no redirects. A write's body has
   the setpoint, and a reading comes from the number in a 2xx answer. How that's rounded, that the
   URL's path names the right controller, and that the client doesn't repeat a request, are only
@@ -203,7 +223,8 @@ and slow/two_steps.sh in real time), the same with a journal and its undo (test/
 gateways that ask to wait (test/rerun.py). A machine's sleep and power cuts are only simulated.
 - Controllers reach their targets, and gateways are kept busy. A run that sent nothing would meet
   the proofs.
-- The plan file's text is read correctly, and its step size and interval are the ones used.
+- The plan file's text is read correctly, with 0.01 for a resolution that's left out, and its step
+  size and interval are the ones used.
 - A journal's lines are spelled and read as above, and a damaged one is refused and left as it was.
 - After a kill, a power cut or a full disk, the journal still opens, with its finished lines as they
   were. A line that can't be saved stops the whole run, with exit code 3.
@@ -213,6 +234,8 @@ gateways that ask to wait (test/rerun.py). A machine's sleep and power cuts are 
 
 ### Checked at run time, or assumed
 
-The plan's ranges, such as a target between its minimum and maximum, are checked when it's read. The
-proofs measure time by this machine's clocks, from a request's answer, or for a reading's age from
-its request. Limits, above, has what the rules assume of the network and the wall clock.
+The plan's ranges, such as a target between its minimum and maximum, are checked when it's read. A
+plan that passes is proved to have a step that's a multiple of every resolution, and that's checked
+again whenever a step is worked out. The proofs measure time by this machine's clocks, from a
+request's answer, or for a reading's age from its request. Limits, above, has what the rules assume
+of the network and the wall clock.

@@ -69,7 +69,7 @@ pub fn Controller.is_on_target(self) -> Bool {
 // Whether there's nothing more to write.
 pub fn Controller.is_settled(self) -> Bool { @stop is not none or @is_on_target() }
 
-pub fn Controller.next_request(self, now: Instant) -> Request {
+pub inline fn Controller.next_request(self, now: Instant) -> Request {
   reading = @confirmed else return :read
   is_fresh = now.longest_since(reading.asked_at) <= @pace.max_reading_age
   if not is_fresh or @awaits_read_back or now.monotonic < @writable_at { return :read }

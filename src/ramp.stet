@@ -64,6 +64,9 @@ pub fn Goal.next_setpoint(self, current: Celsius, step: Step) -> Celsius? {
   next = @target.clamp(current - step, current + step)
   if next == current or not (@min <= next <= @max) { return none }
 
+  // Choosing a turn works out many steps, so this skips rounding that would change nothing.
+  if @resolution is :hundredth { return next }
+
   // The nearest multiple of all may be over 2 K away, or outside the limits.
   try @resolution.nearest(next, max(@min, current - 2), min(@max, current + 2))
 }

@@ -54,7 +54,7 @@ pub spec fn Resolution.is_nearest(
 pub fn Resolution.divides(self, value: Degrees) -> Bool {
   claim result == @takes(value)
 
-  value % @kelvin == 0
+  self is :hundredth or value % @kelvin == 0
 }
 
 // Whether any multiple lies from `low` to `high`.

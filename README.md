@@ -163,53 +163,59 @@ decimal places, and is rounded to the nearest hundredth. There's no sign-in.
   that wait from Retry-After, and the limit of a day, are only tested.
 - The report counts a controller as on target only if its latest reading was its target. Any whose
   latest reading wasn't has a row in the table, with another status, and the exit code isn't 0.
-- With a journal, a write is only sent once a line with its substation and setpoint has been written
-  and synced. That the options give a run its journal, or make it an undo, is only tested.
+- With a journal, a write is only sent once its line has been written and synced. That the line's
+  text has the right substation and numbers is only tested.
 - An undo only writes to a controller whose first reading was its target, or lay within its last
   line. That any other is reported as drifted is only tested.
 - An undo has the plan's gateways, limits, resolutions and steps, and just its substations that are
   in the journal. Before it's rounded, each target is the FROM of the first line, or the nearer
   limit. Reading the lines from the file is only tested.
+- A plan can't name a substation or an address twice. That two spellings are the same address is
+  only tested, and a gateway with two names isn't noticed.
 
-These are claims on `run` and `drive` in src/rollout.stet, in the terms of src/rules.stet, and on
-the report. Those on `drive` are about one gateway's task. It's also proved that a plan can't name a
-substation or an address twice, and that there are as many tasks as gateways. That two spellings are
-the same address is only tested, and a gateway with two names isn't noticed.
+These rules rely on three things that are only tested: that a request's URL names the right
+controller, that a reading is rounded correctly, and that `--journal` and `--undo` give a run its
+journal or make it an undo. The claims are on `run` and `drive` in src/rollout.stet, in the terms of
+src/rules.stet, and on the plan, the undo and the report.
 
 ### Proved of each turn
 
-- With a journal, each attempt at a write has a line that was saved in that turn, with the reading
-  that it's based on. The next three are judged once any line has been saved.
+A turn is a gateway's chance to be sent one request. With a journal, the schedule's end, a reading's
+age and which write goes first are all judged after the turn's line has been saved.
+
+- With a journal, each attempt at a write gets its own line in that turn, made from the reading that
+  it's based on.
 - No request is made if the wall clock has reached the schedule's end when its turn comes.
 - When a write's turn comes, its reading is within the age limit by the monotonic clock, the time
   since boot and the wall clock. That the limit is a minute plus two turns is only tested.
 - If a retried write is ready when a gateway's turn comes, the turn goes to a retried write.
-- A write counts as a retry if the last wasn't delivered, or its read-back didn't show it. One that
-  wasn't delivered is due again at once, the first three times. When any other is ready, and when a
-  retry needs a new reading first, is only tested.
+- A write counts as a retry if the last wasn't delivered, or its read-back didn't show it. When a
+  retry becomes ready is only tested. So is the rule that one which wasn't delivered takes the very
+  next turn, the first three times.
 - A write moves toward the target and never past it. Unless it reaches the target, it moves by a
   whole step, give or take less than the resolution, so at 0.01 by exactly that. Which way a step is
   rounded is only tested.
 - A read or a write is one call of the HTTP client at most, with no redirects. A write's body has
-  the setpoint, and a reading comes from the number in a 2xx answer. How that's rounded, that the
-  URL's path names the right controller, and that the client doesn't repeat a request, are only
-  tested.
+  the setpoint, and a reading comes from the number in a 2xx answer. That the client doesn't repeat
+  a request is only tested.
 - The HTTP client is called nowhere else. Its timeout is ten seconds, and a call whose connection
   breaks with no answer lasts another ten, unless the run ends first.
 
 ### Proved of the handover between runs
 
+Each run holds a lock in the state folder, and leaves a note there of how long the next has to wait.
+
 - A run sends nothing until it has taken the lock, waited out the last run's note and saved its own.
-- It also waits for its schedule's start, unless that falls within the wait for the last run.
+- It also waits for its schedule's start. The two waits run at the same time.
 - While it lasts, its note asks the next run to wait 15 minutes, and for every gateway's window plus
   the timeout.
 - When it ends, its note asks for those windows, and for the rest of every controller's 10 or 15
   minutes.
 - A note is read back as it was saved, and only the time that has passed by the wall clock is taken
   off the wait.
-- A turn in which a gateway asks for a wait ends with an attempt to save it. When that's read back,
-  it lasts until its time, but never for longer than was asked. A gateway's task sends nothing until
-  it has sat out the wait that it was given. That each gateway is given its own is only tested.
+- When a gateway asks for a wait, the run tries to save what's left of it in that same turn. A later
+  run sits out what's left before it calls that gateway. Working out how much is left, and giving
+  each gateway its own wait, are only tested.
 
 Each of those is about one run. That together they keep the ten minutes, the rate limits and a
 Retry-After from one run to the next is only tested: with interrupts, kills, changed plans and a

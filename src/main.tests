@@ -33,12 +33,16 @@ data Limits {
   resolution: ramp.Degrees? = none,
 }
 
+// An old reading, which a cache gives in place of the controller's.
+data Cache { setpoint: Celsius, obeys_no_cache: Bool }
+
 data FakeController {
   setpoint: Celsius,
   habit: Habit = :obeys,
   limits: Limits = Limits {},
   writes: List<Moment> = [],  // when each reaches it
   queued: Celsius? = none,
+  cache: Cache? = none,
 }
 
 fn FakeController.reading(self) -> Text {
@@ -75,6 +79,11 @@ Network is Peers {
     }
 
     if method == "GET" {
+      if found.cache is some(cache)
+          and not (cache.obeys_no_cache and request.header("cache-control") == "no-cache") {
+        return FakeResponse { headers: [("age", "599")], body: "\{\"setpoint\": {cache.setpoint}}" }
+      }
+
       return FakeResponse { body: "\{\"setpoint\": {found.reading()}}" }
     }
 
@@ -313,6 +322,24 @@ test "a controller that has arrived is watched while another gateway is still ra
     install("N1", 67)
     expect process.wait_for_exit(16m) == 1
     expect process.stdout().contains("N1          drifted  67        65      expected 65")
+  })
+}
+
+test "a change on site isn't overwritten because a cache has the reading from before it" {
+  (obeys_no_cache, row) = each(
+    (true, "A           drifted  85        70      expected 74\n"),
+    (false, "A           lagging  74        70      cached answer\n"),
+  )
+  with_tool(() => {
+    install_with_target("A", 76, 70)
+    write_plan(two_hours, ["A"])
+    since = checkpoint()
+    process = start_command("plan.json")
+    wait(5m)
+    Peers.controllers["A"].setpoint = 85
+    Peers.controllers["A"].cache = Cache { setpoint: 74, obeys_no_cache }
+    expect process.wait_for_exit(2h) == 1 and sent_to(since, "A") == "74"
+    expect process.stdout().contains(row)
   })
 }
 

@@ -94,6 +94,44 @@ test "an answer that isn't a temperature is no reading" {
   expect answer is :failed(Failure { kind: :in_doubt, .. })
 }
 
+table Header   | line: Str                   | says_old: Bool {
+  new          | "age: 0"                    | false
+  padded       | "Age:  00 "                 | false
+  new_twice    | "age: 0, 0"                 | false
+  cacheable    | "cache-control: max-age=60" | false
+  other_name   | "x-age: 599"                | false
+  one_second   | "age: 1"                    | true
+  ten_minutes  | "AGE: 599"                  | true
+  new_then_old | "age: 0, 599"               | true
+  huge         | "age: 18446744073709551616" | true
+  negative     | "age: -1"                   | true
+  fraction     | "age: 0.5"                  | true
+  word         | "age: unknown"              | true
+  blank        | "age:"                      | true
+}
+
+test "an answer is a reading just if none of its headers says that it's an old copy" (
+  headers: [Header?; 3],
+) {
+  present = headers.filter_map(header => header)
+  lines = present.map(header => "{header.line}\r\n").join("")
+  script = reply(each(200, 203), lines, `{"setpoint": 74}`)
+  (answer, requests) = against([script], north => north.read("N1"))
+  if present.any(header => header.says_old) {
+    expect answer == :failed(Failure { kind: :in_doubt, reason: "cached answer" })
+  } else {
+    expect answer == :setpoint(74)
+  }
+
+  expect requests[0].lower_ascii().contains("\r\ncache-control: no-cache\r\n")
+}
+
+test "an Age doesn't change the meaning of an error, or of a write's answer" {
+  scripts = [503, 200].map(status => reply(status, "age: 599\r\n"))
+  (answers, _) = against(scripts, north => (north.read("N1"), north.write("N1", 68)))
+  expect answers == (:failed(Failure { kind: :in_doubt, reason: "status 503" }), :accepted)
+}
+
 test "a write sends the setpoint" {
   (answer, requests) = against([reply(each(200, 201, 204))], north => north.write("N1", 68.5))
   expect answer == :accepted

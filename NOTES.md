@@ -23,6 +23,7 @@ Rounding to the nearest multiple of a resolution can break rules 1 and 3. The ru
 13. An undo never writes to a controller whose setpoint the journal can't explain.
 14. Every setpoint sent is a multiple of its substation's resolution.
 15. A plan that gives no resolution has none of its targets or steps changed by rounding.
+16. No write or report rests on a reading that says it's an old copy.
 
 ## Other rules
 - A write that can't have reached the controller (a 429, or no connection) doesn't count toward the ten minutes, and can be retried at the next turn. Any other counts, so its retry waits out the interval, and then goes first. A refused write isn't retried, but holds back the next run.
@@ -40,6 +41,7 @@ Rounding to the nearest multiple of a resolution can break rules 1 and 3. The ru
 - A write that was accepted, but that its read-back doesn't show, is retried one interval later from the value that was read. If it got no clear answer, the retry waits five minutes more.
 - A write has had no effect if the reading that the next would be based on shows the setpoint unchanged. After a third, that reading is always taken once the fourth is due, and the controller is then refused for this run. Every write that counts toward the ten minutes counts here, an undelivered one neither counts nor clears the count, and any movement clears it.
 - A failed read, or a write that wasn't delivered, is tried again at once three times, then three times a minute apart, and then every ten minutes. A controller whose last four reads failed loses its priority until one succeeds.
+- An Age that's blank or isn't a number makes an answer cached too. If there are several, they all have to be 0. The Age of an error, or of a write's answer, is ignored.
 - A reading is drift unless it lies between the previous reading and a write that's still unconfirmed. There's no tolerance.
 - A reading is rounded once, to the nearest hundredth with halves away from zero, and that's its value for every rule and in the report. A plan's number that has more places is refused, and never rounded to fit.
 - A controller that has reached its target is read again at each interval until the run ends, to notice drift.

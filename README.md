@@ -125,6 +125,8 @@ the journal, so it can be stopped and rerun. The two options can't be given toge
 - A write follows a reading that's at most a minute plus two of its gateway's turns old, counting
   any time asleep. A change on site within that time is overwritten, and so is one during a sleep
   that begins just as the write is being sent.
+- **A cache that hides its age can't be noticed.** Its old reading is taken as fresh, so a change on
+  site can be overwritten, by over 2 K.
 - A controller that has drifted isn't pulled back in that run. The next run ramps it from where it
   is, and also tries the refused ones again.
 - A write that's throttled or can't connect takes its gateway's next turn three times. It then waits
@@ -141,6 +143,9 @@ After any other answer, such as a 202, or ten seconds without one, a write may h
 still happen, so the next waits five minutes more. A status counts even if the rest of the answer
 breaks off, and only the first 64 KiB of a body are read. A reading may have any number of
 decimal places, and is rounded to the nearest hundredth. There's no sign-in.
+
+Every read carries `Cache-Control: no-cache`. If a successful answer has any `Age` but 0, the read
+has failed, with the detail `cached answer`, and is retried like any other.
 
 ## What's proved and what's tested
 
@@ -198,6 +203,8 @@ age and which write goes first are all judged after the turn's line has been sav
 - A read or a write is one call of the HTTP client at most, with no redirects. A write's body has
   the setpoint, and a reading comes from the number in a 2xx answer. That the client doesn't repeat
   a request is only tested.
+- A read asks caches not to answer it, and an answer that's found to be an old copy gives no
+  reading. Telling that from its `Age` is only tested.
 - The HTTP client is called nowhere else. Its timeout is ten seconds, and a call whose connection
   breaks with no answer lasts another ten, unless the run ends first.
 

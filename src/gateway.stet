@@ -35,15 +35,20 @@ pub HttpGateway is Gateway {
       to == self and asked == id and method == "GET"
     }
 
-    // A reading is what a successful answer says, rounded.
+    // A reading is what a successful answer says, rounded, and never an old copy.
     claim if result is :setpoint(setpoint) {
       any HttpGateway.send returned response {
-        json.decode<Answer>(response.body) returns answer
+        not is_old_copy(response.headers)
+          and json.decode<Answer>(response.body) returns answer
           and ramp.round_to_celsius(answer.setpoint.source) == setpoint
       }
     }
 
     response = @send(id, "GET", :empty) catch failure { return :failed(failure) }
+    if is_old_copy(response.headers) {
+      return :failed(Failure { kind: :in_doubt, reason: "cached answer" })
+    }
+
     answer = json.decode<Answer>(response.body) catch e { return unreadable("{e}") }
     setpoint = ramp.round_to_celsius(answer.setpoint.source)
       else return unreadable(`"setpoint": must be -273.15 to 1000`)
@@ -76,6 +81,13 @@ pub HttpGateway is Gateway {
   }
 }
 
+// Whether there's any Age but 0. Each cache on the way may add one, or join them with commas.
+fn is_old_copy(headers: web.Headers) -> Bool {
+  headers.raw().any(((name, value)) => {
+    name.equals_no_case_ascii("age") and value.split(',').any(age => age.trim().to_u64() != 0)
+  })
+}
+
 fn unreadable(reason: Str) -> Gateway.read {
   :failed(Failure { kind: :in_doubt, reason: "unreadable answer: {reason}" })
 }
@@ -97,6 +109,7 @@ fn HttpGateway.send(self, id: Str, method: Str, body: web.Body) -> web.Response 
       and request.body.data() == body.data()
       and request.max_redirects == 0
       and request.headers.has(("connection", "close"))
+      and if method == "GET" { request.headers.has(("cache-control", "no-cache")) }
   }
 
   // Only a status shows that a request has arrived. Any other that was sent is given ten seconds to
@@ -113,16 +126,20 @@ fn HttpGateway.send(self, id: Str, method: Str, body: web.Body) -> web.Response 
   }
 
   claim if succeeds {
-    200 <= result.status <= 299
-      and any web.Client.send(_, _, _) returned :response(response) { response.body == result.body }
+    200 <= result.status <= 299 and any web.Client.send(_, _, _) returned :response(response) {
+      response.body == result.body and response.headers == result.headers
+    }
   }
 
   // The HTTP client silently repeats a request whose pooled connection has closed. That repeat
   // would bypass the rate limit, so each request gets a connection of its own.
+  var headers: List<(Str, Str)> = [("connection", "close")]
+  if method == "GET" { headers.push(("cache-control", "no-cache")) }
+
   request = web.Request {
     method,
     body,
-    headers: [("connection", "close")],
+    headers,
     status_only: true,    // A status counts even if the rest breaks off,
     truncate_body: true,  // but the rest is waited for.
   }

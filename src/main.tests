@@ -21,6 +21,7 @@ type Habit =
   | keeps_single_precision
   | reads_as(Text)
   | refuses_writes
+  | throttles_writes(retry_after: Duration?)
   | hangs_on_writes
   | fails_after_writes
   | queues_writes(Duration)  // Its gateway answers 202, and passes the write on this much later.
@@ -60,13 +61,17 @@ shared type Network {
   quiet_until: Map<Text, MonotonicTime> = Map(),
 }
 
+fn Network.ask_to_wait(edit self, gateway: Str, period: Duration, status: Int) -> FakeResponse {
+  @quiet_until[gateway] = Clock.monotonic() + min(period, 24h)
+  FakeResponse { status, headers: [("retry-after", "{period.seconds()}")] }
+}
+
 Network is Peers {
   fn respond(edit self, request: PeerRequest) -> FakeResponse {
     [method, "controllers", id, "setpoint"] = request.route else panic("unknown route")
     if @quiet_until.get(request.peer) is some(until) { expect Clock.monotonic() >= until }
     if @next_waits.swap_remove(request.peer) is some((period, status)) {
-      @quiet_until[request.peer] = Clock.monotonic() + min(period, 24h)
-      return FakeResponse { status, headers: [("retry-after", "{period.seconds()}")] }
+      return @ask_to_wait(request.peer, period, status)
     }
 
     edit found = @controllers.get(id) else return FakeResponse { status: 404 }
@@ -92,6 +97,11 @@ Network is Peers {
     expect found.limits.min <= setpoint <= found.limits.max
     if found.limits.resolution is some(kelvin) { expect setpoint.units % kelvin.units == 0 }
     if found.writes.last() is some(last) { expect request.at - last >= 10m }
+    if found.habit is :throttles_writes(retry_after) {
+      period = retry_after else return FakeResponse { status: 429 }
+      return @ask_to_wait(request.peer, period, 429)
+    }
+
     if found.habit is :queues_writes(delay) {
       found.writes.push(request.at + delay)
       found.queued = setpoint
@@ -665,6 +675,42 @@ test "a Retry-After is obeyed in full, up to a day" {
     expect start_command("plan.json").wait_for_exit(25h) == 0
     expect request_times(since, "north") is [first, second]
       and 0s <= second - first - min(asked, 24h) < 3s
+  })
+}
+
+test "a controller whose writes always get a long Retry-After doesn't starve another" {
+  with_tool(() => {
+    install_with_target("A", 76, 70, :throttles_writes(600s))
+    install_with_target("B", 76, 70)
+    write_plan_of(two_hours, [gateway_json("north", ["A", "B"], 1, 3)])
+    since = checkpoint()
+    run = run_command("plan.json")
+    expect run.stdout == """
+      SUBSTATION  STATUS   SETPOINT  TARGET  DETAIL
+      A           lagging  76        70      status 429
+
+      1 on target, 1 lagging, 0 refused, 0 drifted, 0 out of range
+
+      """
+    expect run.exit_code == 1 and sent_to(since, "B") == "74 72 70"
+
+    requests = since.outgoing_calls("")
+      .map(call => call.text.cut_text("/setpoint").0.replace("/controllers/", ""))
+    expect requests[..13].join(", ")
+      == "GET A, PUT A, ".repeat(4) + "GET B, PUT B, GET B, GET A, PUT A"
+  })
+}
+
+test "ten controllers whose writes always get a plain 429 don't starve five others" {
+  ids = List.filled_by(15, i => "N{i.zero_pad(2)}")
+  with_tool(() => {
+    for at, id in ids {
+      install_with_target(id, 76, 70, if at < 10 { :throttles_writes(none) } else { :obeys })
+    }
+
+    write_plan_of(two_hours, [gateway_json("north", ids.map(id => Str(id)), 60, 180)])
+    expect run_command("plan.json").stdout.lines().last()
+      == "5 on target, 10 lagging, 0 refused, 0 drifted, 0 out of range"
   })
 }
 

@@ -264,3 +264,106 @@ test "a controller is given up on just when three writes in a row have had no ef
       == :refused("3 writes of {ramp.show(sent[sent.size - 1])} had no effect")
   }
 }
+
+// ## Sharing a gateway with throttled controllers
+
+// How many attempts at each of a controller's writes go undelivered.
+table Throttling | attempts: Int {
+  not_at_all     | 0
+  three_times    | 3
+  four_times     | 4
+  eight_times    | 8
+  always         | 1_000_000
+}
+
+// What a gateway can work out about one of its controllers.
+data Seen {
+  throttling: Throttling,
+  due: MonotonicTime,  // stays as it is until the controller has been served, or backs off
+  setpoint: Celsius = 69,
+  written_at: MonotonicTime? = none,  // until it's read back
+  undelivered: Int = 0,               // in a row
+  failed_reads: Int = 0,              // in a row
+}
+
+fn Seen.back_off(edit self, failures: Int) {
+  if failures >= 4 {
+    @due = Clock.monotonic() + if failures < 7 { 1m } else { 10m }
+  }
+}
+
+// Asks for the same wait after each failure, and checks whose turn it is at each request.
+shared type ThrottlingGateway {
+  controllers: Map<Text, Seen>,
+  retry_after: Duration,
+  reads_fail: List<Bool>,
+}
+
+fn ThrottlingGateway.check_turn(self, id: Str) {
+  asked = @controllers[id]
+  earliest = @controllers.values().min_by(each => each.due) else panic("it has controllers")
+
+  // The throttled ones don't shut the others out,
+  if asked.undelivered >= 4 { expect asked.due == earliest.due }
+
+  // and aren't shut out by first attempts that fell due after them.
+  if earliest.undelivered >= 4 and earliest.failed_reads < 4 { expect asked.undelivered > 0 }
+
+  // Each waits for its back-off, and the first three retries go ahead of first attempts.
+  expect Clock.monotonic() >= asked.due
+  if @controllers.any((_, each) => 1 <= each.undelivered <= 3 and each.failed_reads < 4) {
+    expect asked.undelivered > 0
+  }
+}
+
+ThrottlingGateway is Gateway {
+  fn read(edit self, id: Str) -> Gateway.read {
+    @check_turn(id)
+    edit seen = @controllers[id]
+    if @reads_fail.pop() == true {
+      seen.failed_reads += 1
+      seen.back_off(seen.failed_reads)
+      return :failed(Failure { ..failed(:in_doubt), retry_after: @retry_after })
+    }
+
+    now = Clock.monotonic()
+    seen.failed_reads = 0
+    if seen.written_at.take() is some(written_at) { seen.due = max(now, written_at + 10m) }
+    if seen.setpoint == 65 { seen.due = now + 10m }
+    :setpoint(seen.setpoint)
+  }
+
+  fn write(edit self, id: Str, setpoint: Celsius) -> Gateway.write {
+    @check_turn(id)
+    edit seen = @controllers[id]
+    if seen.undelivered < seen.throttling.attempts {
+      seen.undelivered += 1
+      seen.back_off(seen.undelivered)
+      return :failed(Failure { ..failed(:undelivered), retry_after: @retry_after })
+    }
+
+    (seen.setpoint, seen.undelivered, seen.written_at) = (setpoint, 0, Clock.monotonic())
+    :accepted
+  }
+}
+
+test "whatever is throttled and for how long, every controller that can finish does, in its turn" (
+  throttlings: [Throttling; 4],
+  reads_fail: [Bool; 24],
+) {
+  (turn, retry_after) = each((1s, 1s), (1s, 1m), (1s, 10m), (1s, 15m), (4m, 4m))
+  ids: List<Text> = ["a", "b", "c", "d"]
+  var fake = ThrottlingGateway { controllers: Map(), retry_after, reads_fail: copy reads_fail[..] }
+  due = Clock.monotonic()
+  for at, id in ids {
+    fake.controllers[id] = Seen { throttling: throttlings[at], due }
+  }
+
+  controllers = with Gateway = edit fake {
+    tasks.limit_waits(36h, () => drive_all(ids, WindowLimit { n: 1, per: turn }, 1m + turn * 2))
+  }
+
+  for at, throttling in throttlings {
+    expect controllers[at].is_on_target() == (throttling is not :always)
+  }
+}

@@ -11,7 +11,7 @@ Rounding to the nearest multiple of a resolution can break rules 1 and 3. The ru
 1. No write moves a controller's setpoint more than 2 K from its last confirmed value.
 2. No two writes to one controller are less than ten minutes apart, even if the tool is restarted.
 3. Every setpoint sent lies within that substation's minimum and maximum.
-4. A write that failed and is retried takes its gateway's next turn, ahead of first attempts. The exception is one that has gone undelivered four times in a row: it backs off, and first attempts go ahead until it's due again.
+4. A write that failed and is retried takes its gateway's next turn, ahead of first attempts. The exception is one that has gone undelivered four times in a row: each further attempt waits for its back-off, and also until every controller that fell due before it has been served: its read, and any write and read-back.
 5. No gateway ever receives more requests than its limit allows in any window.
 6. Each write is read back before the next write to that controller.
 7. A controller is only reported as on target if its latest reading was the target.
@@ -24,6 +24,7 @@ Rounding to the nearest multiple of a resolution can break rules 1 and 3. The ru
 14. Every setpoint sent is a multiple of its substation's resolution.
 15. A plan that gives no resolution has none of its targets or steps changed by rounding.
 16. No write or report rests on a reading that says it's an old copy.
+17. Controllers whose writes keep going undelivered can delay the others at their gateway, but never shut them out.
 
 ## Other rules
 - A write that can't have reached the controller (a 429, or no connection) doesn't count toward the ten minutes, and can be retried at the next turn. Any other counts, so its retry waits out the interval, and then goes first. A refused write isn't retried, but holds back the next run.
@@ -41,6 +42,7 @@ Rounding to the nearest multiple of a resolution can break rules 1 and 3. The ru
 - A write that was accepted, but that its read-back doesn't show, is retried one interval later from the value that was read. If it got no clear answer, the retry waits five minutes more.
 - A write has had no effect if the reading that the next would be based on shows the setpoint unchanged. After a third, that reading is always taken once the fourth is due, and the controller is then refused for this run. Every write that counts toward the ten minutes counts here, an undelivered one neither counts nor clears the count, and any movement clears it.
 - A failed read, or a write that wasn't delivered, is tried again at once three times, then three times a minute apart, and then every ten minutes. A controller whose last four reads failed loses its priority until one succeeds.
+- In rule 4's exception, an attempt falls due when its back-off ends, and any read that it needs waits with it. Once the earlier controllers have been served, it goes ahead of first attempts again. An earlier one whose request fails keeps its place while that's retried at once, and loses it when it backs off.
 - An Age that's blank or isn't a number makes an answer cached too. If there are several, they all have to be 0. The Age of an error, or of a write's answer, is ignored.
 - A reading is drift unless it lies between the previous reading and a write that's still unconfirmed. There's no tolerance.
 - A reading is rounded once, to the nearest hundredth with halves away from zero, and that's its value for every rule and in the report. A plan's number that has more places is refused, and never rounded to fit.

@@ -130,7 +130,9 @@ the journal, so it can be stopped and rerun. The two options can't be given toge
 - A controller that has drifted isn't pulled back in that run. The next run ramps it from where it
   is, and also tries the refused ones again.
 - A write that's throttled or can't connect takes its gateway's next turn three times. It then waits
-  a minute, and later ten, while other controllers go ahead.
+  a minute, and later ten, and also until every controller that fell due before it has been served.
+  Its gateway still gets all the quiet that it asks for, so each such controller can hold up the
+  others for four of those waits at first, and then for one more at each further attempt.
 - A Retry-After is saved once its answer has ended. A kill or a power cut at that moment loses it.
 
 ## What a gateway has to answer
@@ -194,6 +196,9 @@ age and which write goes first are all judged after the turn's line has been sav
 - When a write's turn comes, its reading is within the age limit by the monotonic clock, the time
   since boot and the wall clock. That the limit is a minute plus two turns is only tested.
 - If a retried write is ready when a gateway's turn comes, the turn goes to a retried write.
+- One that has gone undelivered four times in a row isn't ready, and gets no turn, while a
+  controller that fell due before it is waiting. When each counts as having fallen due is only
+  tested, and so is that nobody is shut out.
 - A write counts as a retry if the last wasn't delivered, or its read-back didn't show it. When a
   retry becomes ready is only tested. So is the rule that one which wasn't delivered takes the very
   next turn, the first three times.

@@ -36,12 +36,13 @@ pub type Controller {
   pub readonly unconfirmed: Celsius? = none,  // a write that no reading has shown yet
   pub readonly awaits_read_back: Bool = false,
   pub readonly writable_at: MonotonicTime,
-  pub readonly due: MonotonicTime,  // when it next wants a turn
+  pub readonly due: MonotonicTime,        // when it next wants a turn
+  pub readonly due_since: MonotonicTime,  // the same, but kept until it's been served or backs off
   pub readonly stop: Stop? = none,
   pub readonly last_failure: Text? = none,       // cleared once it's been put right
   pub readonly writes_since_movement: Size = 0,  // that may have reached it
+  pub readonly undelivered_writes: Size = 0,     // in a row
   failed_reads: Size = 0,                        // in a row
-  undelivered_writes: Size = 0,                  // in a row
 }
 
 pub fn Controller.new(
@@ -53,7 +54,7 @@ pub fn Controller.new(
 ) -> Controller {
   claim not result.is_retrying()
 
-  Controller { id, goal, pace, last_entry, writable_at: now, due: now }
+  Controller { id, goal, pace, last_entry, writable_at: now, due: now, due_since: now }
 }
 
 pub spec fn Controller.was_read_at_target(self) -> Bool {
@@ -94,6 +95,9 @@ pub fn Controller.is_retrying(self) -> Bool {
 
 // Whether so many reads in a row have failed that it's now only tried once in a while.
 pub fn Controller.is_unresponsive(self) -> Bool { @failed_reads > quick_retries }
+
+// Whether its write has gone undelivered so many times in a row that it lets others go first.
+pub fn Controller.is_backing_off(self) -> Bool { @undelivered_writes > quick_retries }
 
 // A read-back is too soon to tell, since a write may take effect at any time until the next is due.
 fn Controller.has_had_last_chance(self, now: MonotonicTime) -> Bool {
@@ -141,12 +145,13 @@ pub fn Controller.record_reading(
 
   @confirmed = Reading { setpoint, asked_at }
   if @unconfirmed == setpoint { (@unconfirmed, @undelivered_writes) = (none, 0) }
-  @awaits_read_back = false
+  was_read_back = replace(edit @awaits_read_back, false)
   @failed_reads = 0
   if not @is_retrying() { @last_failure = none }
 
   // One that has arrived is still read at each interval, to notice if it drifts.
   @due = if setpoint == @goal.target { now + @pace.interval } else { max(now, @writable_at) }
+  if was_read_back or @due > now { @due_since = @due }
 }
 
 pub fn Controller.record_failed_read(edit self, failure: Failure, now: MonotonicTime) {
@@ -154,7 +159,7 @@ pub fn Controller.record_failed_read(edit self, failure: Failure, now: Monotonic
 
   @last_failure = failure.reason
   @failed_reads += 1
-  @due = now + retry_delay(@failed_reads)
+  @schedule_retry(@failed_reads, now)
   if failure.kind is :refused { @stop = :refused("{failure.reason} on a read") }
 }
 
@@ -190,7 +195,7 @@ pub fn Controller.record_failed_write(
   match failure.kind {
     :undelivered => {
       @undelivered_writes += 1
-      @due = now + retry_delay(@undelivered_writes)
+      @schedule_retry(@undelivered_writes, now)
     }
     :in_doubt => {
       @record_write(setpoint, now)
@@ -203,6 +208,12 @@ pub fn Controller.record_failed_write(
   }
 
   @last_failure = failure.reason
+}
+
+// A request that's tried again at once keeps its place.
+fn Controller.schedule_retry(edit self, failures: Size, now: MonotonicTime) {
+  @due = now + retry_delay(failures)
+  if @due > now { @due_since = @due }
 }
 
 // The run has ended during a wait that its gateway asked of an earlier run.

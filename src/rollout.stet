@@ -253,9 +253,12 @@ fn take_turn(
 
   // Rule 4. If a retried write is ready by then, one of those gets the turn.
   claim before serve(chosen, now) {
-    turns.is_ready_to_retry(chosen, now)
-      or not (old controllers).any(each => turns.is_ready_to_retry(each, now))
+    turns.is_ready_to_retry(chosen, old controllers, now)
+      or not (old controllers).any(each => turns.is_ready_to_retry(each, old controllers, now))
   }
+
+  // Rule 17. One that keeps going undelivered waits for the controllers that fell due before it.
+  claim before serve(chosen, now) { not turns.must_give_way(chosen, old controllers, now) }
 
   // It keeps its distance from the last request and the next.
   claim before Gateway.read(_) { is_first_request() and elapsed.has_reached(old free_at) }

@@ -21,19 +21,38 @@ fn is_waiting(controller: Controller, now: Instant) -> Bool {
   controller.stop is none and controller.due <= now.monotonic
 }
 
-pub spec fn is_ready_to_retry(controller: Controller, now: Instant) -> Bool {
+// Rule 4's exception. Without it, a gateway whose waits outlast the back-off would give every turn
+// to the same retries.
+pub spec fn must_give_way(controller: Controller, controllers: [Controller], now: Instant) -> Bool {
+  controller.undelivered_writes >= 4 and any other in controllers {
+    other.stop is none and other.due <= now.monotonic and other.due_since < controller.due_since
+  }
+}
+
+pub spec fn is_ready_to_retry(
+  controller: Controller,
+  controllers: [Controller],
+  now: Instant,
+) -> Bool {
   controller.stop is none
     and controller.due <= now.monotonic
     and controller.is_retrying()
     and controller.next_request(now) is :write(_)
+    and not must_give_way(controller, controllers, now)
 }
 
-// Returns the position of the most urgent controller that's waiting. Of those that are equally
-// urgent, it's the one that has waited longest.
+// Returns the position of the most urgent controller that's waiting and needn't give way. Of those
+// that are equally urgent, it's the one that has waited longest.
 pub fn pick(controllers: [Controller], now: Instant) -> Size? {
   // A retry that's ready never waits for anything but another retry.
-  claim if controllers.any(each => is_ready_to_retry(each, now)) {
-    result is some(at) and at < controllers.size and is_ready_to_retry(controllers[at], now)
+  claim if controllers.any(each => is_ready_to_retry(each, controllers, now)) {
+    result is some(at)
+      and at < controllers.size
+      and is_ready_to_retry(controllers[at], controllers, now)
+  }
+
+  claim if result is some(at) {
+    at < controllers.size and not must_give_way(controllers[at], controllers, now)
   }
 
   // No turn is wasted, and none goes to a controller that was stopped.
@@ -41,21 +60,36 @@ pub fn pick(controllers: [Controller], now: Instant) -> Size? {
     == controllers.all(each => each.stop is not none or each.due > now.monotonic)
   claim if result is some(at) { at < controllers.size and controllers[at].stop is none }
 
-  var best: Size? = none
+  var best = try longest_unserved(controllers, now)
+  earliest = controllers[best].due_since
   for at, controller in controllers {
-    invariant if best is some(found) { found < at and is_waiting(controllers[found], now) }
+    invariant best < controllers.size and is_waiting(controllers[best], now)
+    invariant not must_give_way(controllers[best], controllers, now)
 
     // Once a retry is the best so far, only another retry can take its place.
-    invariant if controllers[..at].any(each => is_ready_to_retry(each, now)) {
-      best is some(found) and found < at and is_ready_to_retry(controllers[found], now)
+    invariant if controllers[..at].any(each => is_ready_to_retry(each, controllers, now)) {
+      is_ready_to_retry(controllers[best], controllers, now)
     }
 
     if not is_waiting(controller, now) { continue }
-    if best is some(other) and not goes_before(controller, controllers[other], now) { continue }
-    best = at
+    if controller.is_backing_off() and controller.due_since > earliest { continue }
+    if goes_before(controller, controllers[best], now) { best = at }
   }
 
   best
+}
+
+// Returns the position of the waiting controller that fell due first.
+fn longest_unserved(controllers: [Controller], now: Instant) -> Size? {
+  claim (result is none) == controllers.all(each => not is_waiting(each, now))
+  claim if result is some(at) {
+    at < controllers.size and is_waiting(controllers[at], now) and every each in controllers {
+      if is_waiting(each, now) { controllers[at].due_since <= each.due_since }
+    }
+  }
+
+  at = try controllers.find_min_by(each => (not is_waiting(each, now), each.due_since))
+  if is_waiting(controllers[at], now) { at } else { none }
 }
 
 fn goes_before(a: Controller, b: Controller, now: Instant) -> Bool {

@@ -59,6 +59,7 @@ shared type Network {
   controllers: Map<Text, FakeController> = Map(),
   next_waits: Map<Text, (Duration, Int)> = Map(),  // a Retry-After and its status, by gateway
   quiet_until: Map<Text, MonotonicTime> = Map(),
+  set_back: Duration = 0s,  // how far the tool's clock is behind the gateways'
 }
 
 fn Network.ask_to_wait(edit self, gateway: Str, period: Duration, status: Int) -> FakeResponse {
@@ -79,7 +80,8 @@ Network is Peers {
       return FakeResponse { status: 500 }
     }
 
-    if found.queued is some(queued) and found.writes.all(at => at <= request.at) {
+    now = request.at + @set_back
+    if found.queued is some(queued) and found.writes.all(at => at <= now) {
       (found.setpoint, found.queued) = (queued, none)
     }
 
@@ -96,19 +98,19 @@ Network is Peers {
     expect (setpoint - found.setpoint).abs() <= 2
     expect found.limits.min <= setpoint <= found.limits.max
     if found.limits.resolution is some(kelvin) { expect setpoint.units % kelvin.units == 0 }
-    if found.writes.last() is some(last) { expect request.at - last >= 10m }
+    if found.writes.last() is some(last) { expect now - last >= 10m }
     if found.habit is :throttles_writes(retry_after) {
       period = retry_after else return FakeResponse { status: 429 }
       return @ask_to_wait(request.peer, period, 429)
     }
 
     if found.habit is :queues_writes(delay) {
-      found.writes.push(request.at + delay)
+      found.writes.push(now + delay)
       found.queued = setpoint
       return FakeResponse { status: 202 }
     }
 
-    found.writes.push(request.at)
+    found.writes.push(now)
     if found.habit is :obeys | :fails_after_writes | :keeps_single_precision {
       found.setpoint = setpoint
     }
@@ -133,6 +135,11 @@ fn with_tool(scene: fn()) {
 fn sleep_machine(period: Duration) {
   move_clock(period)
   unix.Process.time_asleep += period
+}
+
+fn set_clock_back(period: Duration) {
+  move_clock(-period)
+  Peers.set_back += period
 }
 
 fn install(id: Str, setpoint: Celsius, habit: Habit = :obeys, limits: Limits = Limits {}) {
@@ -646,6 +653,27 @@ test "whatever fails, no rule is broken and the next run finishes the job" {
     _ = simulate(() => run_command("plan.json"))
     expect start_command("plan.json").wait_for_exit(1h) == 0
     expect installed("N1").setpoint == 65
+  })
+}
+
+// ## A clock that's set back
+
+test "a rerun waits for its start, though the clock is set back while it waits out the last run" {
+  with_tool(() => {
+    move_clock(11h + 13m)
+    install_with_target("A", 76, 74)
+    write_plan(two_hours, ["A"])
+    expect run_command("plan.json").exit_code == 0
+
+    Peers.controllers["A"].limits.target = 70
+    write_plan("\"start\": \"2027-03-01T20:21:00Z\", {two_hours}", ["A"])
+    since = checkpoint()
+    process = start_command("plan.json")
+    wait(2m)
+    set_clock_back(1h)
+    wait(66m - 5s)
+    expect methods_sent(since) == ""
+    expect process.wait_for_exit(11m) == 0 and sent_to(since, "A") == "72 70"
   })
 }
 

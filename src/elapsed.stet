@@ -1,5 +1,6 @@
 // Measuring time, and waiting on the monotonic clock. A proof knows nothing of how long a wait
 // lasts, so the rules about time all rest on readings of the clocks.
+import clock
 import tasks
 import unix { Process }
 
@@ -42,6 +43,11 @@ pub fn sleep_until(until: MonotonicTime) -> Bool {
 
 pub spec fn has_reached(time: MonotonicTime) -> Bool {
   any Clock.monotonic() returned reading { reading >= time }
+}
+
+// Whether the wall clock has been seen at this time or later.
+pub spec fn has_shown(time: Moment) -> Bool {
+  clock.sleep_until(time) returned :woke or any Clock.now() returned wall { wall >= time }
 }
 
 // Whether two readings of the clock are at least this far apart.

@@ -97,12 +97,9 @@ fn wait_to_begin(schedule: plan.Schedule, quiet_until: MonotonicTime) -> Moment 
     result == start + 1m * schedule.duration_minutes
   }
 
-  // The schedule has started, by the wall clock or within the wait for `quiet_until`.
+  // Rule 18. The wall clock shows the start once the wait for `quiet_until` is over.
   claim if succeeds and schedule.start is some(start) {
-    clock.sleep_until(start) returned :woke
-      or any Clock.now() returned wall {
-        any Clock.monotonic() returned now { start <= wall + max(quiet_until - now, 0s) }
-      }
+    elapsed.has_shown(start) and after elapsed.sleep_until returned _ { elapsed.has_shown(start) }
   }
 
   quiet_for = quiet_until - Clock.monotonic()

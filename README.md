@@ -218,7 +218,7 @@ age and which write goes first are all judged after the turn's line has been sav
 Each run holds a lock in the state folder, and leaves a note there of how long the next has to wait.
 
 - A run sends nothing until it has taken the lock, waited out the last run's note and saved its own.
-- It also waits for its schedule's start. The two waits run at the same time.
+- Once that wait is over, it only begins when it has seen the wall clock at its `start` or later.
 - While it lasts, its note asks the next run to wait 15 minutes, and for every gateway's window plus
   the timeout.
 - When it ends, its note asks for those windows, and for the rest of every controller's 10 or 15

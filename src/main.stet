@@ -104,8 +104,7 @@ fn wait_to_begin(schedule: plan.Schedule, quiet_until: MonotonicTime) -> Moment 
 
   quiet_for = quiet_until - Clock.monotonic()
   earliest = Clock.now() + max(quiet_for, 0s)
-  start = schedule.start else earliest
-  end = start + schedule.duration()
+  end = (schedule.start else earliest) + schedule.duration()
   if end <= earliest { fail NotStarted { reason: "the schedule runs out at {end}" } }
 
   if quiet_for > 0s {
@@ -113,7 +112,8 @@ fn wait_to_begin(schedule: plan.Schedule, quiet_until: MonotonicTime) -> Moment 
     if not elapsed.sleep_until(quiet_until) { fail NotStarted { reason: "interrupted" } }
   }
 
-  if start > earliest {
+  // The clock may have been set during that wait.
+  if schedule.start is some(start) and Clock.now() < start {
     Log.line("waiting for the schedule to start at {start}")
     if clock.sleep_until(start) is not :woke { fail NotStarted { reason: "interrupted" } }
   }

@@ -677,6 +677,23 @@ test "a rerun waits for its start, though the clock is set back while it waits o
   })
 }
 
+test "a run carries on with full intervals when the clock is set back to before its start" {
+  with_tool(() => {
+    move_clock(11h + 13m)
+    install_with_target("A", 90, 70)
+    write_plan("\"start\": \"2027-03-01T20:13:00Z\", {one_hour}", ["A"])
+    since = checkpoint()
+    process = start_command("plan.json")
+    wait(12m)
+    set_clock_back(1h)
+    expect process.wait_for_exit(2h) == 0
+    expect sent_to(since, "A") == "88 86 84 82 80 78 76 74 72 70"
+    expect process.stderr().lines().any(line => {
+      line.starts_with("2027-03-01T20:43:") and line.ends_with("A at 72: sent 70, not confirmed")
+    })
+  })
+}
+
 // ## Gateways that ask for quiet
 // The fake gateways check at every request that they've had it.
 

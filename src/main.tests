@@ -409,6 +409,17 @@ test "a schedule that began earlier still ends on time" {
   })
 }
 
+test "a write that's under way at the schedule's end is cut off" {
+  with_tool(() => {
+    install("N1", 66, :hangs_on_writes)
+    write_plan(`"start": "2027-03-01T08:59:05Z", "duration_minutes": 1`, ["N1"])
+    process = start_command("plan.json")
+    expect process.wait_for_exit(6s) == 1
+    expect process.stdout().lines()[1]
+      == "N1          lagging  66        65      sent 65, not confirmed; no response in time"
+  })
+}
+
 test "nothing is sent by a machine that wakes from sleep after the schedule's end" {
   with_tool(() => {
     install("N1", 80)
@@ -691,6 +702,47 @@ test "a run carries on with full intervals when the clock is set back to before 
     expect process.stderr().lines().any(line => {
       line.starts_with("2027-03-01T20:43:") and line.ends_with("A at 72: sent 70, not confirmed")
     })
+  })
+}
+
+type Minute = Int where 1 <= it <= 60
+
+// The run has too far to go to finish. Each change is the minute of the run in which the clock is
+// set back, and by how many. The start and the end fall between two of those minutes.
+test "however the clock is set back, a run lasts from its start to its end" (
+  lead: Minute,
+  follows_kill: Bool,
+  is_told_to_wait: Bool,
+  changes: [(Minute, Minute); 3],
+) {
+  with_tool(() => {
+    install("A", 900, limits: Limits { max: 900 })
+    if follows_kill {
+      write_file("/home/.local/state/rollout/quiet-until", `{"longest":930}`)
+    }
+
+    if is_told_to_wait { ask_for_quiet("north", 24h) }
+    start = Clock.now() + 1m * (lead / 3) - 30s
+    write_plan("\"start\": \"{start}\", \"duration_minutes\": 25", ["A"])
+
+    var shown = Clock.now(), minute = 0, has_begun = false
+    since = checkpoint()
+    process = start_command("plan.json")
+    while shown < start + 25m {
+      expect process.exit_code() is none
+      for (when, change) in changes {
+        if when != minute { continue }
+        set_clock_back(1m * change)
+        shown -= 1m * change
+      }
+
+      wait(1m)
+      (shown, minute) = (shown + 1m, minute + 1)
+      if shown >= start and (minute > 15 or not follows_kill) { has_begun = true }
+      expect (methods_sent(since) != "") == has_begun
+    }
+
+    expect process.exit_code() == 1
   })
 }
 

@@ -25,7 +25,7 @@ Rounding to the nearest multiple of a resolution can break rules 1 and 3. The ru
 15. A plan that gives no resolution has none of its targets or steps changed by rounding.
 16. No write or report rests on a reading that says it's an old copy.
 17. Controllers whose writes keep going undelivered can delay the others at their gateway, but never shut them out.
-18. However the clock is set back, a run never begins before its `start`.
+18. However the clock is set back, a run never begins before its `start`, and never runs out of time before its end.
 
 ## Other rules
 - A write that can't have reached the controller (a 429, or no connection) doesn't count toward the ten minutes, and can be retried at the next turn. Any other counts, so its retry waits out the interval, and then goes first. A refused write isn't retried, but holds back the next run.
@@ -50,6 +50,7 @@ Rounding to the nearest multiple of a resolution can break rules 1 and 3. The ru
 - A controller that has reached its target is read again at each interval until the run ends, to notice drift.
 - A plan is refused if it has an unknown field, no substations, a gateway or an id that appears twice, an id that has a space or a slash or that a server might decode into another path (such as `%2e%2e`), or a schedule that runs out before the run could begin.
 - Two URLs are the same gateway if they differ only in the host's case or final dot, how an IP address is written, extra slashes or percent-encoding in the path. Any others are separate gateways, each with its own limit and its own Retry-After, even if they lead to the same machine.
+- A run that has begun carries on if the clock is set back, even to before its `start`, and its steps keep their full interval.
 - The schedule ends by the wall clock. Time that the machine spends asleep counts toward that, but not toward a step's interval or a wait that the run is sitting out. It does come off the wait that a gateway carries into the next run.
 - A run with no `start`, such as an undo, begins as soon as it has waited out the last run, even if the clock is set back meanwhile. The time of its end is fixed before that wait.
 - A run holds the lock while it waits for its schedule to start. If a gateway in its plan, or in the last run's, has a window of over 15 minutes, the wait between runs can be that long.

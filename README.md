@@ -30,7 +30,7 @@ Build it with `stet build`, which writes tmp/main. Put your gateways and substat
 | Field | Meaning | Default |
 |-|-|-|
 | `schedule.start` | When to begin, such as `"2027-04-12T06:00:00+02:00"` | as soon as it can |
-| `schedule.duration_minutes` | How long after the start to stop trying | required |
+| `schedule.duration_minutes` | How long after the start to stop trying, by the wall clock | required |
 | `schedule.step_kelvin` | The size of a step, at most 2, and a multiple of every `resolution` | 2 |
 | `schedule.step_minutes` | The time between steps, at least 10 | 10 |
 | `max_requests` | The most reads and writes that the gateway takes in a window | required |
@@ -246,7 +246,8 @@ gateways that ask to wait (test/rerun.py). A machine's sleep and power cuts are 
 - A journal's lines are spelled and read as above, and a damaged one is refused and left as it was.
 - After a kill, a power cut or a full disk, the journal still opens, with its finished lines as they
   were. A line that can't be saved stops the whole run, with exit code 3.
-- A schedule with no `start` lasts as long as it should.
+- A run doesn't run out of time before its end, however the clock is set back. A schedule with no
+  `start` lasts as long as it should.
 - Which of lagging, refused, drifted and out of range a controller is, the table's layout and
   details, the progress lines, and how the program exits.
 

@@ -20,8 +20,8 @@ pub type FailureKind =
   | in_doubt     // It may have reached the controller, or may yet.
   | refused      // It was turned down, and would be again.
 
-// `window` is the period of the gateway's rate limit.
-pub data HttpGateway { site: web.Site, window: Duration }
+// `window` is the period of the gateway's rate limit, and `end` is the schedule's.
+pub data HttpGateway { site: web.Site, window: Duration, end: Moment }
 
 data Body is Json { setpoint: Celsius }
 
@@ -150,9 +150,15 @@ fn HttpGateway.send(self, id: Str, method: Str, body: web.Body) -> web.Response 
     other => {
       // A relay may still pass it on, and the next request mustn't arrive alongside it.
       if other is :lost(_) { _ = elapsed.sleep_until(Clock.monotonic() + timeout) }
-      fail Failure { kind: :in_doubt, reason: other.describe() }
+      fail Failure { kind: :in_doubt, reason: @describe(other) }
     }
   }
+}
+
+// A request that the schedule's end cuts off has run out of time, though it's stopped by a cancel.
+fn HttpGateway.describe(self, outcome: web.SendResult) -> Text {
+  is_late = outcome is :canceled(_) and Clock.now() >= @end
+  if is_late { web.SendResult.timed_out.describe() } else { outcome.describe() }
 }
 
 fn HttpGateway.failure_for(self, response: web.Response) -> Failure {

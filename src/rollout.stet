@@ -1,4 +1,5 @@
 // Runs the ramps. Each gateway has one task, which sends it one request at a time.
+import clock
 import rate_limit { WindowLimit }
 import system
 import tasks
@@ -37,6 +38,7 @@ fn Region.new(
   schedule: plan.Schedule,
   undone: History,
   now: MonotonicTime,
+  end: Moment,
 ) -> Region {
   claim if succeeds {
     result.is_for(planned) and every each in result.controllers {
@@ -51,7 +53,7 @@ fn Region.new(
   max_reading_age = 1m + spacing(limit) * 2
   pace = Pace { step: schedule.step_kelvin, interval: schedule.interval(), max_reading_age }
   Region {
-    gateway: HttpGateway { site: planned.site(), window },
+    gateway: HttpGateway { site: planned.site(), window, end },
     limit,
     wait,
     controllers: planned.substations.map(each => {
@@ -104,14 +106,14 @@ pub fn run(planned: Plan, undone: History, waits: [Wait], end: Moment) -> List<C
   now = Clock.monotonic()
   regions = List.filled_by(
     waits.size,
-    at => Region(planned.gateways[at], waits[at], planned.schedule, undone, now),
+    at => Region(planned.gateways[at], waits[at], planned.schedule, undone, now, end),
   )
   prove every at, region in regions {
     region.is_for(planned.gateways[at]) and are_new(region.controllers)
   }
 
   results = with Ramping = Countdown { left: regions.size } {
-    tasks.limit_waits(end - Clock.now(), () => tasks.map(regions, region => region.run(end)))
+    tasks.cancel_when(() => tasks.map(regions, region => region.run(end)), () => wait_for_end(end))
   }
 
   // Each controller in the result comes from one gateway's list, which its task returned.
@@ -123,6 +125,9 @@ pub fn run(planned: Plan, undone: History, waits: [Wait], end: Moment) -> List<C
   proof all_stand_for(results, planned.gateways)
   results.flat_map(controllers => controllers)
 }
+
+// Sleeps for the time that's left, and again if the clock has been set back meanwhile.
+fn wait_for_end(end: Moment) { _ = clock.sleep_until(end, check_every: forever) }
 
 // Returns the controllers as the run leaves them.
 fn Region.run(self, end: Moment) -> List<Controller> {
@@ -332,7 +337,7 @@ fn choose(controllers: [Controller], end: Moment) -> (Size, Instant)? {
       any journal.add(added) returned true { added == kept }
     }
 
-    // The run's time limit isn't enough, since it stands still while the machine is asleep.
+    // `wait_for_end` isn't enough, since it stands still while the machine is asleep.
     if Clock.now() >= end { return none }
 
     now = elapsed.now()

@@ -47,6 +47,8 @@ AlreadyRunning is Shown {
   fn text(self) -> LogLine { "another rollout is running" }
 }
 
+fn is_absolute(path: Path) -> Bool { path.display().starts_with("/") }
+
 fn state_folder() -> Path {
   settings.path("XDG_STATE_HOME/rollout")
     else settings.path("HOME/.local/state/rollout")
@@ -56,6 +58,9 @@ fn state_folder() -> Path {
 // Keeps other runs out until the result is dropped.
 pub fn take_over(planned: Plan) -> Handover {
   claim before io.read(_, _) { io.lock returned _ }
+
+  // The lock and the notes don't depend on where the run was launched.
+  claim if succeeds { is_absolute(result.folder) }
 
   // Only a note that's missing asks for no wait.
   claim if succeeds {

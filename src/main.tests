@@ -657,6 +657,25 @@ test "of two runs at once, one is turned away" {
   })
 }
 
+test "a state folder that isn't an absolute path counts as unset" {
+  value = each("", "state", "./state", "../state", "a/b", ".", "~/state", " /state")
+  with_tool(() => {
+    install("N1", 70)
+    write_plan(one_hour, ["N1"])
+    first = start_command("plan.json")
+    wait(1m)
+    since = checkpoint()
+    expect run_command("'XDG_STATE_HOME={value}' plan.json")
+      == CommandResult { exit_code: 2, stderr: "rollout: another rollout is running\n" }
+    expect run_command("XDG_STATE_HOME=/home/.local/state 'HOME={value}' plan.json")
+      == CommandResult { exit_code: 2, stderr: "rollout: another rollout is running\n" }
+
+    homeless = run_command("'HOME={value}' plan.json")
+    expect homeless.exit_code == 2 and homeless.stderr.starts_with("rollout: HOME: it isn't set")
+    expect methods_sent(since) == "" and first.wait_for_exit(1h) == 0
+  })
+}
+
 test "whatever fails, no rule is broken and the next run finishes the job" {
   with_tool(() => {
     install("N1", 68)

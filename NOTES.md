@@ -53,6 +53,7 @@ Rounding to the nearest multiple of a resolution can break rules 1 and 3. The ru
 - A run that has begun carries on if the clock is set back, even to before its `start`, and its steps keep their full interval.
 - The schedule ends by the wall clock. Time that the machine spends asleep counts toward that, but not toward a step's interval or a wait that the run is sitting out. It does come off the wait that a gateway carries into the next run.
 - A run with no `start`, such as an undo, begins as soon as it has waited out the last run, even if the clock is set back meanwhile. The time of its end is fixed before that wait.
+- A `HOME` that isn't an absolute path counts as unset too. If that leaves no state folder, the run is refused.
 - A run holds the lock while it waits for its schedule to start. If a gateway in its plan, or in the last run's, has a window of over 15 minutes, the wait between runs can be that long.
 - If the last run was killed, or its note can't be understood, the next waits the longest time.
 - After a signal, the tool prints its report and then ends by that signal.

@@ -72,7 +72,7 @@ line says until when, and if the run ends first, its controllers are lagging wit
 
 Those waits, and allowing one run at a time, rely on the folder `$XDG_STATE_HOME/rollout` or
 `~/.local/state/rollout`. **So run all rollouts for a network from one account on one machine,**
-with `XDG_STATE_HOME` unset or always the same absolute path.
+with `XDG_STATE_HOME` unset or always the same. A value that isn't an absolute path counts as unset.
 
 ## Keeping a journal, and undoing a rollout
 

@@ -47,12 +47,14 @@ AlreadyRunning is Shown {
   fn text(self) -> LogLine { "another rollout is running" }
 }
 
-fn is_absolute(path: Path) -> Bool { path.display().starts_with("/") }
+fn absolute(given: Path?) -> Path? {
+  if given is some(path) and path.display().starts_with("/") { path } else { none }
+}
 
 fn state_folder() -> Path {
-  settings.path("XDG_STATE_HOME/rollout")
-    else settings.path("HOME/.local/state/rollout")
-    else fail settings.invalid("HOME", "it isn't set")
+  absolute(settings.path("XDG_STATE_HOME/rollout"))
+    else absolute(settings.path("HOME/.local/state/rollout"))
+    else fail settings.invalid("HOME", "it isn't set to an absolute path")
 }
 
 // Keeps other runs out until the result is dropped.
@@ -60,7 +62,7 @@ pub fn take_over(planned: Plan) -> Handover {
   claim before io.read(_, _) { io.lock returned _ }
 
   // The lock and the notes don't depend on where the run was launched.
-  claim if succeeds { is_absolute(result.folder) }
+  claim if succeeds { result.folder.display().starts_with("/") }
 
   // Only a note that's missing asks for no wait.
   claim if succeeds {

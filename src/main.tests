@@ -1826,6 +1826,35 @@ test "two gateways are refused just if they have the same address, however it's 
   })
 }
 
+// Returns what's said of a plan with these URLs. If they're accepted, that's about its schedule.
+fn refusal_of(urls: [Text]) -> Text {
+  gateways = List.filled_by(urls.size, at => {
+    gateway_json("north", ["N{at}"])
+      .replace(json.encode(peer_address("north")), json.encode(urls[at]))
+  })
+
+  write_plan_of(`"start": "2020-01-01T00:00:00Z", "duration_minutes": 1`, gateways)
+  run = run_command("plan.json")
+  expect run.exit_code == 2 and run.stdout == ""
+  run.stderr
+}
+
+test "a URL with a user or a password is refused without repeating them" {
+  (url, message) = each(
+    ("http://ops:hunter2@127.0.0.1:9", "a gateway's URL can't have a user or password"),
+    ("https://ops@127.0.0.1:9/south", "a gateway's URL can't have a user or password"),
+    ("HTTP://:hunter2@[::1]", "a gateway's URL can't have a user or password"),
+    ("ftp://ops:hunter2@127.0.0.1:9", "isn't an http or https URL"),
+    ("http://127.0.0.1:9/north@2", "the schedule runs out"),
+    ("http://127.0.0.1:9?north@2", "the schedule runs out"),
+  )
+  with_tool(() => {
+    for said in [refusal_of([url]), refusal_of(["http://127.0.0.1:9/north", url])] {
+      expect said.contains(message) and not said.contains("ops") and not said.contains("hunter2")
+    }
+  })
+}
+
 test "an empty plan is refused" {
   with_tool(() => {
     write_file("plan.json", `{"schedule": {"duration_minutes": 60}, "gateways": []}`)

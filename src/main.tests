@@ -1855,6 +1855,30 @@ test "a URL with a user or a password is refused without repeating them" {
   })
 }
 
+table Mark  | text: Str {
+  nothing   | ""
+  colon     | ":"
+  port      | ":80/"
+  at        | "@"
+  slash     | "/"
+  dots      | "/../"
+  backslash | `\`
+  query     | "?"
+  fragment  | "#"
+  space     | " "
+  accent    | "é"
+}
+
+// A password may have any of these in it. The URL is listed twice, so a valid one is refused too.
+test "no refusal of a URL repeats anything before its last @" (marks: [Mark; 3]) {
+  scheme = each("http://", "ftp://", "")
+  url = "{scheme}ops{marks[0].text}hunter{marks[1].text}hunter@north{marks[2].text}"
+  with_tool(() => {
+    said = refusal_of([url, url])
+    expect not ["ops", "hunter", "runs out"].any(word => said.contains(word))
+  })
+}
+
 test "an empty plan is refused" {
   with_tool(() => {
     write_file("plan.json", `{"schedule": {"duration_minutes": 60}, "gateways": []}`)

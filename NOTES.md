@@ -49,6 +49,7 @@ Rounding to the nearest multiple of a resolution can break rules 1 and 3. The ru
 - A reading is rounded once, to the nearest hundredth with halves away from zero, and that's its value for every rule and in the report. A plan's number that has more places is refused, and never rounded to fit.
 - A controller that has reached its target is read again at each interval until the run ends, to notice drift.
 - A plan is refused if it has an unknown field, no substations, a gateway or an id that appears twice, an id that has a space or a slash or that a server might decode into another path (such as `%2e%2e`), or a schedule that runs out before the run could begin.
+- A message that refuses a URL, even for being listed twice, has `...` in place of all that's before its last `@`. An `@` that follows a `/`, `?` or `#` doesn't mark a user, and progress lines show an accepted URL in full.
 - Two URLs are the same gateway if they differ only in the host's case or final dot, how an IP address is written, extra slashes or percent-encoding in the path. Any others are separate gateways, each with its own limit and its own Retry-After, even if they lead to the same machine.
 - A run that has begun carries on if the clock is set back, even to before its `start`, and its steps keep their full interval.
 - The schedule ends by the wall clock. Time that the machine spends asleep counts toward that, but not toward a step's interval or a wait that the run is sitting out. It does come off the wait that a gateway carries into the next run.

@@ -144,7 +144,8 @@ A 429 means that the request was throttled and not passed on. Any other 4xx but 
 After any other answer, such as a 202, or ten seconds without one, a write may have happened or may
 still happen, so the next waits five minutes more. A status counts even if the rest of the answer
 breaks off, and only the first 64 KiB of a body are read. A reading may have any number of
-decimal places, and is rounded to the nearest hundredth. There's no sign-in.
+decimal places, and is rounded to the nearest hundredth. There's no sign-in, and a plan is refused
+if a URL has a user or a password.
 
 Every read carries `Cache-Control: no-cache`. If a successful answer has any `Age` but 0, the read
 has failed, with the detail `cached answer`, and is retried like any other.

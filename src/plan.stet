@@ -54,8 +54,27 @@ pub fn Schedule.interval(self) -> Duration { 1m * @step_minutes }
 pub fn Schedule.duration(self) -> Duration { 1m * @duration_minutes }
 
 pub fn Gateway.site(self) -> web.Site {
-  url = settings.parse_url(@url) else fail Invalid { message: "{@url} isn't an http or https URL" }
-  web.site(url) catch e { fail Invalid { message: "can't use the URL {@url}: {e}" } }
+  if is_http_with_user(@url) {
+    fail Invalid { message: "a gateway's URL can't have a user or password" }
+  }
+
+  url = settings.parse_url(@url)
+    else fail Invalid { message: "{@refused_url()} isn't an http or https URL" }
+  web.site(url) catch e {
+    fail Invalid { message: "can't use the URL {@refused_url()}: {e}" }
+  }
+}
+
+fn is_http_with_user(url: Str) -> Bool {
+  (scheme, some(rest)) = url.cut_text("://") else return false
+  (user, some(_)) = rest.cut('@') else return false
+  scheme.lower_ascii() is "http" | "https" and not user.chars.any(c => c is '/' | '?' | '#')
+}
+
+// The URL as a refusal may show it. Whatever is before its last @ could be a password.
+fn Gateway.refused_url(self) -> Text {
+  rest = @url.cut_last('@').1 else return "{@url}"
+  "...@{rest}"
 }
 
 // Whether a substation behind this gateway has this id, and limits and a resolution that allow the
@@ -112,7 +131,7 @@ pub fn Plan.check(self) {
     invariant seen == @gateways[..done].flat_map(each => each.substations)
 
     if not addresses.add(normalized_address(gateway.site())) {
-      fail Invalid { message: "the gateway {gateway.url} is listed twice" }
+      fail Invalid { message: "the gateway {gateway.refused_url()} is listed twice" }
     }
 
     for substation in gateway.substations {

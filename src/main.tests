@@ -1637,6 +1637,33 @@ test "rounding never takes a write over 2 K from its reading, or outside its lim
   })
 }
 
+test "a controller that's within a step of its limits isn't said to be over a step outside" {
+  with_tool(() => {
+    limits = Limits { max: 70.5, target: 68, resolution: 1 }
+    install("A", 72.3, limits: limits)
+    install("B", 72.5, limits: limits)
+    install("C", 72.51, limits: limits)
+    install("D", 68.5, limits: Limits { min: 70.2, max: 90, target: 75, resolution: 1 })
+    install_with_target("E", 76, 70)
+    write_plan(two_hours, ["A", "B", "C", "D", "E"])
+    run = run_command("plan.json")
+    expect run.exit_code == 1 and ["A", "B", "C", "D"].all(id => installed(id).writes.is_empty())
+    expect run.stdout == """
+      SUBSTATION  STATUS        SETPOINT  TARGET  DETAIL
+      A           out of range  72.3      68      over 2 K from any multiple of 1 within 55 to 70.5
+      B           out of range  72.5      68      over 2 K from any multiple of 1 within 55 to 70.5
+      C           out of range  72.51     68      over a step outside 55 to 70.5
+      D           out of range  68.5      75      over 2 K from any multiple of 1 within 70.2 to 90
+
+      1 on target, 0 lagging, 0 refused, 0 drifted, 4 out of range
+
+      """
+    expect run.stderr.contains(
+      "A at 72.3, out of range: over 2 K from any multiple of 1 within 55 to 70.5\n"
+    )
+  })
+}
+
 test "a reading isn't rounded to the resolution, so a hundredth is still drift" {
   with_tool(() => {
     install_coarse("A", 74, 70)

@@ -28,8 +28,7 @@ fn explanation(controller: Controller) -> Text {
     return match stop {
       :refused(reason) => reason
       :drifted(expected) => "expected {show(expected)}"
-      :out_of_range =>
-        "over a step outside {show(controller.goal.min)} to {show(controller.goal.max)}"
+      :out_of_range => explain_range(controller)
     }
   }
 
@@ -37,6 +36,17 @@ fn explanation(controller: Controller) -> Text {
   if controller.unconfirmed is some(sent) { parts.push("sent {show(sent)}, not confirmed") }
   if controller.last_failure is some(reason) { parts.push(reason) }
   parts.join("; ")
+}
+
+fn explain_range(controller: Controller) -> Text {
+  reading = controller.confirmed else panic("only a reading puts a controller out of range")
+  (goal, step) = (controller.goal, controller.pace.step)
+  limits = "{show(goal.min)} to {show(goal.max)}"
+  if goal.min - step <= reading.setpoint <= goal.max + step {
+    "over 2 K from any multiple of {show(goal.resolution.kelvin)} within {limits}"
+  } else {
+    "over a step outside {limits}"
+  }
 }
 
 fn last_reading(controller: Controller) -> Text {

@@ -1,11 +1,7 @@
 # Notes
 
 ## Open questions
-Rounding to the nearest multiple of a resolution can break rules 1 and 3. The rules win on just those inputs. Are these the answers that you want?
-- **A step that would round to over 2 K from the reading** is rounded the other way. With resolution 1, a controller at 75.4 is sent 74 on its way down, and not 73.
-- **A target or a step that would round to outside the limits** is rounded the other way. With resolution 1 and `max` 70.5, a target of 70.5 becomes 70. If neither way keeps both rules, the controller is out of range.
-- **Limits that include no multiple,** such as 70.2 to 70.8 with resolution 1, refuse the plan, since no setpoint could be sent.
-- **A rounded step may be larger than `step_kelvin`,** by less than the resolution, so long as it's within 2 K. With steps of 1 and resolution 1, a controller at 75.4 is sent 74. Should `step_kelvin` be a hard limit too?
+None.
 
 ## Rules that must always hold
 1. No write moves a controller's setpoint more than 2 K from its last confirmed value.
@@ -63,6 +59,10 @@ Rounding to the nearest multiple of a resolution can break rules 1 and 3. The ru
 - A journal has to be a regular file that can be written, even for an undo with nothing to write. It's checked, and a new one is given its heading, before the run looks for another run or at its schedule.
 - A journal that's moved, removed, replaced, cut or added to during a run stops the run at its next line, as a full disk does. Requests that are under way at other gateways are then cut off, as at Ctrl-C.
 - An undo judges only a controller's first reading by the journal, and later ones by the usual rule for drift. One that the journal can't explain is drifted even if it's also out of range.
+- A step that would round to over 2 K from the reading is rounded the other way. With resolution 1, a controller at 75.4 is sent 74 on its way down, and not 73.
+- A target or a step that would round to outside the limits is rounded the other way. With resolution 1 and `max` 70.5, a target of 70.5 becomes 70. If neither way keeps rules 1 and 3, the controller is out of range.
+- Limits that include no multiple, such as 70.2 to 70.8 with resolution 1, refuse the plan.
+- `step_kelvin` isn't a hard limit on a rounded step, which may be larger by less than the resolution, so long as it's within 2 K. With steps of 1 and resolution 1, a controller at 75.4 is sent 74.
 - A target has to be within its limits before it's rounded. A controller that's more than `step_kelvin` outside its limits is out of range, even if rounding would bring its step inside.
 - An undo brings an original within the limits first, and then rounds it, with a progress line for each change. The plan's own targets get no line.
 - An undo judges a first reading by the rounded target. So a controller that's back at an original of 75.6, with resolution 1, is sent 76 if its last line includes 75.6, and is drifted otherwise.

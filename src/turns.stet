@@ -60,20 +60,34 @@ pub fn pick(controllers: [Controller], now: Instant) -> Size? {
     == controllers.all(each => each.stop is not none or each.due > now.monotonic)
   claim if result is some(at) { at < controllers.size and controllers[at].stop is none }
 
-  var best = try longest_unserved(controllers, now)
-  earliest = controllers[best].due_since
+  var best: Size? = none
+  var first: Size? = none  // the longest unserved, which most turns needn't look for
   for at, controller in controllers {
-    invariant best < controllers.size and is_waiting(controllers[best], now)
-    invariant not must_give_way(controllers[best], controllers, now)
+    invariant first is none or first == longest_unserved(controllers, now)
+    invariant if best is some(found) {
+      found < at
+        and is_waiting(controllers[found], now)
+        and not must_give_way(controllers[found], controllers, now)
+    }
+
+    invariant if longest_unserved(controllers, now) is some(found) and found < at {
+      best is not none
+    }
 
     // Once a retry is the best so far, only another retry can take its place.
     invariant if controllers[..at].any(each => is_ready_to_retry(each, controllers, now)) {
-      is_ready_to_retry(controllers[best], controllers, now)
+      best is some(found) and found < at and is_ready_to_retry(controllers[found], controllers, now)
     }
 
     if not is_waiting(controller, now) { continue }
-    if controller.is_backing_off() and controller.due_since > earliest { continue }
-    if goes_before(controller, controllers[best], now) { best = at }
+    if controller.is_backing_off() {
+      ahead = first else longest_unserved(controllers, now) else panic("this one is waiting")
+      first = ahead
+      if controllers[ahead].due_since < controller.due_since { continue }
+    }
+
+    if best is some(other) and not goes_before(controller, controllers[other], now) { continue }
+    best = at
   }
 
   best

@@ -49,6 +49,7 @@ None.
 - Two URLs are the same gateway if they differ only in the host's case or final dot, how an IP address is written, extra slashes or percent-encoding in the path. Any others are separate gateways, each with its own limit and its own Retry-After, even if they lead to the same machine.
 - A run that has begun carries on if the clock is set back, even to before its `start`, and its steps keep their full interval.
 - The schedule ends by the wall clock. Time that the machine spends asleep counts toward that, but not toward a step's interval or a wait that the run is sitting out. It does come off the wait that a gateway carries into the next run.
+- A write that the schedule's end cuts off counts as sent with no clear answer, as at Ctrl-C, even if it was still connecting.
 - A run with no `start`, such as an undo, begins as soon as it has waited out the last run, even if the clock is set back meanwhile. The time of its end is fixed before that wait.
 - A `HOME` that isn't an absolute path counts as unset too. If that leaves no state folder, the run is refused.
 - A run holds the lock while it waits for its schedule to start. If a gateway in its plan, or in the last run's, has a window of over 15 minutes, the wait between runs can be that long.

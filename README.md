@@ -218,6 +218,7 @@ age and which write goes first are all judged after the turn's line has been sav
 
 Each run holds a lock in the state folder, and leaves a note there of how long the next has to wait.
 
+- The folder's path is absolute. Which folder is chosen is only tested.
 - A run sends nothing until it has taken the lock, waited out the last run's note and saved its own.
 - Once that wait is over, it only begins when it has seen the wall clock at its `start` or later.
 - While it lasts, its note asks the next run to wait 15 minutes, and for every gateway's window plus
@@ -238,12 +239,13 @@ and what happens if a note is damaged.
 ### Only tested
 
 The tests use simulated gateways, and the built program against 600 controllers (test/network.py,
-and slow/two_steps.sh in real time), the same with a journal and its undo (test/undo.py), and 100
-gateways that ask to wait (test/rerun.py). A machine's sleep and power cuts are only simulated.
+and slow/two_steps.sh in real time), the same with a journal and its undo (test/undo.py), 100
+gateways that ask to wait (test/rerun.py), and two runs at once (test/two_folders.py). A machine's
+sleep, setting its clock and power cuts are only simulated.
 - Controllers reach their targets, and gateways are kept busy. A run that sent nothing would meet
   the proofs.
 - The plan file's text is read correctly, with 0.01 for a resolution that's left out, and its step
-  size and interval are the ones used.
+  size and interval are the ones used. A refusal of a URL repeats nothing before its last `@`.
 - A journal's lines are spelled and read as above, and a damaged one is refused and left as it was.
 - After a kill, a power cut or a full disk, the journal still opens, with its finished lines as they
   were. A line that can't be saved stops the whole run, with exit code 3.

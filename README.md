@@ -112,7 +112,7 @@ the journal, so it can be stopped and rerun. The two options can't be given toge
 - An undo takes a controller's own rounding for drift, if that went past its last line. One that was
   sent 70.5 from 69 before it had a `resolution`, and went to 71, is left alone.
 - From a reading that isn't a multiple of the `resolution`, a rounded step can be larger than
-  `step_kelvin`, though never than 2 K.
+  `step_kelvin`, by less than the resolution, though never larger than 2 K.
 - Lines are saved one at a time, with two syncs each. On a disk so slow that a write waits over a
   minute for its line, its reading can grow too old, and it isn't sent.
 - **List each gateway under just one address.** One that has two host names, ports or paths is taken

@@ -35,7 +35,7 @@ pub HttpGateway is Gateway {
       to == self and asked == id and method == "GET"
     }
 
-    // A reading is what a successful answer says, rounded, and never an old copy.
+    // Rule 8. A reading is what a successful answer says, rounded, and never an old copy.
     claim if result is :setpoint(setpoint) {
       any HttpGateway.send returned response {
         not is_old_copy(response.headers)

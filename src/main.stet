@@ -97,7 +97,7 @@ fn wait_to_begin(schedule: plan.Schedule, quiet_until: MonotonicTime) -> Moment 
     result == start + 1m * schedule.duration_minutes
   }
 
-  // Rule 18. The wall clock shows the start once the wait for `quiet_until` is over.
+  // Rule 15. The wall clock shows the start once the wait for `quiet_until` is over.
   claim if succeeds and schedule.start is some(start) {
     elapsed.has_shown(start) and after elapsed.sleep_until returned _ { elapsed.has_shown(start) }
   }

@@ -28,7 +28,7 @@ pub fn Goal.rounded(self) -> Goal {
   claim result == Goal { ..self, target: result.target }
   claim @resolution.is_nearest(result.target, @target, @min, @max)
 
-  // Rule 15.
+  // Rule 14.
   claim if @resolution is :hundredth { result == self }
 
   target = @resolution.nearest(@target, @min, @max) else panic("a goal's limits include a multiple")
@@ -55,7 +55,7 @@ pub fn Goal.next_setpoint(self, current: Celsius, step: Step) -> Celsius? {
       and @min - step <= current <= @max + step
       and @resolution.fits_between(max(@min, current - 2), min(@max, current + 2)))
 
-  // Rule 15.
+  // Rule 14.
   claim if @resolution is :hundredth {
     (result is not none) == (current != @target and @min - step <= current <= @max + step)
       and if result is some(next) { next == @target or (next - current).abs() == step }

@@ -262,7 +262,7 @@ fn take_turn(
       or not (old controllers).any(each => turns.is_ready_to_retry(each, old controllers, now))
   }
 
-  // Rule 17. One that keeps going undelivered waits for the controllers that fell due before it.
+  // Rule 4 too. One that keeps going undelivered waits for the controllers that fell due before it.
   claim before serve(chosen, now) { not turns.must_give_way(chosen, old controllers, now) }
 
   // It keeps its distance from the last request and the next.

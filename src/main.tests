@@ -6,177 +6,23 @@ import sha256
 import tasks
 import unix
 import server/scenarios {
-  Checkpoint, CommandResult, FakeResponse, HostProcess, PeerRequest, Peers, checkpoint, main_host,
-  move_clock, peer_address, read_file, remove_file, run_command, set_disk_fault, set_peer,
-  start_command, wait, wait_for, write_file,
+  Checkpoint, CommandResult, HostProcess, Peers, checkpoint, main_host, move_clock, peer_address,
+  remove_file, run_command, set_disk_fault, set_peer, start_command, wait, wait_for, write_file,
 }
+import ./harness/gateways {
+  Cache, Habit, Limits, Network, ask_for_quiet, install, install_coarse, install_with_target,
+  installed, methods_sent, request_times, sent_to,
+}
+import ./harness/journals { heading, journal_text, journaled, lines_of, undo_it, write_journal }
+import ./harness/machine { expect_refusal, set_clock_back, sleep_machine, stop, time_next_run }
+import ./harness/plans { gateway_json, one_hour, two_hours, write_plan, write_plan_of }
 import ./ramp { Celsius }
-
-// ## The fake gateways
-
-type Habit =
-  | obeys
-  | ignores_writes(status: Int)
-  | takes_every_third_write
-  | keeps_single_precision
-  | reads_as(Text)
-  | refuses_writes
-  | throttles_writes(retry_after: Duration?)
-  | hangs_on_writes
-  | fails_after_writes
-  | queues_writes(Duration)  // Its gateway answers 202, and passes the write on this much later.
-
-// What the plan says of a substation.
-data Limits {
-  min: Celsius = 55,
-  max: Celsius = 85,
-  target: Celsius = 65,
-  resolution: ramp.Degrees? = none,
-}
-
-// An old reading, which a cache gives in place of the controller's.
-data Cache { setpoint: Celsius, obeys_no_cache: Bool }
-
-data FakeController {
-  setpoint: Celsius,
-  habit: Habit = :obeys,
-  limits: Limits = Limits {},
-  writes: List<Moment> = [],  // when each reaches it
-  queued: Celsius? = none,
-  cache: Cache? = none,
-}
-
-fn FakeController.reading(self) -> Text {
-  exact = @setpoint.text()
-  match @habit {
-    :reads_as(number) => number
-    :keeps_single_precision => "{F64(exact.to_f32() else panic("a setpoint is a number"))}"
-    else => exact
-  }
-}
-
-shared type Network {
-  controllers: Map<Text, FakeController> = Map(),
-  next_waits: Map<Text, (Duration, Int)> = Map(),  // a Retry-After and its status, by gateway
-  quiet_until: Map<Text, MonotonicTime> = Map(),
-  set_back: Duration = 0s,  // how far the tool's clock is behind the gateways'
-}
-
-fn Network.ask_to_wait(edit self, gateway: Str, period: Duration, status: Int) -> FakeResponse {
-  @quiet_until[gateway] = Clock.monotonic() + min(period, 24h)
-  FakeResponse { status, headers: [("retry-after", "{period.seconds()}")] }
-}
-
-Network is Peers {
-  fn respond(edit self, request: PeerRequest) -> FakeResponse {
-    [method, "controllers", id, "setpoint"] = request.route else panic("unknown route")
-    if @quiet_until.get(request.peer) is some(until) { expect Clock.monotonic() >= until }
-    if @next_waits.swap_remove(request.peer) is some((period, status)) {
-      return @ask_to_wait(request.peer, period, status)
-    }
-
-    edit found = @controllers.get(id) else return FakeResponse { status: 404 }
-    if found.habit is :fails_after_writes and not found.writes.is_empty() {
-      return FakeResponse { status: 500 }
-    }
-
-    now = request.at + @set_back
-    if found.queued is some(queued) and found.writes.all(at => at <= now) {
-      (found.setpoint, found.queued) = (queued, none)
-    }
-
-    if method == "GET" {
-      if found.cache is some(cache)
-          and not (cache.obeys_no_cache and request.header("cache-control") == "no-cache") {
-        return FakeResponse { headers: [("age", "599")], body: "\{\"setpoint\": {cache.setpoint}}" }
-      }
-
-      return FakeResponse { body: "\{\"setpoint\": {found.reading()}}" }
-    }
-
-    setpoint = json.parse(request.body).at("setpoint").decode<Celsius>() catch e { panic("{e}") }
-    expect (setpoint - found.setpoint).abs() <= 2
-    expect found.limits.min <= setpoint <= found.limits.max
-    if found.limits.resolution is some(kelvin) { expect setpoint.units % kelvin.units == 0 }
-    if found.writes.last() is some(last) { expect now - last >= 10m }
-    if found.habit is :throttles_writes(retry_after) {
-      period = retry_after else return FakeResponse { status: 429 }
-      return @ask_to_wait(request.peer, period, 429)
-    }
-
-    if found.habit is :queues_writes(delay) {
-      found.writes.push(now + delay)
-      found.queued = setpoint
-      return FakeResponse { status: 202 }
-    }
-
-    found.writes.push(now)
-    if found.habit is :obeys | :fails_after_writes | :keeps_single_precision {
-      found.setpoint = setpoint
-    }
-
-    if found.habit is :takes_every_third_write and found.writes.size % 3 == 0 {
-      found.setpoint = setpoint
-    }
-
-    if found.habit is :ignores_writes(status) { return FakeResponse { status } }
-    if found.habit is :hangs_on_writes { return FakeResponse { delay_ms: 60_000 } }
-    FakeResponse { status: if found.habit is :refuses_writes { 403 } else { 204 } }
-  }
-}
 
 with scenarios, Peers = Network {}, unix.Process = unix.FakeProcess.new()
 
 fn with_tool(scene: fn()) {
   scenarios.run(main, autostart: false, settings: ["HOME=/home"], scene)
 }
-
-// Time passes on every clock but the monotonic one.
-fn sleep_machine(period: Duration) {
-  move_clock(period)
-  unix.Process.time_asleep += period
-}
-
-fn set_clock_back(period: Duration) {
-  move_clock(-period)
-  Peers.set_back += period
-}
-
-fn install(id: Str, setpoint: Celsius, habit: Habit = :obeys, limits: Limits = Limits {}) {
-  Peers.controllers[id] = FakeController { setpoint, habit, limits }
-}
-
-fn installed(id: Str) -> FakeController { Peers.controllers.get(id) else panic("not installed") }
-
-// Writes plan.json, which gives each substation the limits that it was installed with.
-fn write_plan(schedule: Str, north: [Str], south: [Str] = []) {
-  write_plan_of(schedule, [gateway_json("north", north), gateway_json("south", south)])
-}
-
-fn write_plan_of(schedule: Str, gateways: [Text]) {
-  write_file("plan.json", "\{\"schedule\": \{{schedule}}, \"gateways\": [{gateways.join(",")}]}")
-}
-
-fn gateway_json(name: Str, ids: [Str], window_seconds: Int = 1, max_requests: Int = 2) -> Text {
-  substations = ids.map(id => {
-    Limits { min, max, target, resolution } = (Peers.controllers.get(id)?.limits else Limits {})
-    fields = json.object().put("id", id).put("min", min).put("max", max).put("target", target)
-    if resolution is some(kelvin) {
-      fields.put("resolution", kelvin).finish()
-    } else {
-      fields.finish()
-    }
-  })
-
-  json.object()
-    .put("url", peer_address(name))
-    .put("max_requests", max_requests)
-    .put("window_seconds", window_seconds)
-    .raw_list("substations", substations)
-    .finish()
-}
-
-const one_hour = `"duration_minutes": 60`
 
 // ## Rollouts
 
@@ -768,15 +614,6 @@ test "however the clock is set back, a run lasts from its start to its end" (
 // ## Gateways that ask for quiet
 // The fake gateways check at every request that they've had it.
 
-fn ask_for_quiet(gateway: Str, period: Duration, status: Int = 503) {
-  Peers.next_waits[gateway] = (period, status)
-}
-
-// When a gateway got each of its requests, by a clock that's never set.
-fn request_times(since: Checkpoint, gateway: Str) -> List<Duration> {
-  since.outgoing_calls("").filter(call => call.peer == gateway).map(call => 1ms * call.at)
-}
-
 fn with_final_slash(gateway: Str) -> Text {
   gateway.replace(`","max_requests"`, `/","max_requests"`)
 }
@@ -877,18 +714,6 @@ fn start_told_to_wait() -> HostProcess {
   ask_for_quiet("north", 1800s)
   write_plan_of(one_hour, [gateway_json("north", ["N1"])])
   start_command("plan.json")
-}
-
-fn stop(process: HostProcess, signal: unix.SignalKind = :int) {
-  process.signal(signal)
-  expect process.wait_for_exit(5s) is not none
-}
-
-// How long a run takes to get every controller on target.
-fn time_next_run() -> Duration {
-  began = Clock.monotonic()
-  expect start_command("plan.json").wait_for_exit(25h) == 0
-  Clock.monotonic() - began
 }
 
 test "a signal that comes while a wait is being saved doesn't lose it" {
@@ -1095,33 +920,6 @@ test "whatever runs come between, a gateway gets the quiet that it asked for, an
 
 // ## The journal
 
-const two_hours = `"duration_minutes": 120`
-const journaled = "--journal spring.journal plan.json"
-const heading = "TIME SUBSTATION FROM TO\n"
-
-fn install_with_target(id: Str, setpoint: Celsius, target: Celsius, habit: Habit = :obeys) {
-  install(id, setpoint, habit, Limits { max: 90, target })
-}
-
-fn journal_text() -> Text { read_file("spring.journal") else panic("there's no journal") }
-
-// How a controller's finished lines end, as in "76 74".
-fn lines_of(id: Str) -> List<Text> {
-  journal_text().cut_last('\n').0.lines().filter_map(line => line.cut_text("Z {id} ").1)
-}
-
-// The setpoints that a controller has been sent, as in "74 72.5".
-fn sent_to(since: Checkpoint, id: Str) -> Text {
-  since.outgoing_calls("PUT /controllers/{id}")
-    .map(call => call.body.cut(':').1?.trim_suffix("}").to_float() else panic("no setpoint"))
-    .map(setpoint => "{setpoint}")
-    .join(" ")
-}
-
-fn methods_sent(since: Checkpoint) -> Text {
-  since.outgoing_calls("").map(call => call.text.first_bytes(3)).join(" ")
-}
-
 test "a journal that's missing or empty is started, and has a line for each write" {
   existing = each(none, "", "TIME SUBSTATION FROM TO")
   with_tool(() => {
@@ -1160,17 +958,6 @@ test "each attempt at a write has a line, even if it's throttled" {
     ask_for_quiet("north", 5s, 429)
     expect process.wait_for_exit(1m) == 0 and lines_of("A") == ["76 74", "76 74"]
   })
-}
-
-// Runs a command that has to be refused at once, though the last run asks for a wait.
-fn expect_refusal(arguments: Str, message: Str) {
-  write_file("/home/.local/state/rollout/quiet-until", `{"longest":900}`)
-  files = ["spring.journal", "plan.json"].map(name => read_file(name))
-  since = checkpoint()
-  process = start_command(arguments)
-  expect process.wait_for_exit(1s) == 2 and process.stdout() == "" and methods_sent(since) == ""
-  expect process.stderr().contains(message)
-  expect ["spring.journal", "plan.json"].map(name => read_file(name)) == files
 }
 
 test "a journal that's damaged or can't be opened refuses the run" {
@@ -1306,14 +1093,6 @@ test "a write isn't sent if the run ends while its line is being saved" {
 }
 
 // ## Undo
-
-const undo_it = "--undo spring.journal plan.json"
-
-// Writes a journal whose lines end with these, as in "A 76 74".
-fn write_journal(entries: [Text]) {
-  lines = entries.map(entry => "2027-02-27T04:00:01Z {entry}\n")
-  write_file("spring.journal", heading + lines.join(""))
-}
 
 test "an undo ramps back the controllers that were written to, and a second has nothing to write" {
   with_tool(() => {
@@ -1552,10 +1331,6 @@ test "whatever fails during an undo, its journal has each write and the next und
 
 // ## Resolutions
 // The fake gateways check at every write that it's a multiple, within 2 K and within the limits.
-
-fn install_coarse(id: Str, setpoint: Celsius, target: Celsius, resolution: ramp.Degrees = 1) {
-  install(id, setpoint, limits: Limits { max: 90, target, resolution })
-}
 
 fn rounding_lines(stderr: Str) -> List<Text> {
   stderr.lines().filter(line => line.contains("rounded")).map(line => Text(line))

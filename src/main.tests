@@ -10,8 +10,7 @@ import server/scenarios {
   remove_file, run_command, set_disk_fault, set_peer, start_command, wait, wait_for, write_file,
 }
 import ./harness/gateways {
-  Cache, Habit, Limits, Network, ask_for_quiet, install, install_coarse, install_with_target,
-  installed, methods_sent, request_times, sent_to,
+  Cache, Habit, Network, ask_for_quiet, install, installed, methods_sent, request_times, sent_to,
 }
 import ./harness/journals { heading, journal_text, journaled, lines_of, undo_it, write_journal }
 import ./harness/machine { expect_refusal, set_clock_back, sleep_machine, stop, time_next_run }
@@ -51,10 +50,10 @@ test "controllers behind two gateways reach their targets" {
 
 test "each substation keeps to its own limits, and ends at its own target" {
   with_tool(() => {
-    install("N1", 70, limits: Limits { min: 55, max: 75, target: 64 })
-    install("N2", 70, limits: Limits { min: 69, max: 90, target: 73 })
-    install("S1", 62, limits: Limits { min: 60.5, max: 61, target: 60.5 })
-    install("S2", 62, limits: Limits { min: 64, max: 66, target: 66 })
+    install("N1", 70, target: 64, max: 75)
+    install("N2", 70, target: 73, min: 69)
+    install("S1", 62, target: 60.5, min: 60.5, max: 61)
+    install("S2", 62, target: 66, min: 64, max: 66)
     write_plan(one_hour, ["N1", "N2"], ["S1", "S2"])
     expect run_command("plan.json").exit_code == 0
     expect ["N1", "N2", "S1", "S2"].map(id => installed(id).setpoint) == [64, 73, 60.5, 66]
@@ -64,11 +63,13 @@ test "each substation keeps to its own limits, and ends at its own target" {
 test "the report names the controllers that lag, refuse or drift" {
   with_tool(() => {
     install("good", 70)
-    install("slow", 85)
+    install("slow", 85, max: 85)
     install("stuck", 70, :ignores_writes(204))
     install("locked", 70, :refuses_writes)
     install("changed", 75)
-    install("hot", 95)
+    install("hot", 95, max: 85)
+    install("gone", 70, :unknown_to_gateway)
+    install("cut", 70)
     write_plan(one_hour, ["good", "slow", "stuck", "locked", "changed", "hot", "gone"], ["cut"])
     set_peer("south", :status(502))
 
@@ -129,7 +130,7 @@ test "controllers whose writes have no effect are given up on, and don't starve 
   with_tool(() => {
     for at, id in ids {
       habit: Habit = if at < 25 { :ignores_writes(status) } else { :obeys }
-      install(id, 76, habit, Limits { max: 90, target: 70 })
+      install(id, 76, habit, target: 70)
     }
 
     write_plan_of(`"duration_minutes": 180`, [gateway_json("north", ids.map(id => Str(id)), 10, 1)])
@@ -150,7 +151,7 @@ test "controllers whose writes have no effect are given up on, and don't starve 
 test "a controller that takes only some writes, or takes them late, isn't given up on" {
   (habit, writes): (Habit, Int) = each((:takes_every_third_write, 9), (:queues_writes(2m), 3))
   with_tool(() => {
-    install("N1", 76, habit, Limits { max: 90, target: 70 })
+    install("N1", 76, habit, target: 70)
     write_plan_of(`"duration_minutes": 180`, [gateway_json("north", ["N1"], 10, 1)])
     expect run_command("plan.json").exit_code == 0
     expect installed("N1").setpoint == 70 and installed("N1").writes.size == writes
@@ -159,10 +160,10 @@ test "a controller that takes only some writes, or takes them late, isn't given 
 
 test "readings are rounded to the nearest hundredth" {
   with_tool(() => {
-    install("N1", 72.3, :keeps_single_precision, Limits { max: 90, target: 68.3 })
-    install("N2", 68.7, :reads_as("68.69999694824219"), Limits { max: 90, target: 68.7 })
-    install("N3", 68.31, :reads_as("68.305"), Limits { max: 90, target: 68.31 })
-    install("N4", 68.3, :reads_as("68.3049"), Limits { max: 90, target: 68.3 })
+    install("N1", 72.3, :keeps_single_precision, target: 68.3)
+    install("N2", 68.7, :reads_as("68.69999694824219"), target: 68.7)
+    install("N3", 68.31, :reads_as("68.305"), target: 68.31)
+    install("N4", 68.3, :reads_as("68.3049"), target: 68.3)
     expect installed("N1").reading() == "72.30000305175781"
 
     write_plan(one_hour, ["N1", "N2", "N3", "N4"])
@@ -194,7 +195,7 @@ test "a change on site isn't overwritten because a cache has the reading from be
     (false, "A           lagging  74        70      cached answer\n"),
   )
   with_tool(() => {
-    install_with_target("A", 76, 70)
+    install("A", 76, target: 70)
     write_plan(two_hours, ["A"])
     since = checkpoint()
     process = start_command("plan.json")
@@ -283,7 +284,7 @@ test "nothing is sent by a machine that wakes from sleep after the schedule's en
 test "a reading from before the machine slept is taken again" {
   on_waking: Celsius = each(80, 68)
   with_tool(() => {
-    install("N1", 68, limits: Limits { max: 90, target: 66 })
+    install("N1", 68, target: 66)
     write_plan_of(`"duration_minutes": 240`, [gateway_json("north", ["N1"], 10, 1)])
     process = start_command("plan.json")
     wait(5s)
@@ -537,11 +538,11 @@ test "whatever fails, no rule is broken and the next run finishes the job" {
 test "a rerun waits for its start, though the clock is set back while it waits out the last run" {
   with_tool(() => {
     move_clock(11h + 13m)
-    install_with_target("A", 76, 74)
+    install("A", 76, target: 74)
     write_plan(two_hours, ["A"])
     expect run_command("plan.json").exit_code == 0
 
-    Peers.controllers["A"].limits.target = 70
+    Peers.controllers["A"].goal.target = 70
     write_plan("\"start\": \"2027-03-01T20:21:00Z\", {two_hours}", ["A"])
     since = checkpoint()
     process = start_command("plan.json")
@@ -556,7 +557,7 @@ test "a rerun waits for its start, though the clock is set back while it waits o
 test "a run carries on with full intervals when the clock is set back to before its start" {
   with_tool(() => {
     move_clock(11h + 13m)
-    install_with_target("A", 90, 70)
+    install("A", 90, target: 70)
     write_plan("\"start\": \"2027-03-01T20:13:00Z\", {one_hour}", ["A"])
     since = checkpoint()
     process = start_command("plan.json")
@@ -581,7 +582,7 @@ test "however the clock is set back, a run lasts from its start to its end" (
   changes: [(Minute, Minute); 3],
 ) {
   with_tool(() => {
-    install("A", 900, limits: Limits { max: 900 })
+    install("A", 900, max: 900)
     if follows_kill {
       write_file("/home/.local/state/rollout/quiet-until", `{"longest":930}`)
     }
@@ -633,8 +634,8 @@ test "a Retry-After is obeyed in full, up to a day" {
 
 test "a controller whose writes always get a long Retry-After doesn't starve another" {
   with_tool(() => {
-    install_with_target("A", 76, 70, :throttles_writes(600s))
-    install_with_target("B", 76, 70)
+    install("A", 76, :throttles_writes(600s), target: 70)
+    install("B", 76, target: 70)
     write_plan_of(two_hours, [gateway_json("north", ["A", "B"], 1, 3)])
     since = checkpoint()
     run = run_command("plan.json")
@@ -658,7 +659,7 @@ test "ten controllers whose writes always get a plain 429 don't starve five othe
   ids = List.filled_by(15, i => "N{i.zero_pad(2)}")
   with_tool(() => {
     for at, id in ids {
-      install_with_target(id, 76, 70, if at < 10 { :throttles_writes(none) } else { :obeys })
+      install(id, 76, if at < 10 { :throttles_writes(none) } else { :obeys }, target: 70)
     }
 
     write_plan_of(two_hours, [gateway_json("north", ids.map(id => Str(id)), 60, 180)])
@@ -923,8 +924,8 @@ test "whatever runs come between, a gateway gets the quiet that it asked for, an
 test "a journal that's missing or empty is started, and has a line for each write" {
   existing = each(none, "", "TIME SUBSTATION FROM TO")
   with_tool(() => {
-    install_with_target("A", 76, 72.5)
-    install_with_target("B", 68, 68)
+    install("A", 76, target: 72.5)
+    install("B", 68, target: 68)
     write_plan(two_hours, ["A", "B"])
     if existing is some(text) { write_file("spring.journal", text) }
     expect run_command(journaled).exit_code == 0
@@ -941,7 +942,7 @@ test "a journal is continued, without a line that was cut short" {
   earlier = "{heading}2031-01-01T00:00:00Z A 78 76\n"
   fragment = each("", "2031-01-01T00:10:00Z A 76 7", "2031-01-01T00:10:00Z A-long-name 76 74.25")
   with_tool(() => {
-    install_with_target("A", 76, 74)
+    install("A", 76, target: 74)
     write_plan(two_hours, ["A"])
     write_file("spring.journal", earlier + fragment)
     expect run_command(journaled).exit_code == 0
@@ -951,7 +952,7 @@ test "a journal is continued, without a line that was cut short" {
 
 test "each attempt at a write has a line, even if it's throttled" {
   with_tool(() => {
-    install_with_target("A", 76, 74)
+    install("A", 76, target: 74)
     write_plan(two_hours, ["A"])
     process = start_command(journaled)
     wait(200ms)
@@ -962,7 +963,7 @@ test "each attempt at a write has a line, even if it's throttled" {
 
 test "a journal that's damaged or can't be opened refuses the run" {
   with_tool(() => {
-    install_with_target("N-001", 76, 68)
+    install("N-001", 76, target: 68)
     write_plan(two_hours, ["N-001"])
     write_file(
       "spring.journal",
@@ -983,7 +984,7 @@ test "a journal that's damaged or can't be opened refuses the run" {
 
 test "a journal whose heading can't be saved refuses the run, and isn't left behind" {
   with_tool(() => {
-    install_with_target("A", 76, 70)
+    install("A", 76, target: 70)
     write_plan(two_hours, ["A"])
     main_host().edit_disk(disk => disk.max_file_size = 20)
     expect_refusal(journaled, "spring.journal")
@@ -999,7 +1000,7 @@ test "a plan that's refused doesn't start a journal" {
 
 test "of two runs that start one journal at once, one is turned away" {
   with_tool(() => {
-    install_with_target("A", 76, 72)
+    install("A", 76, target: 72)
     write_plan(two_hours, ["A"])
     runs = simulate(only: [], () => tasks.map_index(2, _ => run_command(journaled)))
     expect runs.count(run => run.exit_code == 0) == 1 and lines_of("A") == ["76 74", "74 72"]
@@ -1010,7 +1011,7 @@ test "of two runs that start one journal at once, one is turned away" {
 test "gateways that write at the same time each get whole lines" {
   ids = ["A", "B", "C"]
   with_tool(() => {
-    for id in ids { install_with_target(id, 76, 72) }
+    for id in ids { install(id, 76, target: 72) }
     write_plan_of(two_hours, ids.map(id => gateway_json(id.lower_ascii(), [id])))
     set_disk_fault(:slow(50ms))
     expect simulate(only: [], () => run_command(journaled)).exit_code == 0
@@ -1021,8 +1022,8 @@ test "gateways that write at the same time each get whole lines" {
 test "a line that can't be saved stops every gateway, and its write isn't sent" {
   trouble = each("full", "unsynced", "ending unsynced", "removed", "replaced")
   with_tool(() => {
-    install_with_target("A", 76, 70)
-    install_with_target("B", 68, 68)
+    install("A", 76, target: 70)
+    install("B", 68, target: 68)
     write_plan(two_hours, ["A"], ["B"])
     since = checkpoint()
     process = start_command(journaled)
@@ -1049,7 +1050,7 @@ test "a line that can't be saved stops every gateway, and its write isn't sent" 
 
 // Starts a run whose disk is slow, and returns once A's first line is being saved.
 fn start_until_saving(schedule: Str) -> HostProcess {
-  install_with_target("A", 76, 74)
+  install("A", 76, target: 74)
   write_plan(schedule, ["A"])
   process = start_command(journaled)
   wait(200ms)
@@ -1096,9 +1097,9 @@ test "a write isn't sent if the run ends while its line is being saved" {
 
 test "an undo ramps back the controllers that were written to, and a second has nothing to write" {
   with_tool(() => {
-    install_with_target("A", 76, 70.5)
-    install_with_target("B", 68, 68)
-    install_with_target("C", 66, 69)
+    install("A", 76, target: 70.5)
+    install("B", 68, target: 68)
+    install("C", 66, target: 69)
     write_plan(two_hours, ["A", "B"], ["C"])
     expect run_command(journaled).exit_code == 0
     expect lines_of("A") == ["76 74", "74 72", "72 70.5"] and lines_of("C") == ["66 68", "68 69"]
@@ -1124,8 +1125,8 @@ test "an undo ramps back the controllers that were written to, and a second has 
 test "an undo leaves alone the controllers that have been changed since, or aren't in its plan" {
   with_tool(() => {
     starts: [(Str, Celsius)] = [("A", 80), ("B", 76), ("C", 69.99), ("D", 70), ("E", 70)]
-    for (id, setpoint) in starts { install_with_target(id, setpoint, 70) }
-    Peers.controllers["D"].limits.max = 75
+    for (id, setpoint) in starts { install(id, setpoint, target: 70) }
+    Peers.controllers["D"].goal.max = 75
     write_journal(
       ["76 74", "74 72", "72 70"].flat_map(step => starts.map(((id, _)) => "{id} {step}"))
     )
@@ -1151,7 +1152,7 @@ test "an undo leaves alone the controllers that have been changed since, or aren
 
 test "a rollout that continues a journal ramps a controller from wherever it is" {
   with_tool(() => {
-    install_with_target("A", 80, 78)
+    install("A", 80, target: 78)
     write_journal(["A 76 74"])
     write_plan(two_hours, ["A"])
     expect run_command(journaled).exit_code == 0 and lines_of("A") == ["76 74", "80 78"]
@@ -1161,7 +1162,7 @@ test "a rollout that continues a journal ramps a controller from wherever it is"
 test "an undo begins at once whatever the plan's start, and keeps to its steps and duration" {
   start = each("2027-02-28T09:00:00Z", "2027-03-02T09:00:00Z")
   with_tool(() => {
-    install_with_target("A", 72, 60)
+    install("A", 72, target: 60)
     write_journal(["A 76 74", "A 74 72"])
     steps = `"step_kelvin": 0.5, "step_minutes": 20`
     write_plan("\"start\": \"{start}\", \"duration_minutes\": 45, {steps}", ["A"])
@@ -1173,8 +1174,8 @@ test "an undo begins at once whatever the plan's start, and keeps to its steps a
 
 test "an original that's outside the plan's limits gives way to the nearer one" {
   with_tool(() => {
-    install("A", 74, limits: Limits { max: 75 })
-    install("B", 62, limits: Limits { min: 61.5 })
+    install("A", 74, max: 75)
+    install("B", 62, min: 61.5)
     write_journal(["A 76 74", "B 60 62"])
     write_plan(two_hours, ["A", "B"])
     run = run_command(undo_it)
@@ -1188,7 +1189,7 @@ test "an original that's outside the plan's limits gives way to the nearer one" 
 
 test "an undo is refused if its journal is missing, damaged or covers nothing" {
   with_tool(() => {
-    install_with_target("N-001", 74, 68)
+    install("N-001", 74, target: 68)
     write_plan(two_hours, ["N-001"])
     expect_refusal(undo_it, "spring.journal")
     expect_refusal("--undo plan.json plan.json", `"plan.json": line 1 `)
@@ -1244,7 +1245,7 @@ type Sequel = write_landed | write_lost | rerun | undo_killed | line_cut_short
 test "a rollout that's killed as a write arrives can be undone" {
   sequel = each(Sequel.all)
   with_tool(() => {
-    install_with_target("A", 76, 70)
+    install("A", 76, target: 70)
     write_plan(two_hours, ["A"])
     kill_at_write(journaled, 2)
     expect lines_of("A") == ["76 74", "74 72"]
@@ -1277,7 +1278,7 @@ test "a rollout that a full disk stopped can be undone once there's room" {
   // The second line has 28 bytes before its ending.
   room = each(0, 26, 28)
   with_tool(() => {
-    install_with_target("A", 76, 70)
+    install("A", 76, target: 70)
     write_plan(two_hours, ["A"])
     process = start_command(journaled)
     wait(5m)
@@ -1300,7 +1301,7 @@ fn check_journal_after_power_cut(since: Checkpoint) {
 
 test "whatever fails during a rollout, its journal has each write and can be undone" {
   with_tool(() => {
-    install_with_target("A", 76, 72)
+    install("A", 76, target: 72)
     write_plan(`"duration_minutes": 30`, ["A"])
     main_host().edit_disk(disk => disk.garbles_torn_writes = true)
     since = checkpoint()
@@ -1314,7 +1315,7 @@ test "whatever fails during a rollout, its journal has each write and can be und
 
 test "whatever fails during an undo, its journal has each write and the next undo finishes" {
   with_tool(() => {
-    install_with_target("A", 72.5, 72.5)
+    install("A", 72.5, target: 72.5)
     write_plan(`"duration_minutes": 30`, ["A"])
     write_journal(["A 76 74", "A 74 72.5"])
     finished = journal_text()
@@ -1338,9 +1339,9 @@ fn rounding_lines(stderr: Str) -> List<Text> {
 
 test "a target is rounded for a controller that takes whole degrees, and a line says so" {
   with_tool(() => {
-    install_coarse("A", 74, 70.5)
-    install_coarse("B", 67, 70.5)
-    install_with_target("C", 74, 70.5)
+    install("A", 74, target: 70.5, resolution: 1)
+    install("B", 67, target: 70.5, resolution: 1)
+    install("C", 74, target: 70.5)
     write_plan(two_hours, ["A", "B", "C"])
     since = checkpoint()
     run = run_command("plan.json")
@@ -1354,9 +1355,9 @@ test "a target is rounded for a controller that takes whole degrees, and a line 
 
 test "targets are rounded to halves and tenths" {
   with_tool(() => {
-    install_coarse("A", 72, 68.3, 0.5)
-    install_coarse("B", 68, 68.2, 0.5)
-    install_coarse("C", 66, 68.25, 0.1)
+    install("A", 72, target: 68.3, resolution: 0.5)
+    install("B", 68, target: 68.2, resolution: 0.5)
+    install("C", 66, target: 68.25, resolution: 0.1)
     write_plan(two_hours, ["A", "B", "C"])
     since = checkpoint()
     run = run_command("plan.json")
@@ -1367,8 +1368,8 @@ test "targets are rounded to halves and tenths" {
 
 test "a target that would round to outside its limits is rounded the other way" {
   with_tool(() => {
-    install("A", 67, limits: Limits { max: 70.5, target: 70.5, resolution: 1 })
-    install("B", 59, limits: Limits { min: 55.4, target: 55.4, resolution: 1 })
+    install("A", 67, target: 70.5, max: 70.5, resolution: 1)
+    install("B", 59, target: 55.4, min: 55.4, resolution: 1)
     write_plan(two_hours, ["A", "B"])
     since = checkpoint()
     run = run_command("plan.json")
@@ -1381,7 +1382,7 @@ test "a target that would round to outside its limits is rounded the other way" 
 test "steps are rounded for a controller that was set more finely on its panel" {
   is_refused = each(false, true)
   with_tool(() => {
-    install_coarse("A", 75.6, 70.4)
+    install("A", 75.6, target: 70.4, resolution: 1)
     write_plan(two_hours, ["A"])
     since = checkpoint()
     process = start_command("plan.json")
@@ -1400,9 +1401,9 @@ test "steps are rounded for a controller that was set more finely on its panel" 
 
 test "rounding never takes a write over 2 K from its reading, or outside its limits" {
   with_tool(() => {
-    install_coarse("A", 75.4, 70)
-    install_coarse("B", 66.5, 71)
-    install("C", 53.4, limits: Limits { min: 55.3, resolution: 1 })
+    install("A", 75.4, target: 70, resolution: 1)
+    install("B", 66.5, target: 71, resolution: 1)
+    install("C", 53.4, min: 55.3, resolution: 1)
     write_plan(two_hours, ["A", "B", "C"])
     since = checkpoint()
     run = run_command("plan.json")
@@ -1414,12 +1415,11 @@ test "rounding never takes a write over 2 K from its reading, or outside its lim
 
 test "a controller that's within a step of its limits isn't said to be over a step outside" {
   with_tool(() => {
-    limits = Limits { max: 70.5, target: 68, resolution: 1 }
-    install("A", 72.3, limits: limits)
-    install("B", 72.5, limits: limits)
-    install("C", 72.51, limits: limits)
-    install("D", 68.5, limits: Limits { min: 70.2, max: 90, target: 75, resolution: 1 })
-    install_with_target("E", 76, 70)
+    install("A", 72.3, target: 68, max: 70.5, resolution: 1)
+    install("B", 72.5, target: 68, max: 70.5, resolution: 1)
+    install("C", 72.51, target: 68, max: 70.5, resolution: 1)
+    install("D", 68.5, target: 75, min: 70.2, resolution: 1)
+    install("E", 76, target: 70)
     write_plan(two_hours, ["A", "B", "C", "D", "E"])
     run = run_command("plan.json")
     expect run.exit_code == 1 and ["A", "B", "C", "D"].all(id => installed(id).writes.is_empty())
@@ -1441,8 +1441,8 @@ test "a controller that's within a step of its limits isn't said to be over a st
 
 test "a reading isn't rounded to the resolution, so a hundredth is still drift" {
   with_tool(() => {
-    install_coarse("A", 74, 70)
-    install_coarse("B", 70.01, 70)
+    install("A", 74, target: 70, resolution: 1)
+    install("B", 70.01, target: 70, resolution: 1)
     write_plan(two_hours, ["A", "B"])
     since = checkpoint()
     process = start_command("plan.json")
@@ -1455,7 +1455,7 @@ test "a reading isn't rounded to the resolution, so a hundredth is still drift" 
 
 test "an undo rounds its target, and a second has nothing to write" {
   with_tool(() => {
-    install_coarse("A", 72, 70.4)
+    install("A", 72, target: 70.4, resolution: 1)
     write_journal(["A 75.6 74", "A 74 72"])
     write_plan(two_hours, ["A"])
     since = checkpoint()
@@ -1470,7 +1470,7 @@ test "an undo rounds its target, and a second has nothing to write" {
 
 test "an undo's rounding keeps to 2 K and the limits, and its lines have the readings as they were" {
   with_tool(() => {
-    install("A", 70.5, limits: Limits { max: 75.5, resolution: 1 })
+    install("A", 70.5, max: 75.5, resolution: 1)
     write_journal(["A 76 74", "A 74 72", "A 72 70.5"])
     write_plan(two_hours, ["A"])
     run = run_command(undo_it)
@@ -1484,7 +1484,7 @@ test "an undo's rounding keeps to 2 K and the limits, and its lines have the rea
 
 test "an undo only rounds a controller that's at its original if its last line explains that" {
   with_tool(() => {
-    for id in ["A", "B"] { install_coarse(id, 75.6, 70) }
+    for id in ["A", "B"] { install(id, 75.6, target: 70, resolution: 1) }
     write_journal(["A 75.6 74", "B 75.6 74", "B 74 72"])
     write_plan(two_hours, ["A", "B"])
     since = checkpoint()
@@ -1631,6 +1631,7 @@ test "two gateways are refused just if they have the same address, however it's 
 // Returns what's said of a plan with these URLs. If they're accepted, that's about its schedule.
 fn refusal_of(urls: [Text]) -> Text {
   gateways = List.filled_by(urls.size, at => {
+    install("N{at}", 70)
     gateway_json("north", ["N{at}"])
       .replace(json.encode(peer_address("north")), json.encode(urls[at]))
   })

@@ -7,6 +7,7 @@ import /src/ramp { Celsius }
 
 pub type Habit =
   | obeys
+  | unknown_to_gateway
   | ignores_writes(status: Int)
   | takes_every_third_write
   | keeps_single_precision
@@ -18,20 +19,15 @@ pub type Habit =
   | queues_writes(Duration)  // Its gateway answers 202, and passes the write on this much later.
 
 // What the plan says of a substation.
-pub data Limits {
-  min: Celsius = 55,
-  max: Celsius = 85,
-  target: Celsius = 65,
-  resolution: ramp.Degrees? = none,
-}
+pub data Goal { min: Celsius, max: Celsius, target: Celsius, resolution: ramp.Degrees? }
 
 // An old reading, which a cache gives in place of the controller's.
 pub data Cache { setpoint: Celsius, obeys_no_cache: Bool }
 
 pub data FakeController {
   setpoint: Celsius,
-  habit: Habit = :obeys,
-  limits: Limits = Limits {},
+  habit: Habit,
+  goal: Goal,
   writes: List<Moment> = [],  // when each reaches it
   queued: Celsius? = none,
   cache: Cache? = none,
@@ -66,7 +62,8 @@ pub Network is Peers {
       return @ask_to_wait(request.peer, period, status)
     }
 
-    edit found = @controllers.get(id) else return FakeResponse { status: 404 }
+    edit found = @controllers.get(id) else panic("not installed")
+    if found.habit is :unknown_to_gateway { return FakeResponse { status: 404 } }
     if found.habit is :fails_after_writes and not found.writes.is_empty() {
       return FakeResponse { status: 500 }
     }
@@ -87,8 +84,8 @@ pub Network is Peers {
 
     setpoint = json.parse(request.body).at("setpoint").decode<Celsius>() catch e { panic("{e}") }
     expect (setpoint - found.setpoint).abs() <= 2
-    expect found.limits.min <= setpoint <= found.limits.max
-    if found.limits.resolution is some(kelvin) { expect setpoint.units % kelvin.units == 0 }
+    expect found.goal.min <= setpoint <= found.goal.max
+    if found.goal.resolution is some(kelvin) { expect setpoint.units % kelvin.units == 0 }
     if found.writes.last() is some(last) { expect now - last >= 10m }
     if found.habit is :throttles_writes(retry_after) {
       period = retry_after else return FakeResponse { status: 429 }
@@ -120,16 +117,21 @@ with scenarios, Peers = Network {}
 
 // ## Setting them up
 
-pub fn install(id: Str, setpoint: Celsius, habit: Habit = :obeys, limits: Limits = Limits {}) {
-  Peers.controllers[id] = FakeController { setpoint, habit, limits }
-}
-
-pub fn install_with_target(id: Str, setpoint: Celsius, target: Celsius, habit: Habit = :obeys) {
-  install(id, setpoint, habit, Limits { max: 90, target })
-}
-
-pub fn install_coarse(id: Str, setpoint: Celsius, target: Celsius, resolution: ramp.Degrees = 1) {
-  install(id, setpoint, limits: Limits { max: 90, target, resolution })
+// Puts a controller at `setpoint`. Its target, limits and resolution are what a plan will give it.
+pub fn install(
+  id: Str,
+  setpoint: Celsius,
+  habit: Habit = :obeys,
+  target: Celsius = 65,
+  min: Celsius = 55,
+  max: Celsius = 90,
+  resolution: ramp.Degrees? = none,
+) {
+  Peers.controllers[id] = FakeController {
+    setpoint,
+    habit,
+    goal: Goal { min, max, target, resolution },
+  }
 }
 
 pub fn installed(id: Str) -> FakeController {

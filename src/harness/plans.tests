@@ -1,14 +1,12 @@
 // Writes the plan that a test runs.
 import json
-import server/scenarios { Peers, peer_address, write_file }
-import ./gateways { Limits, Network }
-
-with scenarios, Peers = Network {}
+import server/scenarios { peer_address, write_file }
+import ./gateways { Goal, installed }
 
 pub const one_hour = `"duration_minutes": 60`
 pub const two_hours = `"duration_minutes": 120`
 
-// Writes plan.json, which gives each substation the limits that it was installed with.
+// Writes plan.json, which gives each substation the goal that it was installed with.
 pub fn write_plan(schedule: Str, north: [Str], south: [Str] = []) {
   write_plan_of(schedule, [gateway_json("north", north), gateway_json("south", south)])
 }
@@ -19,7 +17,7 @@ pub fn write_plan_of(schedule: Str, gateways: [Text]) {
 
 pub fn gateway_json(name: Str, ids: [Str], window_seconds: Int = 1, max_requests: Int = 2) -> Text {
   substations = ids.map(id => {
-    Limits { min, max, target, resolution } = (Peers.controllers.get(id)?.limits else Limits {})
+    Goal { min, max, target, resolution } = installed(id).goal
     fields = json.object().put("id", id).put("min", min).put("max", max).put("target", target)
     if resolution is some(kelvin) {
       fields.put("resolution", kelvin).finish()

@@ -1,7 +1,6 @@
 // These tests run the real main against fake gateways, on a simulated machine. Each begins on
 // 2027-03-01 at 09:00 UTC.
 import codec
-import json
 import sha256
 import tasks
 import unix
@@ -14,7 +13,9 @@ import ./harness/gateways {
 }
 import ./harness/journals { heading, journal_text, journaled, lines_of, undo_it, write_journal }
 import ./harness/machine { expect_refusal, set_clock_back, sleep_machine, stop, time_next_run }
-import ./harness/plans { gateway_json, one_hour, two_hours, write_plan, write_plan_of }
+import ./harness/plans {
+  Fields, Listing, gateway, one_hour, schedule, two_gateways, two_hours, write_plan,
+}
 import ./ramp { Celsius }
 
 with scenarios, Peers = Network {}, unix.Process = unix.FakeProcess.new()
@@ -30,7 +31,7 @@ test "controllers behind two gateways reach their targets" {
     install("N1", 70)
     install("N2", 65)
     install("S1", 62.5)
-    write_plan(one_hour, ["N1", "N2"], ["S1"])
+    write_plan(one_hour, two_gateways(north: ["N1", "N2"], south: ["S1"]))
     began = Clock.now()
     run = run_command("plan.json")
     expect run.exit_code == 0
@@ -54,7 +55,7 @@ test "each substation keeps to its own limits, and ends at its own target" {
     install("N2", 70, target: 73, min: 69)
     install("S1", 62, target: 60.5, min: 60.5, max: 61)
     install("S2", 62, target: 66, min: 64, max: 66)
-    write_plan(one_hour, ["N1", "N2"], ["S1", "S2"])
+    write_plan(one_hour, two_gateways(north: ["N1", "N2"], south: ["S1", "S2"]))
     expect run_command("plan.json").exit_code == 0
     expect ["N1", "N2", "S1", "S2"].map(id => installed(id).setpoint) == [64, 73, 60.5, 66]
   })
@@ -70,7 +71,12 @@ test "the report names the controllers that lag, refuse or drift" {
     install("hot", 95, max: 85)
     install("gone", 70, :unknown_to_gateway)
     install("cut", 70)
-    write_plan(one_hour, ["good", "slow", "stuck", "locked", "changed", "hot", "gone"], ["cut"])
+    write_plan(
+      one_hour,
+      two_gateways(north: ["good", "slow", "stuck", "locked", "changed", "hot", "gone"], south: [
+        "cut",
+      ]),
+    )
     set_peer("south", :status(502))
 
     process = start_command("plan.json")
@@ -99,7 +105,7 @@ test "a write of the target doesn't count until a reading shows it" {
     each((:ignores_writes(204), ""), (:fails_after_writes, "; status 500"))
   with_tool(() => {
     install("N1", 66, habit)
-    write_plan(`"duration_minutes": 5`, ["N1"])
+    write_plan(schedule(5), two_gateways(north: ["N1"]))
     run = run_command("plan.json")
     expect run.exit_code == 1 and not run.stderr.contains("on target")
     expect run.stdout == """
@@ -115,7 +121,7 @@ test "a write of the target doesn't count until a reading shows it" {
 test "a write that a gateway only queued is still ten minutes from the next" {
   with_tool(() => {
     install("N1", 69, :queues_writes(4m))
-    write_plan(one_hour, ["N1"])
+    write_plan(one_hour, two_gateways(north: ["N1"]))
     process = start_command("plan.json")
     wait(1m)
     Peers.controllers["N1"].habit = :obeys
@@ -133,7 +139,9 @@ test "controllers whose writes have no effect are given up on, and don't starve 
       install(id, 76, habit, target: 70)
     }
 
-    write_plan_of(`"duration_minutes": 180`, [gateway_json("north", ids.map(id => Str(id)), 10, 1)])
+    write_plan(schedule(180), [
+      gateway("north", ids.map(id => Str(id)), max_requests: 1, window_seconds: 10),
+    ])
     since = checkpoint()
     run = run_command("plan.json")
     expect run.stdout.ends_with("\n5 on target, 0 lagging, 25 refused, 0 drifted, 0 out of range\n")
@@ -152,7 +160,7 @@ test "a controller that takes only some writes, or takes them late, isn't given 
   (habit, writes): (Habit, Int) = each((:takes_every_third_write, 9), (:queues_writes(2m), 3))
   with_tool(() => {
     install("N1", 76, habit, target: 70)
-    write_plan_of(`"duration_minutes": 180`, [gateway_json("north", ["N1"], 10, 1)])
+    write_plan(schedule(180), [gateway("north", ["N1"], max_requests: 1, window_seconds: 10)])
     expect run_command("plan.json").exit_code == 0
     expect installed("N1").setpoint == 70 and installed("N1").writes.size == writes
   })
@@ -166,7 +174,7 @@ test "readings are rounded to the nearest hundredth" {
     install("N4", 68.3, :reads_as("68.3049"), target: 68.3)
     expect installed("N1").reading() == "72.30000305175781"
 
-    write_plan(one_hour, ["N1", "N2", "N3", "N4"])
+    write_plan(one_hour, two_gateways(north: ["N1", "N2", "N3", "N4"]))
     since = checkpoint()
     run = run_command("plan.json")
     expect run.stdout == "4 on target, 0 lagging, 0 refused, 0 drifted, 0 out of range\n"
@@ -180,7 +188,7 @@ test "a controller that has arrived is watched while another gateway is still ra
   with_tool(() => {
     install("N1", 66)
     install("S1", 71)
-    write_plan(one_hour, ["N1"], ["S1"])
+    write_plan(one_hour, two_gateways(north: ["N1"], south: ["S1"]))
     process = start_command("plan.json")
     wait(5m)
     install("N1", 67)
@@ -196,7 +204,7 @@ test "a change on site isn't overwritten because a cache has the reading from be
   )
   with_tool(() => {
     install("A", 76, target: 70)
-    write_plan(two_hours, ["A"])
+    write_plan(two_hours, two_gateways(north: ["A"]))
     since = checkpoint()
     process = start_command("plan.json")
     wait(5m)
@@ -211,7 +219,7 @@ test "a gateway that's down for a while only delays its own controllers" {
   with_tool(() => {
     install("N1", 68)
     install("S1", 68)
-    write_plan(one_hour, ["N1"], ["S1"])
+    write_plan(one_hour, two_gateways(north: ["N1"], south: ["S1"]))
     set_peer("north", :down)
     process = start_command("plan.json")
     wait(20m)
@@ -224,7 +232,7 @@ test "a gateway that's down for a while only delays its own controllers" {
 test "a schedule may ask for smaller and slower steps" {
   with_tool(() => {
     install("N1", 66)
-    write_plan(`"duration_minutes": 60, "step_kelvin": 0.5, "step_minutes": 25`, ["N1"])
+    write_plan(schedule(60, step_kelvin: 0.5, step_minutes: 25), two_gateways(north: ["N1"]))
     expect run_command("plan.json").exit_code == 0
     expect installed("N1").writes is [first, second] and 25m <= second - first < 26m
   })
@@ -235,7 +243,7 @@ test "a schedule may ask for smaller and slower steps" {
 test "nothing is written outside the schedule" {
   with_tool(() => {
     install("N1", 80)
-    write_plan(`"start": "2027-03-02T06:00:00+01:00", "duration_minutes": 25`, ["N1"])
+    write_plan(schedule(25, start: "2027-03-02T06:00:00+01:00"), two_gateways(north: ["N1"]))
     process = start_command("plan.json")
     expect process.wait_for_exit(24h) == 1
     expect installed("N1").writes.map(at => "{at}".first_bytes(16).replace("2027-03-", ""))
@@ -246,7 +254,7 @@ test "nothing is written outside the schedule" {
 test "a schedule that began earlier still ends on time" {
   with_tool(() => {
     install("N1", 80)
-    write_plan(`"start": "2027-03-01T08:15:00Z", "duration_minutes": 60`, ["N1"])
+    write_plan(schedule(60, start: "2027-03-01T08:15:00Z"), two_gateways(north: ["N1"]))
     expect run_command("plan.json").exit_code == 1 and installed("N1").setpoint == 76
 
     expect run_command("plan.json") == CommandResult {
@@ -259,7 +267,7 @@ test "a schedule that began earlier still ends on time" {
 test "a write that's under way at the schedule's end is cut off" {
   with_tool(() => {
     install("N1", 66, :hangs_on_writes)
-    write_plan(`"start": "2027-03-01T08:59:05Z", "duration_minutes": 1`, ["N1"])
+    write_plan(schedule(1, start: "2027-03-01T08:59:05Z"), two_gateways(north: ["N1"]))
     process = start_command("plan.json")
     expect process.wait_for_exit(6s) == 1
     expect process.stdout().lines()[1]
@@ -271,7 +279,10 @@ test "nothing is sent by a machine that wakes from sleep after the schedule's en
   with_tool(() => {
     install("N1", 80)
     install("S1", 65)
-    write_plan(`"start": "2027-03-01T09:00:00Z", "duration_minutes": 60`, ["N1"], ["S1"])
+    write_plan(
+      schedule(60, start: "2027-03-01T09:00:00Z"),
+      two_gateways(north: ["N1"], south: ["S1"]),
+    )
     process = start_command("plan.json")
     wait(5m)
     sleep_machine(8h)
@@ -285,7 +296,7 @@ test "a reading from before the machine slept is taken again" {
   on_waking: Celsius = each(80, 68)
   with_tool(() => {
     install("N1", 68, target: 66)
-    write_plan_of(`"duration_minutes": 240`, [gateway_json("north", ["N1"], 10, 1)])
+    write_plan(schedule(240), [gateway("north", ["N1"], max_requests: 1, window_seconds: 10)])
     process = start_command("plan.json")
     wait(5s)
     sleep_machine(2h)
@@ -306,7 +317,7 @@ test "a reading from before the machine slept is taken again" {
 test "time spent asleep doesn't count toward the ten minutes" {
   with_tool(() => {
     install("N1", 69)
-    write_plan(`"duration_minutes": 240`, ["N1"])
+    write_plan(schedule(240), two_gateways(north: ["N1"]))
     process = start_command("plan.json")
     wait(1m)
     sleep_machine(2h)
@@ -318,7 +329,7 @@ test "time spent asleep doesn't count toward the ten minutes" {
 test "Ctrl-C stops the rollout and prints the report" {
   with_tool(() => {
     install("N1", 80)
-    write_plan(one_hour, ["N1"])
+    write_plan(one_hour, two_gateways(north: ["N1"]))
     process = start_command("plan.json")
     wait(15m)
     process.signal(:int)
@@ -334,7 +345,7 @@ test "a run that follows an interrupted one waits out the interval" {
   (signal, longest_gap): (unix.SignalKind, Duration) = each((:int, 10m), (:kill, 16m))
   with_tool(() => {
     install("N1", 68)
-    write_plan(one_hour, ["N1"])
+    write_plan(one_hour, two_gateways(north: ["N1"]))
     first = start_command("plan.json")
     wait(1m)
     first.signal(signal)
@@ -352,7 +363,7 @@ test "the next run waits for the latest write, wherever its substation is in the
       install(id, if id == written { 66 } else { 65 })
     }
 
-    write_plan(one_hour, ["N1", "N2"], ["S1"])
+    write_plan(one_hour, two_gateways(north: ["N1", "N2"], south: ["S1"]))
     expect run_command("plan.json").exit_code == 0
 
     Peers.controllers[written].setpoint = 66
@@ -364,7 +375,7 @@ test "the next run waits for the latest write, wherever its substation is in the
 test "a write that was refused holds back the next run too" {
   with_tool(() => {
     install("N1", 70, :refuses_writes)
-    write_plan(one_hour, ["N1"])
+    write_plan(one_hour, two_gateways(north: ["N1"]))
     for _ in 0..2 { expect start_command("plan.json").wait_for_exit(1h) == 1 }
     expect installed("N1").writes is [first, second] and 10m <= second - first < 10m + 5s
   })
@@ -374,7 +385,7 @@ test "a run that's stopped while it waits sends nothing, and leaves the wait to 
   signal: unix.SignalKind = each(:int, :kill)
   with_tool(() => {
     install("N1", 66)
-    write_plan(one_hour, ["N1"])
+    write_plan(one_hour, two_gateways(north: ["N1"]))
     expect run_command("plan.json").exit_code == 0
 
     Peers.controllers["N1"].setpoint = 66
@@ -393,7 +404,7 @@ test "a run that's stopped in the middle of a write allows for it to land late" 
   signal: unix.SignalKind = each(:int, :kill)
   with_tool(() => {
     install("N1", 66, :hangs_on_writes)
-    write_plan(one_hour, ["N1"])
+    write_plan(one_hour, two_gateways(north: ["N1"]))
     writing = start_command("plan.json")
     wait(2s)
     writing.signal(signal)
@@ -409,10 +420,10 @@ test "a run that follows a write waits for both the interval and its schedule's 
   (start, delay) = each(("09:30", 30m), ("09:11", 11m), ("09:05", 10m), ("08:50", 10m))
   with_tool(() => {
     install("N1", 66)
-    write_plan(one_hour, ["N1"])
+    write_plan(one_hour, two_gateways(north: ["N1"]))
     expect run_command("plan.json").exit_code == 0
 
-    write_plan("\"start\": \"2027-03-01T{start}:00Z\", {one_hour}", ["N1"])
+    write_plan(schedule(60, start: "2027-03-01T{start}:00Z"), two_gateways(north: ["N1"]))
     since = checkpoint()
     process = start_command("plan.json")
     wait(delay - 5s)
@@ -424,7 +435,7 @@ test "a run that follows a write waits for both the interval and its schedule's 
 test "a run that follows one with no writes only waits for the rate limit" {
   with_tool(() => {
     install("N1", 65)
-    write_plan(one_hour, ["N1"])
+    write_plan(one_hour, two_gateways(north: ["N1"]))
     since = checkpoint()
     for _ in 0..2 { expect run_command("plan.json").exit_code == 0 }
     expect since.outgoing_calls("GET") is [first, second] and 1000 < second.at - first.at < 12_000
@@ -435,9 +446,9 @@ test "the next run waits for the longest window, wherever its gateway is in the 
   (north_window, south_window) = each((120, 1), (1, 120))
   with_tool(() => {
     for id in ["N1", "S1"] { install(id, 65) }
-    write_plan_of(one_hour, [
-      gateway_json("north", ["N1"], north_window),
-      gateway_json("south", ["S1"], south_window),
+    write_plan(one_hour, [
+      gateway("north", ["N1"], window_seconds: north_window),
+      gateway("south", ["S1"], window_seconds: south_window),
     ])
     since = checkpoint()
     for _ in 0..2 { expect start_command("plan.json").wait_for_exit(5m) == 0 }
@@ -453,18 +464,18 @@ test "a run of another plan doesn't cut short the wait for a gateway with a long
   with_tool(() => {
     install("N1", if is_killed { 66 } else { 65 })
     install("S1", 65)
-    slow_north = gateway_json("north", ["N1"], 3600)
+    slow_north = gateway("north", ["N1"], window_seconds: 3600)
     since = checkpoint()
 
-    write_plan_of(one_hour, [slow_north])
+    write_plan(one_hour, [slow_north])
     process = start_command("plan.json")
     wait(1s)
     if is_killed { process.signal(:kill) }
     expect process.wait_for_exit(1s) is not none
 
     install("N1", 65)
-    for gateway in [gateway_json("south", ["S1"]), slow_north] {
-      write_plan_of(one_hour, [gateway])
+    for listed in [gateway("south", ["S1"]), slow_north] {
+      write_plan(one_hour, [listed])
       expect start_command("plan.json").wait_for_exit(61m) == 0
     }
 
@@ -477,7 +488,7 @@ test "a note that can't be understood is taken for that of a run that was killed
   left = each("", "running", "2027-03-01T09:05:00.000Z")
   with_tool(() => {
     install("N1", 65)
-    write_plan(one_hour, ["N1"])
+    write_plan(one_hour, two_gateways(north: ["N1"]))
     write_file("/home/.local/state/rollout/quiet-until", left)
     began = Clock.now()
     expect start_command("plan.json").wait_for_exit(16m) == 0 and Clock.now() - began >= 15m
@@ -487,7 +498,7 @@ test "a note that can't be understood is taken for that of a run that was killed
 test "setting the clock back doesn't prolong the wait" {
   with_tool(() => {
     install("N1", 66)
-    write_plan(one_hour, ["N1"])
+    write_plan(one_hour, two_gateways(north: ["N1"]))
     expect run_command("plan.json").exit_code == 0
     move_clock(-24h)
     expect start_command("plan.json").wait_for_exit(16m) == 0
@@ -497,7 +508,7 @@ test "setting the clock back doesn't prolong the wait" {
 test "of two runs at once, one is turned away" {
   with_tool(() => {
     install("N1", 68)
-    write_plan(one_hour, ["N1"])
+    write_plan(one_hour, two_gateways(north: ["N1"]))
     runs = simulate(only: [], () => tasks.map_index(2, _ => run_command("plan.json")))
     expect runs.count(run => run.exit_code == 0) == 1
     expect runs.has(CommandResult { exit_code: 2, stderr: "rollout: another rollout is running\n" })
@@ -508,7 +519,7 @@ test "a state folder that isn't an absolute path counts as unset" {
   value = each("", "state", "./state", "../state", "a/b", ".", "~/state", " /state")
   with_tool(() => {
     install("N1", 70)
-    write_plan(one_hour, ["N1"])
+    write_plan(one_hour, two_gateways(north: ["N1"]))
     first = start_command("plan.json")
     wait(1m)
     since = checkpoint()
@@ -526,7 +537,7 @@ test "a state folder that isn't an absolute path counts as unset" {
 test "whatever fails, no rule is broken and the next run finishes the job" {
   with_tool(() => {
     install("N1", 68)
-    write_plan(`"duration_minutes": 30`, ["N1"])
+    write_plan(schedule(30), two_gateways(north: ["N1"]))
     _ = simulate(() => run_command("plan.json"))
     expect start_command("plan.json").wait_for_exit(1h) == 0
     expect installed("N1").setpoint == 65
@@ -539,11 +550,11 @@ test "a rerun waits for its start, though the clock is set back while it waits o
   with_tool(() => {
     move_clock(11h + 13m)
     install("A", 76, target: 74)
-    write_plan(two_hours, ["A"])
+    write_plan(two_hours, two_gateways(north: ["A"]))
     expect run_command("plan.json").exit_code == 0
 
     Peers.controllers["A"].goal.target = 70
-    write_plan("\"start\": \"2027-03-01T20:21:00Z\", {two_hours}", ["A"])
+    write_plan(schedule(120, start: "2027-03-01T20:21:00Z"), two_gateways(north: ["A"]))
     since = checkpoint()
     process = start_command("plan.json")
     wait(2m)
@@ -558,7 +569,7 @@ test "a run carries on with full intervals when the clock is set back to before 
   with_tool(() => {
     move_clock(11h + 13m)
     install("A", 90, target: 70)
-    write_plan("\"start\": \"2027-03-01T20:13:00Z\", {one_hour}", ["A"])
+    write_plan(schedule(60, start: "2027-03-01T20:13:00Z"), two_gateways(north: ["A"]))
     since = checkpoint()
     process = start_command("plan.json")
     wait(12m)
@@ -589,7 +600,7 @@ test "however the clock is set back, a run lasts from its start to its end" (
 
     if is_told_to_wait { ask_for_quiet("north", 24h) }
     start = Clock.now() + 1m * (lead / 3) - 30s
-    write_plan("\"start\": \"{start}\", \"duration_minutes\": 25", ["A"])
+    write_plan(schedule(25, start: "{start}"), two_gateways(north: ["A"]))
 
     var shown = Clock.now(), minute = 0, has_begun = false
     since = checkpoint()
@@ -615,16 +626,12 @@ test "however the clock is set back, a run lasts from its start to its end" (
 // ## Gateways that ask for quiet
 // The fake gateways check at every request that they've had it.
 
-fn with_final_slash(gateway: Str) -> Text {
-  gateway.replace(`","max_requests"`, `/","max_requests"`)
-}
-
 test "a Retry-After is obeyed in full, up to a day" {
   (asked, minutes) = each((7200s, 180), (86_400s, 1500), (172_800s, 1500))
   with_tool(() => {
     install("N1", 65)
     ask_for_quiet("north", asked, 429)
-    write_plan("\"duration_minutes\": {minutes}", ["N1"])
+    write_plan(schedule(minutes), two_gateways(north: ["N1"]))
     since = checkpoint()
     expect start_command("plan.json").wait_for_exit(25h) == 0
     expect request_times(since, "north") is [first, second]
@@ -636,7 +643,7 @@ test "a controller whose writes always get a long Retry-After doesn't starve ano
   with_tool(() => {
     install("A", 76, :throttles_writes(600s), target: 70)
     install("B", 76, target: 70)
-    write_plan_of(two_hours, [gateway_json("north", ["A", "B"], 1, 3)])
+    write_plan(two_hours, [gateway("north", ["A", "B"], max_requests: 3)])
     since = checkpoint()
     run = run_command("plan.json")
     expect run.stdout == """
@@ -662,7 +669,9 @@ test "ten controllers whose writes always get a plain 429 don't starve five othe
       install(id, 76, if at < 10 { :throttles_writes(none) } else { :obeys }, target: 70)
     }
 
-    write_plan_of(two_hours, [gateway_json("north", ids.map(id => Str(id)), 60, 180)])
+    write_plan(two_hours, [
+      gateway("north", ids.map(id => Str(id)), max_requests: 180, window_seconds: 60),
+    ])
     expect run_command("plan.json").stdout.lines().last()
       == "5 on target, 10 lagging, 0 refused, 0 drifted, 0 out of range"
   })
@@ -671,21 +680,21 @@ test "ten controllers whose writes always get a plain 429 don't starve five othe
 test "a Retry-After holds in later runs, for that gateway alone" {
   with_tool(() => {
     for id in ["N1", "S1"] { install(id, 65) }
-    north = gateway_json("north", ["N1"])
-    south = gateway_json("south", ["S1"])
+    north = gateway("north", ["N1"])
+    south = gateway("south", ["S1"])
     since = checkpoint()
 
     ask_for_quiet("north", 1800s)
-    write_plan_of(one_hour, [north])
+    write_plan(one_hour, [north])
     killed = start_command("plan.json")
     wait(30s)
     killed.signal(:kill)
     expect killed.wait_for_exit(1s) is not none
 
-    write_plan_of(one_hour, [south])
+    write_plan(one_hour, [south])
     expect run_command("plan.json").exit_code == 0
 
-    write_plan_of(`"duration_minutes": 5`, [north, south])
+    write_plan(schedule(5), [north, south])
     began = Clock.now()
     short = run_command("plan.json")
     expect short.exit_code == 1 and 5m <= Clock.now() - began < 5m + 15s
@@ -699,7 +708,7 @@ test "a Retry-After holds in later runs, for that gateway alone" {
     expect short.stderr.contains("{peer_address("north")} asked to wait until 2027-03-01T09:30:00.")
     expect request_times(since, "north").size == 1
 
-    write_plan_of(one_hour, [with_final_slash(north), south])
+    write_plan(one_hour, [north.at("{peer_address("north")}/"), south])
     last_run = checkpoint()
     process = start_command("plan.json")
     wait(15s)
@@ -713,7 +722,7 @@ test "a Retry-After holds in later runs, for that gateway alone" {
 fn start_told_to_wait() -> HostProcess {
   install("N1", 65)
   ask_for_quiet("north", 1800s)
-  write_plan_of(one_hour, [gateway_json("north", ["N1"])])
+  write_plan(one_hour, [gateway("north", ["N1"])])
   start_command("plan.json")
 }
 
@@ -731,7 +740,7 @@ test "a signal that comes while a wait is being saved doesn't lose it" {
 test "a wait that couldn't be saved at once is saved when the run ends" {
   with_tool(() => {
     install("N1", 66)
-    write_plan_of(one_hour, [gateway_json("north", ["N1"])])
+    write_plan(one_hour, [gateway("north", ["N1"])])
     process = start_command("plan.json")
     wait(200ms)
     set_disk_fault(:full)
@@ -784,7 +793,7 @@ test "a gateway's wait is only given as the reason while it lasts" {
 
     // The wait ends in time for just one of these to be read.
     install("N2", 65)
-    write_plan_of(`"duration_minutes": 30`, [gateway_json("north", ["N1", "N2"], 600, 1)])
+    write_plan(schedule(30), [gateway("north", ["N1", "N2"], max_requests: 1, window_seconds: 600)])
     expect run_command("plan.json").stdout.contains("N2          lagging  unknown   65\n")
   })
 }
@@ -795,7 +804,7 @@ test "a waiting gateway that has no substations doesn't keep the run going" {
     wait(1m)
     stop(process)
     install("S1", 65)
-    write_plan(one_hour, [], ["S1"])
+    write_plan(one_hour, two_gateways(south: ["S1"]))
     expect time_next_run() < 15s
   })
 }
@@ -809,9 +818,9 @@ test "a gateway whose note can't be understood is left alone for a day, once" {
     name = codec.hex(sha256.sha256("{address}/?"))
     write_file("/home/.local/state/rollout/retry-after-{name}", "")
 
-    write_plan(`"duration_minutes": 720`, ["N1"])
+    write_plan(schedule(720), two_gateways(north: ["N1"]))
     expect start_command("plan.json").wait_for_exit(13h) == 1
-    write_plan(`"duration_minutes": 2000`, ["N1"])
+    write_plan(schedule(2000), two_gateways(north: ["N1"]))
     expect 11h + 59m < time_next_run() < 12h
   })
 }
@@ -821,7 +830,7 @@ test "a note that was left before gateways had their own is still honored" {
     each((`{"until":"2027-03-01T09:07:00.000Z","longest":900}`, 7m), (`{"longest":3610}`, 3610s))
   with_tool(() => {
     install("N1", 65)
-    write_plan(one_hour, ["N1"])
+    write_plan(one_hour, two_gateways(north: ["N1"]))
     write_file("/home/.local/state/rollout/quiet-until", left)
     expect period - 1s < time_next_run() < period + 1s
   })
@@ -848,15 +857,15 @@ data Attempt {
 }
 
 fn write_plan_listing(listed: Listed) {
-  (north, south) = (gateway_json("north", ["N1"]), gateway_json("south", ["S1"]))
-  gateways: List<Text> = match listed {
+  (north, south) = (gateway("north", ["N1"]), gateway("south", ["S1"]))
+  listings: List<Listing> = match listed {
     :north => [north]
     :south => [south]
     :both => [north, south]
-    :both_respelled => [south, with_final_slash(north)]
+    :both_respelled => [south, north.at("{peer_address("north")}/")]
   }
 
-  write_plan_of(`"duration_minutes": 3000`, gateways)
+  write_plan(schedule(3000), listings)
 }
 
 fn make_attempt(attempt: Attempt) {
@@ -926,7 +935,7 @@ test "a journal that's missing or empty is started, and has a line for each writ
   with_tool(() => {
     install("A", 76, target: 72.5)
     install("B", 68, target: 68)
-    write_plan(two_hours, ["A", "B"])
+    write_plan(two_hours, two_gateways(north: ["A", "B"]))
     if existing is some(text) { write_file("spring.journal", text) }
     expect run_command(journaled).exit_code == 0
     expect journal_text() == """
@@ -943,7 +952,7 @@ test "a journal is continued, without a line that was cut short" {
   fragment = each("", "2031-01-01T00:10:00Z A 76 7", "2031-01-01T00:10:00Z A-long-name 76 74.25")
   with_tool(() => {
     install("A", 76, target: 74)
-    write_plan(two_hours, ["A"])
+    write_plan(two_hours, two_gateways(north: ["A"]))
     write_file("spring.journal", earlier + fragment)
     expect run_command(journaled).exit_code == 0
     expect journal_text() == "{earlier}2027-03-01T09:00:00Z A 76 74\n"
@@ -953,7 +962,7 @@ test "a journal is continued, without a line that was cut short" {
 test "each attempt at a write has a line, even if it's throttled" {
   with_tool(() => {
     install("A", 76, target: 74)
-    write_plan(two_hours, ["A"])
+    write_plan(two_hours, two_gateways(north: ["A"]))
     process = start_command(journaled)
     wait(200ms)
     ask_for_quiet("north", 5s, 429)
@@ -964,7 +973,7 @@ test "each attempt at a write has a line, even if it's throttled" {
 test "a journal that's damaged or can't be opened refuses the run" {
   with_tool(() => {
     install("N-001", 76, target: 68)
-    write_plan(two_hours, ["N-001"])
+    write_plan(two_hours, two_gateways(north: ["N-001"]))
     write_file(
       "spring.journal",
       """
@@ -985,7 +994,7 @@ test "a journal that's damaged or can't be opened refuses the run" {
 test "a journal whose heading can't be saved refuses the run, and isn't left behind" {
   with_tool(() => {
     install("A", 76, target: 70)
-    write_plan(two_hours, ["A"])
+    write_plan(two_hours, two_gateways(north: ["A"]))
     main_host().edit_disk(disk => disk.max_file_size = 20)
     expect_refusal(journaled, "spring.journal")
   })
@@ -993,7 +1002,7 @@ test "a journal whose heading can't be saved refuses the run, and isn't left beh
 
 test "a plan that's refused doesn't start a journal" {
   with_tool(() => {
-    write_plan(two_hours, [])
+    write_plan(two_hours, two_gateways())
     expect_refusal(journaled, "the plan has no substations")
   })
 }
@@ -1001,7 +1010,7 @@ test "a plan that's refused doesn't start a journal" {
 test "of two runs that start one journal at once, one is turned away" {
   with_tool(() => {
     install("A", 76, target: 72)
-    write_plan(two_hours, ["A"])
+    write_plan(two_hours, two_gateways(north: ["A"]))
     runs = simulate(only: [], () => tasks.map_index(2, _ => run_command(journaled)))
     expect runs.count(run => run.exit_code == 0) == 1 and lines_of("A") == ["76 74", "74 72"]
     expect runs.has(CommandResult { exit_code: 2, stderr: "rollout: another rollout is running\n" })
@@ -1012,7 +1021,7 @@ test "gateways that write at the same time each get whole lines" {
   ids = ["A", "B", "C"]
   with_tool(() => {
     for id in ids { install(id, 76, target: 72) }
-    write_plan_of(two_hours, ids.map(id => gateway_json(id.lower_ascii(), [id])))
+    write_plan(two_hours, ids.map(id => gateway(id.lower_ascii(), [id])))
     set_disk_fault(:slow(50ms))
     expect simulate(only: [], () => run_command(journaled)).exit_code == 0
     expect journal_text().lines().size == 7 and ids.all(id => lines_of(id) == ["76 74", "74 72"])
@@ -1024,7 +1033,7 @@ test "a line that can't be saved stops every gateway, and its write isn't sent" 
   with_tool(() => {
     install("A", 76, target: 70)
     install("B", 68, target: 68)
-    write_plan(two_hours, ["A"], ["B"])
+    write_plan(two_hours, two_gateways(north: ["A"], south: ["B"]))
     since = checkpoint()
     process = start_command(journaled)
     wait(5m)
@@ -1049,9 +1058,9 @@ test "a line that can't be saved stops every gateway, and its write isn't sent" 
 }
 
 // Starts a run whose disk is slow, and returns once A's first line is being saved.
-fn start_until_saving(schedule: Str) -> HostProcess {
+fn start_until_saving(scheduled: Fields) -> HostProcess {
   install("A", 76, target: 74)
-  write_plan(schedule, ["A"])
+  write_plan(scheduled, two_gateways(north: ["A"]))
   process = start_command(journaled)
   wait(200ms)
   set_disk_fault(:slow(1s))
@@ -1081,8 +1090,8 @@ test "a write isn't sent if the run ends while its line is being saved" {
   ending = each("time up", "clock set", "signal")
   with_tool(() => {
     // This leaves a second and a half.
-    late = `"start": "2027-03-01T08:59:01.500Z", "duration_minutes": 1`
-    process = start_until_saving(if ending == "time up" { late } else { `"duration_minutes": 1` })
+    late = schedule(1, start: "2027-03-01T08:59:01.500Z")
+    process = start_until_saving(if ending == "time up" { late } else { schedule(1) })
     since = checkpoint()
     if ending == "clock set" { move_clock(58s) }
     if ending == "signal" { process.signal(:int) }
@@ -1100,7 +1109,7 @@ test "an undo ramps back the controllers that were written to, and a second has 
     install("A", 76, target: 70.5)
     install("B", 68, target: 68)
     install("C", 66, target: 69)
-    write_plan(two_hours, ["A", "B"], ["C"])
+    write_plan(two_hours, two_gateways(north: ["A", "B"], south: ["C"]))
     expect run_command(journaled).exit_code == 0
     expect lines_of("A") == ["76 74", "74 72", "72 70.5"] and lines_of("C") == ["66 68", "68 69"]
     expect lines_of("B").is_empty()
@@ -1130,7 +1139,10 @@ test "an undo leaves alone the controllers that have been changed since, or aren
     write_journal(
       ["76 74", "74 72", "72 70"].flat_map(step => starts.map(((id, _)) => "{id} {step}"))
     )
-    write_plan("\"start\": \"2027-02-28T09:00:00Z\", {two_hours}", ["A", "B"], ["C", "D"])
+    write_plan(
+      schedule(120, start: "2027-02-28T09:00:00Z"),
+      two_gateways(north: ["A", "B"], south: ["C", "D"]),
+    )
 
     since = checkpoint()
     process = start_command(undo_it)
@@ -1154,7 +1166,7 @@ test "a rollout that continues a journal ramps a controller from wherever it is"
   with_tool(() => {
     install("A", 80, target: 78)
     write_journal(["A 76 74"])
-    write_plan(two_hours, ["A"])
+    write_plan(two_hours, two_gateways(north: ["A"]))
     expect run_command(journaled).exit_code == 0 and lines_of("A") == ["76 74", "80 78"]
   })
 }
@@ -1164,8 +1176,10 @@ test "an undo begins at once whatever the plan's start, and keeps to its steps a
   with_tool(() => {
     install("A", 72, target: 60)
     write_journal(["A 76 74", "A 74 72"])
-    steps = `"step_kelvin": 0.5, "step_minutes": 20`
-    write_plan("\"start\": \"{start}\", \"duration_minutes\": 45, {steps}", ["A"])
+    write_plan(
+      schedule(45, start: start, step_kelvin: 0.5, step_minutes: 20),
+      two_gateways(north: ["A"]),
+    )
     since = checkpoint()
     expect start_command(undo_it).wait_for_exit(45m + 1s) == 1
     expect sent_to(since, "A") == "72.5 73 73.5"
@@ -1177,7 +1191,7 @@ test "an original that's outside the plan's limits gives way to the nearer one" 
     install("A", 74, max: 75)
     install("B", 62, min: 61.5)
     write_journal(["A 76 74", "B 60 62"])
-    write_plan(two_hours, ["A", "B"])
+    write_plan(two_hours, two_gateways(north: ["A", "B"]))
     run = run_command(undo_it)
     expect run.exit_code == 0 and ["A", "B"].map(id => installed(id).setpoint) == [75, 61.5]
     expect run.stderr.lines()[..2] == [
@@ -1190,7 +1204,7 @@ test "an original that's outside the plan's limits gives way to the nearer one" 
 test "an undo is refused if its journal is missing, damaged or covers nothing" {
   with_tool(() => {
     install("N-001", 74, target: 68)
-    write_plan(two_hours, ["N-001"])
+    write_plan(two_hours, two_gateways(north: ["N-001"]))
     expect_refusal(undo_it, "spring.journal")
     expect_refusal("--undo plan.json plan.json", `"plan.json": line 1 `)
 
@@ -1202,20 +1216,6 @@ test "an undo is refused if its journal is missing, damaged or covers nothing" {
 
     write_journal(["N-001 76 74", "S-007 76"])
     expect_refusal(undo_it, `"spring.journal": line 3 `)
-  })
-}
-
-test "an undo is refused with --journal, or with a plan that isn't valid" {
-  with_tool(() => {
-    write_journal(["N1 76 74"])
-    write_file("plan.json", valid_plan)
-    expect_refusal("--journal spring.journal {undo_it}", "can't be given together")
-
-    // These are in a substation that the undo doesn't cover.
-    write_file("plan.json", valid_plan.replace(`"target": 70`, `"target": 81`))
-    expect_refusal(undo_it, "target must be between min and max")
-    write_file("plan.json", valid_plan.replace("south", "north"))
-    expect_refusal(undo_it, "is listed twice")
   })
 }
 
@@ -1246,7 +1246,7 @@ test "a rollout that's killed as a write arrives can be undone" {
   sequel = each(Sequel.all)
   with_tool(() => {
     install("A", 76, target: 70)
-    write_plan(two_hours, ["A"])
+    write_plan(two_hours, two_gateways(north: ["A"]))
     kill_at_write(journaled, 2)
     expect lines_of("A") == ["76 74", "74 72"]
 
@@ -1279,7 +1279,7 @@ test "a rollout that a full disk stopped can be undone once there's room" {
   room = each(0, 26, 28)
   with_tool(() => {
     install("A", 76, target: 70)
-    write_plan(two_hours, ["A"])
+    write_plan(two_hours, two_gateways(north: ["A"]))
     process = start_command(journaled)
     wait(5m)
     main_host().edit_disk(disk => disk.free_bytes = room)
@@ -1302,7 +1302,7 @@ fn check_journal_after_power_cut(since: Checkpoint) {
 test "whatever fails during a rollout, its journal has each write and can be undone" {
   with_tool(() => {
     install("A", 76, target: 72)
-    write_plan(`"duration_minutes": 30`, ["A"])
+    write_plan(schedule(30), two_gateways(north: ["A"]))
     main_host().edit_disk(disk => disk.garbles_torn_writes = true)
     since = checkpoint()
     _ = simulate(() => run_command(journaled))
@@ -1316,7 +1316,7 @@ test "whatever fails during a rollout, its journal has each write and can be und
 test "whatever fails during an undo, its journal has each write and the next undo finishes" {
   with_tool(() => {
     install("A", 72.5, target: 72.5)
-    write_plan(`"duration_minutes": 30`, ["A"])
+    write_plan(schedule(30), two_gateways(north: ["A"]))
     write_journal(["A 76 74", "A 74 72.5"])
     finished = journal_text()
     write_file("spring.journal", finished + "2027-02-27T04:20:02Z A-long-name 72 7")
@@ -1342,7 +1342,7 @@ test "a target is rounded for a controller that takes whole degrees, and a line 
     install("A", 74, target: 70.5, resolution: 1)
     install("B", 67, target: 70.5, resolution: 1)
     install("C", 74, target: 70.5)
-    write_plan(two_hours, ["A", "B", "C"])
+    write_plan(two_hours, two_gateways(north: ["A", "B", "C"]))
     since = checkpoint()
     run = run_command("plan.json")
     expect ["A", "B", "C"].map(id => sent_to(since, id)) == ["72 71", "69 71", "72 70.5"]
@@ -1358,7 +1358,7 @@ test "targets are rounded to halves and tenths" {
     install("A", 72, target: 68.3, resolution: 0.5)
     install("B", 68, target: 68.2, resolution: 0.5)
     install("C", 66, target: 68.25, resolution: 0.1)
-    write_plan(two_hours, ["A", "B", "C"])
+    write_plan(two_hours, two_gateways(north: ["A", "B", "C"]))
     since = checkpoint()
     run = run_command("plan.json")
     expect ["A", "B", "C"].map(id => sent_to(since, id)) == ["70 68.5", "", "68 68.3"]
@@ -1370,7 +1370,7 @@ test "a target that would round to outside its limits is rounded the other way" 
   with_tool(() => {
     install("A", 67, target: 70.5, max: 70.5, resolution: 1)
     install("B", 59, target: 55.4, min: 55.4, resolution: 1)
-    write_plan(two_hours, ["A", "B"])
+    write_plan(two_hours, two_gateways(north: ["A", "B"]))
     since = checkpoint()
     run = run_command("plan.json")
     expect run.exit_code == 0 and ["A", "B"].map(id => sent_to(since, id)) == ["69 70", "57 56"]
@@ -1383,7 +1383,7 @@ test "steps are rounded for a controller that was set more finely on its panel" 
   is_refused = each(false, true)
   with_tool(() => {
     install("A", 75.6, target: 70.4, resolution: 1)
-    write_plan(two_hours, ["A"])
+    write_plan(two_hours, two_gateways(north: ["A"]))
     since = checkpoint()
     process = start_command("plan.json")
     wait(5m)
@@ -1404,7 +1404,7 @@ test "rounding never takes a write over 2 K from its reading, or outside its lim
     install("A", 75.4, target: 70, resolution: 1)
     install("B", 66.5, target: 71, resolution: 1)
     install("C", 53.4, min: 55.3, resolution: 1)
-    write_plan(two_hours, ["A", "B", "C"])
+    write_plan(two_hours, two_gateways(north: ["A", "B", "C"]))
     since = checkpoint()
     run = run_command("plan.json")
     expect ["A", "B", "C"].map(id => sent_to(since, id)) == ["74 72 70", "68 70 71", ""]
@@ -1420,7 +1420,7 @@ test "a controller that's within a step of its limits isn't said to be over a st
     install("C", 72.51, target: 68, max: 70.5, resolution: 1)
     install("D", 68.5, target: 75, min: 70.2, resolution: 1)
     install("E", 76, target: 70)
-    write_plan(two_hours, ["A", "B", "C", "D", "E"])
+    write_plan(two_hours, two_gateways(north: ["A", "B", "C", "D", "E"]))
     run = run_command("plan.json")
     expect run.exit_code == 1 and ["A", "B", "C", "D"].all(id => installed(id).writes.is_empty())
     expect run.stdout == """
@@ -1443,7 +1443,7 @@ test "a reading isn't rounded to the resolution, so a hundredth is still drift" 
   with_tool(() => {
     install("A", 74, target: 70, resolution: 1)
     install("B", 70.01, target: 70, resolution: 1)
-    write_plan(two_hours, ["A", "B"])
+    write_plan(two_hours, two_gateways(north: ["A", "B"]))
     since = checkpoint()
     process = start_command("plan.json")
     wait(5m)
@@ -1457,7 +1457,7 @@ test "an undo rounds its target, and a second has nothing to write" {
   with_tool(() => {
     install("A", 72, target: 70.4, resolution: 1)
     write_journal(["A 75.6 74", "A 74 72"])
-    write_plan(two_hours, ["A"])
+    write_plan(two_hours, two_gateways(north: ["A"]))
     since = checkpoint()
     run = run_command(undo_it)
     expect run.exit_code == 0 and sent_to(since, "A") == "74 76"
@@ -1472,7 +1472,7 @@ test "an undo's rounding keeps to 2 K and the limits, and its lines have the rea
   with_tool(() => {
     install("A", 70.5, max: 75.5, resolution: 1)
     write_journal(["A 76 74", "A 74 72", "A 72 70.5"])
-    write_plan(two_hours, ["A"])
+    write_plan(two_hours, two_gateways(north: ["A"]))
     run = run_command(undo_it)
     expect run.exit_code == 0 and lines_of("A")[3..] == ["70.5 72", "72 74", "74 75"]
     expect run.stderr.lines()[..2] == [
@@ -1486,7 +1486,7 @@ test "an undo only rounds a controller that's at its original if its last line e
   with_tool(() => {
     for id in ["A", "B"] { install(id, 75.6, target: 70, resolution: 1) }
     write_journal(["A 75.6 74", "B 75.6 74", "B 74 72"])
-    write_plan(two_hours, ["A", "B"])
+    write_plan(two_hours, two_gateways(north: ["A", "B"]))
     since = checkpoint()
     run = run_command(undo_it)
     expect run.exit_code == 1 and ["A", "B"].map(id => sent_to(since, id)) == ["76", ""]
@@ -1496,40 +1496,54 @@ test "an undo only rounds a controller that's at its original if its last line e
 
 // ## Plans that are refused
 
-const valid_plan = """
-  \{"schedule": \{"duration_minutes": 60, "step_kelvin": 2, "step_minutes": 10},
-   "gateways": [
-    \{"url": "http://north", "max_requests": 2, "window_seconds": 1,
-     "substations": [\{"id": "N1", "min": 55, "max": 85, "target": 65}]},
-    \{"url": "http://south", "max_requests": 3,
-     "substations": [\{"id": "S1", "min": 50, "max": 80, "target": 70}]}]}
-  """
+// A plan that's accepted with this goes no further than its schedule.
+const expired = schedule(1, start: "2020-01-01T00:00:00Z")
 
-// Each case changes one piece of the valid plan.
-table Mistake       | from: Str                 | to: Str               | message: Str {
-  large_step        | `"step_kelvin": 2`        | `"step_kelvin": 2.01` | "must be above 0 and at most 2"
-  no_step           | `"step_kelvin": 2`        | `"step_kelvin": 0`    | "must be above 0 and at most 2"
-  short_interval    | `"step_minutes": 10`      | `"step_minutes": 9`   | "must be at least 10"
-  misspelled        | "step_minutes"            | "step_minute"         | "step_minute"
-  no_duration       | `"duration_minutes": 60,` | ""                    | "duration_minutes"
-  no_requests       | `"max_requests": 2`       | `"max_requests": 0`   | "max_requests"
-  no_window         | `"window_seconds": 1`     | `"window_seconds": 0` | "must be above 0"
-  high_target       | `"target": 65`            | `"target": 85.01`     | "target must be between min and max"
-  low_target        | `"target": 65`            | `"target": 54`        | "target must be between min and max"
-  path_as_id        | "N1"                      | ".."                  | "must be a name"
-  unsendable_id     | "N1"                      | ";."                  | "must be a name"
-  encoded_dots      | "N1"                      | "%2e%2e"              | "must be a name"
-  same_id           | "S1"                      | "N1"                  | "the substation N1 is listed twice"
-  same_gateway      | "south"                   | "north"               | "is listed twice"
-  respelled_gateway | "south"                   | "NORTH:80/"           | "is listed twice"
-  extra_slashes     | "south"                   | "north//"             | "is listed twice"
-  not_http          | "http://south"            | "ftp://south"         | "isn't an http or https URL"
+type Part = schedule | north | north_substation | south | south_substation
+
+// Writes a valid plan, but with one field given this value, or left out if that's none.
+fn write_plan_changing(part: Part, field: Str, value: Str?) {
+  install("N1", 70, max: 85)
+  install("S1", 70, target: 70, min: 50, max: 80)
+  var scheduled = schedule(60, step_kelvin: 2, step_minutes: 10)
+  var north = gateway("north", ["N1"]).at("http://north")
+  var south = gateway("south", ["S1"]).at("http://south")
+  edit fields = match part {
+    :schedule => scheduled
+    :north => north.fields
+    :north_substation => north.substations[0]
+    :south => south.fields
+    :south_substation => south.substations[0]
+  }
+
+  if value is some(spelled) { fields[field] = spelled } else { _ = fields.swap_remove(field) }
+  write_plan(scheduled, [north, south])
+}
+
+table Mistake       | part: Part        | field: Str         | value: Str?          | message: Str {
+  large_step        | :schedule         | "step_kelvin"      | "2.01"               | "must be above 0 and at most 2"
+  no_step           | :schedule         | "step_kelvin"      | "0"                  | "must be above 0 and at most 2"
+  short_interval    | :schedule         | "step_minutes"     | "9"                  | "must be at least 10"
+  misspelled        | :schedule         | "step_minute"      | "10"                 | "step_minute"
+  no_duration       | :schedule         | "duration_minutes" | none                 | "duration_minutes"
+  no_requests       | :north            | "max_requests"     | "0"                  | "max_requests"
+  no_window         | :north            | "window_seconds"   | "0"                  | "must be above 0"
+  high_target       | :north_substation | "target"           | "85.01"              | "target must be between min and max"
+  low_target        | :north_substation | "target"           | "54"                 | "target must be between min and max"
+  path_as_id        | :north_substation | "id"               | `".."`               | "must be a name"
+  unsendable_id     | :north_substation | "id"               | `";."`               | "must be a name"
+  encoded_dots      | :north_substation | "id"               | `"%2e%2e"`           | "must be a name"
+  same_id           | :south_substation | "id"               | `"N1"`               | "the substation N1 is listed twice"
+  same_gateway      | :south            | "url"              | `"http://north"`     | "is listed twice"
+  respelled_gateway | :south            | "url"              | `"http://NORTH:80/"` | "is listed twice"
+  extra_slashes     | :south            | "url"              | `"http://north//"`   | "is listed twice"
+  not_http          | :south            | "url"              | `"ftp://south"`      | "isn't an http or https URL"
 }
 
 test "a plan with a mistake is refused" {
   mistake = each(Mistake.all)
   with_tool(() => {
-    write_file("plan.json", valid_plan.replace(mistake.from, mistake.to))
+    write_plan_changing(mistake.part, mistake.field, mistake.value)
     run = run_command("plan.json")
     expect run.exit_code == 2 and run.stdout == ""
     expect run.stderr.contains(mistake.message)
@@ -1537,44 +1551,61 @@ test "a plan with a mistake is refused" {
 }
 
 test "a plan's numbers are never rounded" {
-  (field, from, to) = each(
-    ("target", "65", "68.30000305"),
-    ("step_kelvin", "2", "2.004"),
-    ("min", "55", "54.996"),
-    ("max", "85", "89.995"),
+  (part, field, value): (Part, Str, Str) = each(
+    (:north_substation, "target", "68.30000305"),
+    (:schedule, "step_kelvin", "2.004"),
+    (:north_substation, "min", "54.996"),
+    (:north_substation, "max", "89.995"),
   )
   with_tool(() => {
-    write_file("plan.json", valid_plan.replace("\"{field}\": {from}", "\"{field}\": {to}"))
+    write_plan_changing(part, field, value)
     run = run_command("plan.json")
     expect run.exit_code == 2 and run.stdout == ""
     expect run.stderr.contains(field) and run.stderr.contains("at most 2 digits after the point")
   })
 }
 
-// Writes a plan whose substations have these fields, as well as an id from N-001 up.
-fn write_plan_with_fields(schedule: Str, fields: [Text]) {
-  substations = List.filled_by(fields.size, at => "\{\"id\": \"N-00{at + 1}\", {fields[at]}}")
-  gateway = json.object().put("url", "http://north").put("max_requests", 3)
-  write_plan_of(schedule, [gateway.raw_list("substations", substations).finish()])
+test "an undo is refused with --journal, or with a plan that isn't valid" {
+  with_tool(() => {
+    write_journal(["N1 76 74"])
+    install("N1", 74)
+    write_plan(one_hour, two_gateways(north: ["N1"]))
+    expect_refusal("--journal spring.journal {undo_it}", "can't be given together")
+
+    // These are in a substation that the undo doesn't cover.
+    write_plan_changing(:south_substation, "target", "81")
+    expect_refusal(undo_it, "target must be between min and max")
+    write_plan_changing(:south, "url", `"http://north"`)
+    expect_refusal(undo_it, "is listed twice")
+  })
 }
 
-fn with_resolution(value: Str) -> Text {
-  `"min": 55, "max": 90, "target": 70.5, "resolution": ` + value
+// Lists a substation for each of these resolutions, with ids from N-001 up.
+fn with_resolutions(values: [Str?]) -> Listing {
+  ids = List.filled_by(values.size, at => "N-00{at + 1}")
+  for id in ids { install(id, 76, target: 70.5) }
+
+  var north = gateway("north", ids.map(id => Str(id)))
+  for at, value in values {
+    if value is some(spelled) { north.substations[at]["resolution"] = spelled }
+  }
+
+  north
 }
 
 test "a resolution that isn't one of the four numbers refuses the plan" {
   value =
     each("0.25", "0", "-1", "2", "0.05", "0.001", "0.504", "1e99", `"1"`, "null", "true", "[1]")
   with_tool(() => {
-    write_plan_with_fields(one_hour, [with_resolution(value)])
+    write_plan(one_hour, [with_resolutions([value])])
     expect_refusal("plan.json", "resolution")
   })
 }
 
 test "each of the four resolutions is accepted, however it's spelled" {
   with_tool(() => {
-    fields = ["1", "0.5", "0.1", "0.01", "1.0", "0.500", "1e-1"].map(each => with_resolution(each))
-    write_plan_with_fields(one_hour, fields + [`"min": 55, "max": 90, "target": 70.5`])
+    north = with_resolutions(["1", "0.5", "0.1", "0.01", "1.0", "0.500", "1e-1", none])
+    write_plan(one_hour, [north])
     write_journal(["S-007 75.6 73.6"])
     expect_refusal(undo_it, "nothing to undo")
   })
@@ -1583,8 +1614,7 @@ test "each of the four resolutions is accepted, however it's spelled" {
 test "a step that isn't a multiple of every resolution refuses the plan" {
   arguments = each("plan.json", journaled, undo_it)
   with_tool(() => {
-    fields = ["0.5", "1", "1"].map(each => with_resolution(each))
-    write_plan_with_fields(`"duration_minutes": 1, "step_kelvin": 1.5`, fields)
+    write_plan(schedule(1, step_kelvin: 1.5), [with_resolutions(["0.5", "1", "1"])])
     if arguments == undo_it { write_journal(["N-001 76 74"]) }
     expect_refusal(arguments, "step_kelvin must be a multiple of 1, the resolution of N-002\n")
   })
@@ -1592,11 +1622,19 @@ test "a step that isn't a multiple of every resolution refuses the plan" {
 
 test "limits that include no multiple of the resolution refuse the plan" {
   with_tool(() => {
-    write_plan_with_fields(one_hour, [
-      `"min": 70.01, "max": 70.99, "target": 70.5, "resolution": 1`,
-    ])
+    install("N1", 70, target: 70.5, min: 70.01, max: 70.99, resolution: 1)
+    write_plan(one_hour, [gateway("north", ["N1"])])
     expect_refusal("plan.json", "no multiple of resolution is between min and max")
   })
+}
+
+// Returns what's said of a plan with these URLs. If they're accepted, that's about its schedule.
+fn refusal_of(urls: [Text]) -> Text {
+  for at in 0..urls.size { install("N{at}", 70) }
+  write_plan(expired, List.filled_by(urls.size, at => gateway("north", ["N{at}"]).at(urls[at])))
+  run = run_command("plan.json")
+  expect run.exit_code == 2 and run.stdout == ""
+  run.stderr
 }
 
 // Each list has the spellings of one address.
@@ -1613,33 +1651,16 @@ const addresses: List<List<Text>> = [
 ]
 
 test "two gateways are refused just if they have the same address, however it's spelled" {
-  // A plan that's accepted goes no further than its schedule.
-  expired = valid_plan.replace(`"duration`, `"start": "2020-01-01T00:00:00Z", "duration`)
   spellings = addresses.flat_map(each => each)
   with_tool(() => {
     for at, first in spellings {
       for second in spellings[..at] {
-        write_file("plan.json", expired.replace("north", first).replace("south", second))
         is_same = addresses.any(each => each.has(first) and each.has(second))
         message = if is_same { "is listed twice" } else { "the schedule runs out" }
-        expect run_command("plan.json").stderr.contains(message)
+        expect refusal_of(["http://{first}", "http://{second}"]).contains(message)
       }
     }
   })
-}
-
-// Returns what's said of a plan with these URLs. If they're accepted, that's about its schedule.
-fn refusal_of(urls: [Text]) -> Text {
-  gateways = List.filled_by(urls.size, at => {
-    install("N{at}", 70)
-    gateway_json("north", ["N{at}"])
-      .replace(json.encode(peer_address("north")), json.encode(urls[at]))
-  })
-
-  write_plan_of(`"start": "2020-01-01T00:00:00Z", "duration_minutes": 1`, gateways)
-  run = run_command("plan.json")
-  expect run.exit_code == 2 and run.stdout == ""
-  run.stderr
 }
 
 test "a URL with a user or a password is refused without repeating them" {
@@ -1684,7 +1705,7 @@ test "no refusal of a URL repeats anything before its last @" (marks: [Mark; 3])
 
 test "an empty plan is refused" {
   with_tool(() => {
-    write_file("plan.json", `{"schedule": {"duration_minutes": 60}, "gateways": []}`)
+    write_plan(one_hour, [])
     expect run_command("plan.json")
       == CommandResult { exit_code: 2, stderr: "rollout: the plan has no substations\n" }
   })

@@ -1,35 +1,79 @@
-// Writes the plan that a test runs.
+// Builds and writes the plan that a test runs.
 import json
 import server/scenarios { peer_address, write_file }
-import ./gateways { Goal, installed }
+import /src/ramp { Degrees }
+import ./gateways { installed }
 
-pub const one_hour = `"duration_minutes": 60`
-pub const two_hours = `"duration_minutes": 120`
+// A JSON object. Its values are already spelled as JSON, so a test can put anything at all in one.
+pub type Fields = Map<Text, Text>
 
-// Writes plan.json, which gives each substation the goal that it was installed with.
-pub fn write_plan(schedule: Str, north: [Str], south: [Str] = []) {
-  write_plan_of(schedule, [gateway_json("north", north), gateway_json("south", south)])
-}
+// What a plan says of one gateway.
+pub data Listing { fields: Fields, substations: List<Fields> }
 
-pub fn write_plan_of(schedule: Str, gateways: [Text]) {
-  write_file("plan.json", "\{\"schedule\": \{{schedule}}, \"gateways\": [{gateways.join(",")}]}")
-}
+pub const one_hour = schedule(60)
+pub const two_hours = schedule(120)
 
-pub fn gateway_json(name: Str, ids: [Str], window_seconds: Int = 1, max_requests: Int = 2) -> Text {
-  substations = ids.map(id => {
-    Goal { min, max, target, resolution } = installed(id).goal
-    fields = json.object().put("id", id).put("min", min).put("max", max).put("target", target)
-    if resolution is some(kelvin) {
-      fields.put("resolution", kelvin).finish()
-    } else {
-      fields.finish()
-    }
+pub fn write_plan(scheduled: Fields, listings: [Listing]) {
+  listed = listings.map(each => {
+    substations = each.substations.map(fields => object(fields).finish())
+    object(each.fields).raw_list("substations", substations).finish()
   })
 
-  json.object()
-    .put("url", peer_address(name))
-    .put("max_requests", max_requests)
-    .put("window_seconds", window_seconds)
-    .raw_list("substations", substations)
-    .finish()
+  plan = json.object().raw("schedule", object(scheduled).finish()).raw_list("gateways", listed)
+  write_file("plan.json", plan.finish())
+}
+
+fn object(fields: Fields) -> json.Writer {
+  var written = json.object()
+  for name, value in fields { written = written.raw(name, value) }
+  written
+}
+
+pub fn schedule(
+  minutes: Int,
+  start: Str? = none,
+  step_kelvin: Degrees? = none,
+  step_minutes: Int? = none,
+) -> Fields {
+  var fields = Fields()
+  fields["duration_minutes"] = "{minutes}"
+  if start is some(time) { fields["start"] = json.encode(time) }
+  if step_kelvin is some(step) { fields["step_kelvin"] = ramp.show(step) }
+  if step_minutes is some(interval) { fields["step_minutes"] = "{interval}" }
+  fields
+}
+
+// Lists the fake gateway with this name. Each substation has the goal that it was installed with.
+pub fn gateway(
+  name: Str,
+  ids: [Str],
+  max_requests: Int = 2,
+  window_seconds: Int? = none,
+) -> Listing {
+  var fields = Fields()
+  fields["max_requests"] = "{max_requests}"
+  if window_seconds is some(window) { fields["window_seconds"] = "{window}" }
+  Listing { fields, substations: ids.map(id => substation(id)) }.at(peer_address(name))
+}
+
+// The usual network. Both gateways are listed, even if one has no substations.
+pub fn two_gateways(north: [Str] = [], south: [Str] = []) -> List<Listing> {
+  [gateway("north", north), gateway("south", south)]
+}
+
+// Returns the same listing under another URL.
+pub fn Listing.at(take self, url: Str) -> Listing {
+  @fields["url"] = json.encode(url)
+  self
+}
+
+fn substation(id: Str) -> Fields {
+  goal = installed(id).goal
+  var fields = Fields()
+  fields["id"] = json.encode(id)
+  fields["min"] = "{goal.min}"
+  fields["max"] = "{goal.max}"
+  fields["target"] = "{goal.target}"
+  if goal.resolution is some(kelvin) { fields["resolution"] = "{kelvin}" }
+  fields
 }

@@ -12,7 +12,9 @@ import ./harness/gateways {
   Cache, Habit, Network, ask_for_quiet, install, installed, methods_sent, request_times, sent_to,
 }
 import ./harness/journals { heading, journal_text, journaled, lines_of, undo_it, write_journal }
-import ./harness/machine { expect_refusal, set_clock_back, sleep_machine, stop, time_next_run }
+import ./harness/machine {
+  expect_refusal, run_note, set_clock_back, sleep_machine, state_folder, stop, time_next_run,
+}
 import ./harness/plans {
   Fields, Listing, gateway, one_hour, schedule, two_gateways, two_hours, write_plan,
 }
@@ -288,7 +290,7 @@ test "nothing is sent by a machine that wakes from sleep after the schedule's en
     sleep_machine(8h)
     since = checkpoint()
     expect process.wait_for_exit(1h) == 1
-    expect installed("N1").setpoint == 78 and since.outgoing_calls("").is_empty()
+    expect installed("N1").setpoint == 78 and methods_sent(since) == ""
   })
 }
 
@@ -304,11 +306,11 @@ test "a reading from before the machine slept is taken again" {
 
     since = checkpoint()
     exit_code = process.wait_for_exit(1h)
-    methods = since.outgoing_calls("").map(call => call.text.first_bytes(3))
+    methods = methods_sent(since)
     if on_waking == 68 {
-      expect exit_code == 0 and methods == ["GET", "PUT", "GET"] and installed("N1").setpoint == 66
+      expect exit_code == 0 and methods == "GET PUT GET" and installed("N1").setpoint == 66
     } else {
-      expect exit_code == 1 and methods == ["GET"]
+      expect exit_code == 1 and methods == "GET"
       expect process.stdout().contains("N1          drifted  80        66      expected 68\n")
     }
   })
@@ -332,8 +334,8 @@ test "Ctrl-C stops the rollout and prints the report" {
     write_plan(one_hour, two_gateways(north: ["N1"]))
     process = start_command("plan.json")
     wait(15m)
-    process.signal(:int)
-    expect process.wait_for_exit(1s) == 130
+    stop(process)
+    expect process.exit_code() == 130
     expect process.stdout().contains("N1          lagging  76        65\n")
   })
 }
@@ -348,8 +350,7 @@ test "a run that follows an interrupted one waits out the interval" {
     write_plan(one_hour, two_gateways(north: ["N1"]))
     first = start_command("plan.json")
     wait(1m)
-    first.signal(signal)
-    expect first.wait_for_exit(1s) is not none
+    stop(first, signal)
 
     expect start_command("plan.json").wait_for_exit(1h) == 0
     expect installed("N1").writes is [before, after] and after - before < longest_gap + 5s
@@ -392,8 +393,8 @@ test "a run that's stopped while it waits sends nothing, and leaves the wait to 
     since = checkpoint()
     waiting = start_command("plan.json")
     wait(1m)
-    waiting.signal(signal)
-    expect waiting.wait_for_exit(1s) is not none and since.outgoing_calls("").is_empty()
+    stop(waiting, signal)
+    expect methods_sent(since) == ""
 
     expect start_command("plan.json").wait_for_exit(1h) == 0
     expect installed("N1").writes is [first, second] and 10m <= second - first < 10m + 5s
@@ -407,8 +408,7 @@ test "a run that's stopped in the middle of a write allows for it to land late" 
     write_plan(one_hour, two_gateways(north: ["N1"]))
     writing = start_command("plan.json")
     wait(2s)
-    writing.signal(signal)
-    expect writing.wait_for_exit(1s) is not none
+    stop(writing, signal)
 
     Peers.controllers["N1"].habit = :obeys
     expect start_command("plan.json").wait_for_exit(1h) == 0
@@ -427,7 +427,7 @@ test "a run that follows a write waits for both the interval and its schedule's 
     since = checkpoint()
     process = start_command("plan.json")
     wait(delay - 5s)
-    expect since.outgoing_calls("").is_empty()
+    expect methods_sent(since) == ""
     expect process.wait_for_exit(10s) == 0
   })
 }
@@ -470,8 +470,7 @@ test "a run of another plan doesn't cut short the wait for a gateway with a long
     write_plan(one_hour, [slow_north])
     process = start_command("plan.json")
     wait(1s)
-    if is_killed { process.signal(:kill) }
-    expect process.wait_for_exit(1s) is not none
+    if is_killed { stop(process, :kill) } else { expect process.wait_for_exit(1s) is not none }
 
     install("N1", 65)
     for listed in [gateway("south", ["S1"]), slow_north] {
@@ -489,7 +488,7 @@ test "a note that can't be understood is taken for that of a run that was killed
   with_tool(() => {
     install("N1", 65)
     write_plan(one_hour, two_gateways(north: ["N1"]))
-    write_file("/home/.local/state/rollout/quiet-until", left)
+    write_file(run_note, left)
     began = Clock.now()
     expect start_command("plan.json").wait_for_exit(16m) == 0 and Clock.now() - began >= 15m
   })
@@ -594,9 +593,7 @@ test "however the clock is set back, a run lasts from its start to its end" (
 ) {
   with_tool(() => {
     install("A", 900, max: 900)
-    if follows_kill {
-      write_file("/home/.local/state/rollout/quiet-until", `{"longest":930}`)
-    }
+    if follows_kill { write_file(run_note, `{"longest":930}`) }
 
     if is_told_to_wait { ask_for_quiet("north", 24h) }
     start = Clock.now() + 1m * (lead / 3) - 30s
@@ -688,8 +685,7 @@ test "a Retry-After holds in later runs, for that gateway alone" {
     write_plan(one_hour, [north])
     killed = start_command("plan.json")
     wait(30s)
-    killed.signal(:kill)
-    expect killed.wait_for_exit(1s) is not none
+    stop(killed, :kill)
 
     write_plan(one_hour, [south])
     expect run_command("plan.json").exit_code == 0
@@ -732,7 +728,7 @@ test "a signal that comes while a wait is being saved doesn't lose it" {
     process = start_told_to_wait()
     wait_for(10s, () => Peers.quiet_until.has("north"))
     wait(100ms)
-    stop(process)
+    stop(process, time_allowed: 5s)
     expect time_next_run() > 29m
   })
 }
@@ -816,7 +812,7 @@ test "a gateway whose note can't be understood is left alone for a day, once" {
     stop(process)
     address = peer_address("north").trim_prefix("http://")
     name = codec.hex(sha256.sha256("{address}/?"))
-    write_file("/home/.local/state/rollout/retry-after-{name}", "")
+    write_file("{state_folder}/retry-after-{name}", "")
 
     write_plan(schedule(720), two_gateways(north: ["N1"]))
     expect start_command("plan.json").wait_for_exit(13h) == 1
@@ -831,7 +827,7 @@ test "a note that was left before gateways had their own is still honored" {
   with_tool(() => {
     install("N1", 65)
     write_plan(one_hour, two_gateways(north: ["N1"]))
-    write_file("/home/.local/state/rollout/quiet-until", left)
+    write_file(run_note, left)
     expect period - 1s < time_next_run() < period + 1s
   })
 }
@@ -879,14 +875,16 @@ fn make_attempt(attempt: Attempt) {
   Peers.next_waits.clear()
   wait(1s)
   match attempt.ending {
-    :interrupted => process.signal(:int)
-    :terminated => process.signal(:term)
-    :killed => process.signal(:kill)
-    :power_cut => main_host().power_loss()
+    :interrupted => stop(process, :int)
+    :terminated => stop(process, :term)
+    :killed => stop(process, :kill)
+    :power_cut => {
+      main_host().power_loss()
+      expect process.wait_for_exit(1s) is not none
+      main_host().start()
+    }
   }
 
-  expect process.wait_for_exit(1s) is not none
-  if attempt.ending is :power_cut { main_host().start() }
   if attempt.then_sets_back { move_clock(-100h) }
 }
 

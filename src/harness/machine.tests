@@ -7,6 +7,11 @@ import ./gateways { Network, methods_sent }
 
 with scenarios, Peers = Network {}, unix.Process = unix.FakeProcess.new()
 
+pub const state_folder = "/home/.local/state/rollout"
+
+// Where a run says how long the next has to wait.
+pub const run_note = "{state_folder}/quiet-until"
+
 // Time passes on every clock but the monotonic one.
 pub fn sleep_machine(period: Duration) {
   move_clock(period)
@@ -18,9 +23,10 @@ pub fn set_clock_back(period: Duration) {
   Peers.set_back += period
 }
 
-pub fn stop(process: HostProcess, signal: unix.SignalKind = :int) {
+// Signals a run, and waits for it to end.
+pub fn stop(process: HostProcess, signal: unix.SignalKind = :int, time_allowed: Duration = 1s) {
   process.signal(signal)
-  expect process.wait_for_exit(5s) is not none
+  expect process.wait_for_exit(time_allowed) is not none
 }
 
 // How long a run takes to get every controller on target.
@@ -32,7 +38,7 @@ pub fn time_next_run() -> Duration {
 
 // Runs a command that has to be refused at once, though the last run asks for a wait.
 pub fn expect_refusal(arguments: Str, message: Str) {
-  write_file("/home/.local/state/rollout/quiet-until", `{"longest":900}`)
+  write_file(run_note, `{"longest":900}`)
   files = ["spring.journal", "plan.json"].map(name => read_file(name))
   since = checkpoint()
   process = start_command(arguments)

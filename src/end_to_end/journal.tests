@@ -75,6 +75,15 @@ test "a journal that's damaged or can't be opened refuses the run" {
   })
 }
 
+test "a journal whose lines end in CR LF refuses the run, ahead of a schedule that has run out" {
+  with_tool(() => {
+    install("N-001", 76, target: 68)
+    write_plan(schedule(1, start: "2020-01-01T00:00:00Z"), [gateway("north", ["N-001"])])
+    write_file("spring.journal", "TIME SUBSTATION FROM TO\r\n2027-04-12T04:00:01Z N-001 76 74\r\n")
+    expect_refusal(journaled, "line 1 ")
+  })
+}
+
 test "a journal whose heading can't be saved refuses the run, and isn't left behind" {
   with_tool(() => {
     install("A", 76, target: 70)
@@ -136,6 +145,33 @@ test "a line that can't be saved stops every gateway, and its write isn't sent" 
       A           lagging  74        70
 
       1 on target, 1 lagging, 0 refused, 0 drifted, 0 out of range
+
+      """
+  })
+}
+
+test "a line that can't be saved stops the run then, though another gateway is still ramping" {
+  with_tool(() => {
+    // B's 202 puts its next write five minutes after A's.
+    install("A", 76, target: 70)
+    install("B", 76, :queues_writes(0s), target: 70)
+    write_plan(two_hours, [
+      gateway("north", ["A"], max_requests: 3),
+      gateway("south", ["B"], max_requests: 3),
+    ])
+    (since, began) = (checkpoint(), Clock.now())
+    process = start_command(journaled)
+    wait(5m)
+    main_host().edit_disk(disk => disk.free_bytes = 0)
+
+    expect process.wait_for_exit(2h) == 3 and 10m < Clock.now() - began < 10m + 5s
+    expect sent_to(since, "A") == "74" and sent_to(since, "B") == "74"
+    expect process.stdout() == """
+      SUBSTATION  STATUS   SETPOINT  TARGET  DETAIL
+      A           lagging  74        70
+      B           lagging  74        70
+
+      0 on target, 2 lagging, 0 refused, 0 drifted, 0 out of range
 
       """
   })

@@ -63,6 +63,32 @@ test "a plan with a mistake is refused" {
   })
 }
 
+test "a plan that's missing is refused" {
+  with_tool(() => {
+    install("N-001", 76, target: 68)
+    write_plan(one_hour, [gateway("north", ["N-001"])])
+    expect_refusal("nowhere.json", "nowhere.json")
+  })
+}
+
+test "a target that's outside its limits is refused, though it would round to within them" {
+  with_tool(() => {
+    install("N-001", 76, target: 70.4, max: 70, resolution: 1)
+    write_plan(one_hour, [gateway("north", ["N-001"])])
+    expect_refusal("plan.json", "target must be between min and max")
+  })
+}
+
+test "an id that's listed twice is refused ahead of a step that doesn't suit its resolution" {
+  with_tool(() => {
+    install("N-001", 76, target: 68, resolution: 1)
+    north = gateway("north", ["N-001"])
+    install("N-001", 76, target: 68)
+    write_plan(schedule(1, step_kelvin: 1.5), [north, gateway("south", ["N-001"])])
+    expect_refusal("plan.json", "the substation N-001 is listed twice")
+  })
+}
+
 test "a plan's numbers are never rounded" {
   (part, field, value): (Part, Str, Str) = each(
     (:north_substation, "target", "68.30000305"),
@@ -189,6 +215,13 @@ test "a URL with a user or a password is refused without repeating them" {
     for said in [refusal_of([url]), refusal_of(["http://127.0.0.1:9/north", url])] {
       expect said.contains(message) and not said.contains("ops") and not said.contains("hunter2")
     }
+  })
+}
+
+test "a gateway that's listed twice is named without what's before an @ in its path" {
+  with_tool(() => {
+    said = refusal_of(["http://127.0.0.1:9/ops@north", "http://127.0.0.1:9//ops@north/"])
+    expect said == "rollout: the gateway \"...@north/\" is listed twice\n"
   })
 }
 

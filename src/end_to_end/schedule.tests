@@ -46,6 +46,26 @@ test "a write that's under way at the schedule's end is cut off" {
   })
 }
 
+test "the detail of a write that's cut off says whether the schedule's end or Ctrl-C did it" {
+  (is_interrupted, exit_code, cause) =
+    each((false, 1, "no response in time"), (true, 130, "canceled locally"))
+  with_tool(() => {
+    install("A", 76, :hangs_on_writes, target: 70)
+
+    // This leaves five seconds.
+    scheduled = schedule(1, start: "2027-03-01T08:59:05Z")
+    write_plan(scheduled, [gateway("north", ["A"], max_requests: 3)])
+    process = start_command("plan.json")
+    wait(3s)
+    if is_interrupted { stop(process) }
+
+    detail = "sent 74, not confirmed; {cause}"
+    expect process.wait_for_exit(3s) == exit_code
+    expect process.stdout().lines()[1] == "A           lagging  76        70      {detail}"
+    expect process.stderr().ends_with("Z A at 76: {detail}\n")
+  })
+}
+
 test "nothing is sent by a machine that wakes from sleep after the schedule's end" {
   with_tool(() => {
     install("N1", 80)

@@ -124,6 +124,8 @@ test "an undo is refused if its journal is missing, damaged or covers nothing" {
 
     write_journal(["N-001 76 74", "S-007 76"])
     expect_refusal(undo_it, `"spring.journal": line 3 `)
+    write_journal(["N-001 76.0 74"])
+    expect_refusal(undo_it, `"spring.journal": line 2 `)
   })
 }
 

@@ -12,16 +12,20 @@ pub port Gateway {
   write(id: Str, setpoint: Celsius) within forever -> accepted | failed(Failure)
 }
 
-// `retry_after` is how long the gateway should now be left alone.
-pub data Failure { kind: FailureKind, reason: Text, retry_after: Duration = 0s }
+pub data Failure {
+  kind: FailureKind,
+  reason: Text,
+  retry_after: Duration = 0s,  // how long the gateway should now be left alone
+  was_canceled: Bool = false,  // the run was stopped while the request was under way
+}
 
 pub type FailureKind =
   | undelivered  // It didn't reach the controller, and may work next time.
   | in_doubt     // It may have reached the controller, or may yet.
   | refused      // It was turned down, and would be again.
 
-// `window` is the period of the gateway's rate limit, and `end` is the schedule's.
-pub data HttpGateway { site: web.Site, window: Duration, end: Moment }
+// `window` is the period of the gateway's rate limit.
+pub data HttpGateway { site: web.Site, window: Duration }
 
 data Body is Json { setpoint: Celsius }
 
@@ -150,15 +154,13 @@ fn HttpGateway.send(self, id: Str, method: Str, body: web.Body) -> web.Response 
     other => {
       // A relay may still pass it on, and the next request mustn't arrive alongside it.
       if other is :lost(_) { _ = elapsed.sleep_until(Clock.monotonic() + timeout) }
-      fail Failure { kind: :in_doubt, reason: @describe(other) }
+      fail Failure {
+        kind: :in_doubt,
+        reason: other.describe(),
+        was_canceled: other is :canceled(_),
+      }
     }
   }
-}
-
-// A request that the schedule's end cuts off has run out of time, though it's stopped by a cancel.
-fn HttpGateway.describe(self, outcome: web.SendResult) -> Text {
-  is_late = outcome is :canceled(_) and Clock.now() >= @end
-  if is_late { web.SendResult.timed_out.describe() } else { outcome.describe() }
 }
 
 fn HttpGateway.failure_for(self, response: web.Response) -> Failure {

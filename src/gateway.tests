@@ -16,7 +16,7 @@ fn against<R: Owned + Copy>(
   scripts: [List<test_peers.Step>],
   calls: concurrent fn(HttpGateway) -> R,
 ) -> (R, List<Text>) {
-  north = HttpGateway { site: web.site("http://north:80/api"), window: 3s, end: Clock.now() + 1h }
+  north = HttpGateway { site: web.site("http://north:80/api"), window: 3s }
   var requests = List<Text>()
   outcome = with_peers(
     1m,
@@ -203,7 +203,7 @@ test "a write that's queued, or gets an error, a hang-up or no answer, may have 
 }
 
 test "a write to a gateway that's down isn't delivered" {
-  down = HttpGateway { site: web.site("http://north:81"), window: 1s, end: Clock.now() + 1h }
+  down = HttpGateway { site: web.site("http://north:81"), window: 1s }
   (answer, _) = against([], _ => down.write("N1", 68))
   expect answer is :failed(Failure { kind: :undelivered, .. })
 }

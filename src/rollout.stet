@@ -1,10 +1,10 @@
 // Runs the ramps. Each gateway has one task, which sends it one request at a time.
-import clock
 import rate_limit { WindowLimit }
 import system
 import tasks
 import ./controller { Controller, Pace, Reading }
 import ./elapsed { Instant }
+import ./ending
 import ./gateway { Failure, Gateway, HttpGateway }
 import ./history { Entry, History }
 import ./journal { Journal }
@@ -38,7 +38,6 @@ fn Region.new(
   schedule: plan.Schedule,
   undone: History,
   now: MonotonicTime,
-  end: Moment,
 ) -> Region {
   claim if succeeds {
     result.is_for(planned) and every each in result.controllers {
@@ -53,7 +52,7 @@ fn Region.new(
   max_reading_age = 1m + spacing(limit) * 2
   pace = Pace { step: schedule.step_kelvin, interval: schedule.interval(), max_reading_age }
   Region {
-    gateway: HttpGateway { site: planned.site(), window, end },
+    gateway: HttpGateway { site: planned.site(), window },
     limit,
     wait,
     controllers: planned.substations.map(each => {
@@ -106,14 +105,17 @@ pub fn run(planned: Plan, undone: History, waits: [Wait], end: Moment) -> List<C
   now = Clock.monotonic()
   regions = List.filled_by(
     waits.size,
-    at => Region(planned.gateways[at], waits[at], planned.schedule, undone, now, end),
+    at => Region(planned.gateways[at], waits[at], planned.schedule, undone, now),
   )
   prove every at, region in regions {
     region.is_for(planned.gateways[at]) and are_new(region.controllers)
   }
 
   results = with Ramping = Countdown { left: regions.size } {
-    tasks.cancel_when(() => tasks.map(regions, region => region.run(end)), () => wait_for_end(end))
+    tasks.cancel_when(
+      () => tasks.map(regions, region => region.run(end)),
+      () => ending.wait_for(end),
+    )
   }
 
   // Each controller in the result comes from one gateway's list, which its task returned.
@@ -125,9 +127,6 @@ pub fn run(planned: Plan, undone: History, waits: [Wait], end: Moment) -> List<C
   proof all_stand_for(results, planned.gateways)
   results.flat_map(controllers => controllers)
 }
-
-// Sleeps for the time that's left, and again if the clock has been set back meanwhile.
-fn wait_for_end(end: Moment) { _ = clock.sleep_until(end, check_every: forever) }
 
 // Returns the controllers as the run leaves them.
 fn Region.run(self, end: Moment) -> List<Controller> {
@@ -310,7 +309,7 @@ fn take_turn(
   (at, now) = choose(controllers, end) else return false
   edit chosen = controllers[at]
   earlier_progress = report.progress(chosen)
-  failure = serve(edit chosen, now)
+  failure = serve(edit chosen, now, end)
 
   // The proof is steadier with the chosen controller and the others taken apart.
   prove follows_from(chosen, (old controllers)[at])
@@ -337,8 +336,7 @@ fn choose(controllers: [Controller], end: Moment) -> (Size, Instant)? {
       any journal.add(added) returned true { added == kept }
     }
 
-    // `wait_for_end` isn't enough, since it stands still while the machine is asleep.
-    if Clock.now() >= end { return none }
+    if ending.has_come(end) { return none }
 
     now = elapsed.now()
     at = turns.pick(controllers, now) else panic("a controller was due before the wait")
@@ -367,7 +365,7 @@ pub proof fn spacing_keeps_the_limit(limit: WindowLimit, arrivals: [MonotonicTim
 }
 
 // Makes a controller's next request, and records the answer. Returns the failure, if it failed.
-fn serve(edit controller: Controller, now: Instant) -> Failure? {
+fn serve(edit controller: Controller, now: Instant, end: Moment) -> Failure? {
   // One turn is one request, which is a write if one is ready.
   claim Gateway.read.calls.size + Gateway.write.calls.size == 1
   claim before Gateway.read(_) { (old controller).next_request(now) is :read }
@@ -456,7 +454,7 @@ fn serve(edit controller: Controller, now: Instant) -> Failure? {
 
   match controller.next_request(now) {
     :read => read_setpoint(edit controller, now)
-    :write(setpoint) => write_setpoint(edit controller, setpoint)
+    :write(setpoint) => write_setpoint(edit controller, setpoint, end)
   }
 }
 
@@ -478,7 +476,7 @@ fn read_setpoint(edit controller: Controller, asked_at: Instant) -> Failure? {
   failure
 }
 
-fn write_setpoint(edit controller: Controller, setpoint: Celsius) -> Failure? {
+fn write_setpoint(edit controller: Controller, setpoint: Celsius, end: Moment) -> Failure? {
   claim keeps_identity(controller, old controller)
   claim controller.confirmed == (old controller).confirmed
 
@@ -491,7 +489,7 @@ fn write_setpoint(edit controller: Controller, setpoint: Celsius) -> Failure? {
     :timed_out | :canceled | :malformed => no_answer()
   }
 
-  controller.record_failed_write(setpoint, failure, Clock.monotonic())
+  controller.record_failed_write(setpoint, ending.explain(failure, end), Clock.monotonic())
   failure
 }
 

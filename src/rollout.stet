@@ -188,10 +188,7 @@ fn drive(edit controllers: [Controller], edit wait: Wait, limit: WindowLimit, en
   var free_at = Clock.monotonic()
   with Limiter = rate_limit.Limiter.new(limit) {
     while not controllers.all(each => each.is_settled()) {
-      invariant agree_with_calls(controllers) and are_same_substations(controllers, old controllers)
-      invariant holds_back_requests(free_at, spacing(limit))
-      invariant holds_back_as_asked(free_at)
-      invariant every each in controllers { is_explained_or_stopped(each) }
+      invariant holds_between_turns(controllers, old controllers, free_at, spacing(limit))
 
       // Without this step, the proof of rule 1 needs the longer search.
       prove every each in controllers { each.confirmed is none or rules.was_read(each.id) }
@@ -203,10 +200,7 @@ fn drive(edit controllers: [Controller], edit wait: Wait, limit: WindowLimit, en
     // then, the others watch for drift.
     if Ramping.count_down() == 0 or Journal.has_failed() { return tasks.cancel_siblings() }
     while take_turn(edit controllers, edit free_at, edit wait, limit, end) {
-      invariant agree_with_calls(controllers) and are_same_substations(controllers, old controllers)
-      invariant holds_back_requests(free_at, spacing(limit))
-      invariant holds_back_as_asked(free_at)
-      invariant every each in controllers { is_explained_or_stopped(each) }
+      invariant holds_between_turns(controllers, old controllers, free_at, spacing(limit))
     }
   }
 }
@@ -222,84 +216,28 @@ fn take_turn(
 ) -> Bool {
   require limit.n >= 1
 
-  // The one request has had its turn, and is judged by a time that the clock has really reached.
-  claim before serve(_, now) { Clock.monotonic() returned now.monotonic }
-  claim before serve(_, _) { rate_limit.wait_for_turn returned _ and serve never called }
+  // The one request is made when its turn has come, and before the schedule's end.
+  claim before serve(_, now) { has_turn_come(now) and is_before_end(now, end) }
 
-  // The schedule hasn't ended by then.
-  claim before serve(_, _) {
-    after rate_limit.wait_for_turn returned _ {
-      any Clock.now() returned wall { wall < end }
-    }
-  }
+  // Rule 4.
+  claim before serve(chosen, now) { turns.may_go_next(chosen, old controllers, now) }
 
-  // The clocks are read once the turn has come, so a sleep during the wait is noticed.
-  claim before serve(_, now) {
-    after rate_limit.wait_for_turn returned _ { elapsed.now() returned now }
-  }
-
-  // Both of those are judged after any line has been saved, however long that took.
-  claim before serve(_, now) {
-    after journal.add returned _ {
-      elapsed.now() returned now and any Clock.now() returned wall { wall < end }
-    }
-  }
-
-  // Rule 11. A write has a line of its own, with the reading that it's based on.
+  // Rule 11.
+  claim before serve(chosen, now) { has_own_line(chosen, now) }
   claim before Gateway.write(id, setpoint) { rules.is_journaled(id, setpoint) }
-  claim before serve(chosen, now) {
-    if chosen.next_request(now) is :write(setpoint) {
-      Journal.is_kept returned false or any journal.add(entry) returned true {
-        entry.id == chosen.id and chosen.confirmed?.setpoint == entry.from and entry.to == setpoint
-      }
-    }
-  }
 
-  // Rule 4. If a retried write is ready by then, one of those gets the turn.
-  claim before serve(chosen, now) {
-    turns.is_ready_to_retry(chosen, old controllers, now)
-      or not (old controllers).any(each => turns.is_ready_to_retry(each, old controllers, now))
-  }
-
-  // Rule 4 too. One that keeps going undelivered waits for the controllers that fell due before it.
-  claim before serve(chosen, now) { not turns.must_give_way(chosen, old controllers, now) }
-
-  // It keeps its distance from the last request and the next.
-  claim before Gateway.read(_) { is_first_request() and elapsed.has_reached(old free_at) }
-  claim before Gateway.write(_, _) { is_first_request() and elapsed.has_reached(old free_at) }
-  claim holds_back_requests(free_at, spacing(limit))
-  claim free_at == old free_at or is_ahead_of_clock(free_at, spacing(limit))
-
-  // Rule 10. A wait that the gateway asks for is kept in full, and noted for later runs.
-  claim holds_back_as_asked(free_at)
-  claim free_at == old free_at or elapsed.has_reached(old free_at)
+  // Rules 5 and 10. The request keeps its distance from the last and the next, and a wait that the
+  // gateway asks for is noted for later runs.
+  claim before Gateway.read(_) { is_only_request_after(old free_at) }
+  claim before Gateway.write(_, _) { is_only_request_after(old free_at) }
+  claim delays_next_request(free_at, old free_at, spacing(limit))
   claim after serve(_, _) returned some(failure) {
     failure.retry_after <= 0s or Wait.begin(period: failure.retry_after) called
   }
 
-  // A write is allowed by what's remembered of its controller.
-  claim before Gateway.write(id, setpoint) {
-    is_first_request()
-      and any each in old controllers { each.id == id and may_be_sent(each, setpoint) }
-  }
-
-  // What's remembered keeps up with the calls.
-  claim are_same_substations(controllers, old controllers)
-  claim if have_own_ids(old controllers) {
-    every at, each in controllers { follows_from(each, (old controllers)[at]) }
-  }
-
-  claim if have_own_ids(old controllers) {
-    every at, each in controllers { counts_writes(each, (old controllers)[at]) }
-  }
-
-  claim if have_own_ids(old controllers) {
-    every each in controllers { has_counted_writes(each) }
-  }
-
-  claim if have_own_ids(old controllers) {
-    every at, each in controllers { checks_first_reading(each, (old controllers)[at]) }
-  }
+  // A write is allowed by what's remembered of its controller, and that keeps up with the calls.
+  claim before Gateway.write(id, setpoint) { may_be_written(old controllers, id, setpoint) }
+  claim records_turn(controllers, old controllers)
 
   due = turns.next_due(controllers) else return false
   if not elapsed.sleep_until(max(due, free_at)) { return false }

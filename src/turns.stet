@@ -23,22 +23,25 @@ fn is_waiting(controller: Controller, now: Instant) -> Bool {
 
 // Rule 4's exception. Without it, a gateway whose waits outlast the back-off would give every turn
 // to the same retries.
-pub spec fn must_give_way(controller: Controller, controllers: [Controller], now: Instant) -> Bool {
+spec fn must_give_way(controller: Controller, controllers: [Controller], now: Instant) -> Bool {
   controller.undelivered_writes >= 4 and any other in controllers {
     other.stop is none and other.due <= now.monotonic and other.due_since < controller.due_since
   }
 }
 
-pub spec fn is_ready_to_retry(
-  controller: Controller,
-  controllers: [Controller],
-  now: Instant,
-) -> Bool {
+spec fn is_ready_to_retry(controller: Controller, controllers: [Controller], now: Instant) -> Bool {
   controller.stop is none
     and controller.due <= now.monotonic
     and controller.is_retrying()
     and controller.next_request(now) is :write(_)
     and not must_give_way(controller, controllers, now)
+}
+
+// Rule 4. If any retried write is ready, the turn goes to one, and never to one that must give way.
+pub spec fn may_go_next(chosen: Controller, controllers: [Controller], now: Instant) -> Bool {
+  (is_ready_to_retry(chosen, controllers, now)
+      or not controllers.any(each => is_ready_to_retry(each, controllers, now)))
+    and not must_give_way(chosen, controllers, now)
 }
 
 // Returns the position of the most urgent controller that's waiting and needn't give way. Of those

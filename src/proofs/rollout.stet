@@ -189,4 +189,76 @@ spec fn is_over_by(time: MonotonicTime, period: Duration) -> Bool {
   elapsed.has_passed(period) or is_ahead_of_clock(time, period)
 }
 
-spec fn is_first_request() -> Bool { Gateway.read never called and Gateway.write never called }
+// All that `drive` carries from one turn to the next. `first` is the controllers as it got them.
+spec fn holds_between_turns(
+  controllers: [Controller],
+  first: [Controller],
+  free_at: MonotonicTime,
+  gap: Duration,
+) -> Bool {
+  agree_with_calls(controllers)
+    and are_same_substations(controllers, first)
+    and holds_back_requests(free_at, gap)
+    and holds_back_as_asked(free_at)
+    and every each in controllers { is_explained_or_stopped(each) }
+}
+
+// ## One turn
+
+// The turn is still unused, and `now` was read after it came, so a sleep during the wait is
+// noticed.
+spec fn has_turn_come(now: Instant) -> Bool {
+  Clock.monotonic() returned now.monotonic
+    and rate_limit.wait_for_turn returned _
+    and serve never called
+    and after rate_limit.wait_for_turn returned _ { elapsed.now() returned now }
+}
+
+// The schedule hadn't ended once the turn had come. That was judged again after any line was saved,
+// however long that took, and `now` was read again too.
+spec fn is_before_end(now: Instant, end: Moment) -> Bool {
+  (after rate_limit.wait_for_turn returned _ { has_shown_before(end) })
+    and after journal.add returned _ { elapsed.now() returned now and has_shown_before(end) }
+}
+
+spec fn has_shown_before(end: Moment) -> Bool {
+  any Clock.now() returned wall { wall < end }
+}
+
+// With a journal, a write has a line of its own, with the reading that it's based on.
+spec fn has_own_line(chosen: Controller, now: Instant) -> Bool {
+  if chosen.next_request(now) is :write(setpoint) {
+    Journal.is_kept returned false or any journal.add(entry) returned true {
+      entry.id == chosen.id and chosen.confirmed?.setpoint == entry.from and entry.to == setpoint
+    }
+  }
+}
+
+spec fn is_only_request_after(free_at: MonotonicTime) -> Bool {
+  Gateway.read never called and Gateway.write never called and elapsed.has_reached(free_at)
+}
+
+// The new time allows for the gap and for any wait that was asked, and only replaces one that has
+// passed.
+spec fn delays_next_request(later: MonotonicTime, earlier: MonotonicTime, gap: Duration) -> Bool {
+  holds_back_requests(later, gap)
+    and holds_back_as_asked(later)
+    and (later == earlier or (is_ahead_of_clock(later, gap) and elapsed.has_reached(earlier)))
+}
+
+spec fn may_be_written(controllers: [Controller], id: Str, setpoint: Celsius) -> Bool {
+  any each in controllers { each.id == id and may_be_sent(each, setpoint) }
+}
+
+// Calls name a controller by its id, so they can only be matched to one whose id is its own.
+spec fn records_turn(later: [Controller], earlier: [Controller]) -> Bool {
+  are_same_substations(later, earlier)
+    and if have_own_ids(earlier) {
+      every at, each in later {
+        follows_from(each, earlier[at])
+          and counts_writes(each, earlier[at])
+          and has_counted_writes(each)
+          and checks_first_reading(each, earlier[at])
+      }
+    }
+}

@@ -11,26 +11,26 @@ import ./ramp
 
 pub type Handover {
   lock: io.Lock,
-  pub readonly folder: Path,                // which the lock is on
-  path: Path,                               // of the note
-  pub readonly quiet_until: MonotonicTime,  // nothing may be sent before this
+  pub readonly folder: Path,                       // which the lock is on
+  path: Path,                                      // of the note
+  pub readonly last_run_clears_at: MonotonicTime,  // nothing may be sent before this
 }
 
 // `until` is none while the run lasts, and so stays none if it's killed, perhaps in the middle of a
 // write. A wait of `longest` is always enough, even then or if the clock has been set back.
-data Note { until: Moment? = none, longest: time.Seconds }
+data RunNote { until: Moment? = none, longest: time.Seconds }
 
-Note is Json { is_saved = true }
+RunNote is Json { is_saved = true }
 
 // Whether a note that's left at `written` asks the next run to wait for `period`.
-spec fn Note.asks_for(self, period: Duration, written: Moment) -> Bool {
+spec fn RunNote.asks_for(self, period: Duration, written: Moment) -> Bool {
   period <= @longest and if @until is some(until) { written + period <= until }
 }
 
 // Whether a wait that begins at `now` lasts for every period that a note with these bytes asks for.
 // Only the part that has passed by the wall clock is taken off.
 spec fn honors(left: [u8], wait: Duration, now: Moment) -> Bool {
-  every note: Note {
+  every note: RunNote {
     every period: Duration {
       every written: Moment {
         if json.spells(left, note) and note.asks_for(period, written) {
@@ -75,7 +75,7 @@ pub fn take_over(planned: Plan) -> Handover {
         and any Clock.now() returned wall {
           any Clock.monotonic() returned now {
             any wait: Duration {
-              result.quiet_until == now + wait and honors(left, wait, wall)
+              result.last_run_clears_at == now + wait and honors(left, wait, wall)
             }
           }
         }
@@ -86,20 +86,21 @@ pub fn take_over(planned: Plan) -> Handover {
   io.make_private_folders(folder)
   lock = io.lock("{folder}/", 0s) catch io.Error { reason: :busy, .. } { fail AlreadyRunning {} }
 
+  // Earlier releases left their notes under this name.
   path: Path = "{folder}/quiet-until"
   left = io.read(path) catch io.Error { reason: :missing, .. } {
-    return Handover { lock, folder, path, quiet_until: Clock.monotonic() }
+    return Handover { lock, folder, path, last_run_clears_at: Clock.monotonic() }
   }
 
-  wait = time_to_wait(left, Clock.now(), planned)
-  Handover { lock, folder, path, quiet_until: Clock.monotonic() + wait }
+  wait = wait_after_run(left, Clock.now(), planned)
+  Handover { lock, folder, path, last_run_clears_at: Clock.monotonic() + wait }
 }
 
 // The note may be from a run of another plan, whose gateways have longer windows than this one's.
-fn time_to_wait(left: [u8], now: Moment, planned: Plan) -> Duration {
+fn wait_after_run(left: [u8], now: Moment, planned: Plan) -> Duration {
   claim honors(left, result, now)
 
-  note = json.decode<Note>(left) catch _ { return longest_wait(planned) }
+  note = json.decode<RunNote>(left) catch _ { return longest_wait(planned) }
   longest = max(note.longest, longest_wait(planned))
   until = note.until else return longest
   (until - now).clamp(0s, longest)
@@ -126,7 +127,7 @@ pub fn Handover.mark_running(self, planned: Plan) {
       and every listed in planned.gateways { note.longest >= 10s + listed.window_seconds }
   }
 
-  @leave(Note { longest: longest_wait(planned) })
+  @leave(RunNote { longest: longest_wait(planned) })
 }
 
 // Call this after the last request.
@@ -157,10 +158,10 @@ pub fn Handover.mark_finished(self, planned: Plan, controllers: [Controller]) {
     wait = max(wait, controller.writable_at - now)
   }
 
-  @leave(Note { until: Clock.now() + wait, longest: longest_wait(planned) })
+  @leave(RunNote { until: Clock.now() + wait, longest: longest_wait(planned) })
 }
 
-fn Handover.leave(self, note: Note) {
+fn Handover.leave(self, note: RunNote) {
   claim if succeeds { io.save returned _ }
   claim before io.save(path, saved, is_durable) {
     path == @path and json.spells(saved, note) and is_durable

@@ -13,8 +13,8 @@ import ./handover
 import ./history { History }
 import ./journal { Journal, Keeper }
 import ./plan { Plan }
-import ./quiet
 import ./report
+import ./retry_after { RetryAfter }
 import ./rollout
 import ./undo
 
@@ -42,7 +42,7 @@ claim never uses files except [
   files.read,
   handover.take_over,
   handover.Handover.leave,
-  quiet.Wait.save,
+  retry_after.RetryAfter.save,
   journal.start,
   journal.open,
   journal.Writer.add,
@@ -91,25 +91,25 @@ fn prepare(options: Options) -> (Plan, History, Keeper) {
 
 // Waits until the schedule has started and an earlier run's writes are old enough. Returns the
 // schedule's end.
-fn wait_to_begin(schedule: plan.Schedule, quiet_until: MonotonicTime) -> Moment {
-  claim if succeeds { elapsed.has_reached(quiet_until) }
+fn wait_to_begin(schedule: plan.Schedule, last_run_clears_at: MonotonicTime) -> Moment {
+  claim if succeeds { elapsed.has_reached(last_run_clears_at) }
   claim if succeeds and schedule.start is some(start) {
     result == start + 1m * schedule.duration_minutes
   }
 
-  // Rule 15. The wall clock shows the start once the wait for `quiet_until` is over.
+  // Rule 15. The wall clock shows the start once the last run has been waited out.
   claim if succeeds and schedule.start is some(start) {
     elapsed.has_shown(start) and after elapsed.sleep_until returned _ { elapsed.has_shown(start) }
   }
 
-  quiet_for = quiet_until - Clock.monotonic()
-  earliest = Clock.now() + max(quiet_for, 0s)
+  handover_wait = last_run_clears_at - Clock.monotonic()
+  earliest = Clock.now() + max(handover_wait, 0s)
   end = (schedule.start else earliest) + schedule.duration()
   if end <= earliest { fail NotStarted { reason: "the schedule runs out at {end}" } }
 
-  if quiet_for > 0s {
+  if handover_wait > 0s {
     Log.line("waiting until {earliest}, to keep clear of an earlier run's requests")
-    if not elapsed.sleep_until(quiet_until) { fail NotStarted { reason: "interrupted" } }
+    if not elapsed.sleep_until(last_run_clears_at) { fail NotStarted { reason: "interrupted" } }
   }
 
   // The clock may have been set during that wait.
@@ -127,8 +127,9 @@ fn roll_out(planned: Plan, undone: History) -> List<Controller> {
   // The last run's note stays until it has been waited out, and nothing is sent until it has been
   // replaced.
   claim before handover.Handover.mark_running(_, marked) {
-    marked == planned
-      and any handover.take_over(_) returned held { wait_to_begin(_, held.quiet_until) returned _ }
+    marked == planned and any handover.take_over(_) returned held {
+      wait_to_begin(_, held.last_run_clears_at) returned _
+    }
   }
 
   claim before rollout.run(running, undoing, _, _) {
@@ -156,14 +157,15 @@ fn roll_out(planned: Plan, undone: History) -> List<Controller> {
   held = handover.take_over(planned)
   planned.log_rounded_targets()
 
-  // These run down during the wait to begin, and aren't added to it.
-  waits = planned.gateways.map(each => quiet.Wait.load(held.folder, each))
-  end = wait_to_begin(planned.schedule, held.quiet_until)
+  // The whole run waits for the last run and for the schedule's start. A Retry-After holds back
+  // only its own gateway, and runs down meanwhile.
+  retry_afters = planned.gateways.map(each => RetryAfter.load(held.folder, each))
+  end = wait_to_begin(planned.schedule, held.last_run_clears_at)
   held.mark_running(planned)
 
   // The rollout logs its own failures, so the HTTP client needn't.
   controllers = with Http = client.new_pool(quiet: true) {
-    rollout.run(planned, undone, waits, end)
+    rollout.run(planned, undone, retry_afters, end)
   }
 
   as_cleanup(() => held.mark_finished(planned, controllers)) catch e {

@@ -9,9 +9,9 @@ import ./gateway { Failure, Gateway, HttpGateway }
 import ./history { Entry, History }
 import ./journal { Journal }
 import ./plan { Plan }
-import ./quiet { Wait }
 import ./ramp { Celsius }
 import ./report
+import ./retry_after { RetryAfter }
 import ./rules
 import ./turns
 
@@ -30,11 +30,16 @@ fn Countdown.count_down(edit self) -> Size {
 }
 
 // A gateway, and the controllers behind it.
-type Region { gateway: HttpGateway, limit: WindowLimit, wait: Wait, controllers: List<Controller> }
+type Region {
+  gateway: HttpGateway,
+  limit: WindowLimit,
+  retry_after: RetryAfter,
+  controllers: List<Controller>,
+}
 
 fn Region.new(
   planned: plan.Gateway,
-  wait: Wait,
+  retry_after: RetryAfter,
   schedule: plan.Schedule,
   undone: History,
   now: MonotonicTime,
@@ -54,7 +59,7 @@ fn Region.new(
   Region {
     gateway: HttpGateway { site: planned.site(), window },
     limit,
-    wait,
+    retry_after,
     controllers: planned.substations.map(each => {
       Controller(each.id, each.goal.value.rounded(), pace, now, undone.get(each.id)?.last)
     }),
@@ -62,10 +67,15 @@ fn Region.new(
 }
 
 // Runs until every controller has settled, the wall clock reaches `end`, the journal fails or the
-// task is canceled. `waits` and the result are in the plan's order. `undone` is empty unless this
-// is an undo.
-pub fn run(planned: Plan, undone: History, waits: [Wait], end: Moment) -> List<Controller> {
-  require waits.size == planned.gateways.size
+// task is canceled. `retry_afters` and the result are in the plan's order. `undone` is empty unless
+// this is an undo.
+pub fn run(
+  planned: Plan,
+  undone: History,
+  retry_afters: [RetryAfter],
+  end: Moment,
+) -> List<Controller> {
+  require retry_afters.size == planned.gateways.size
   proved require plan.are_distinct(planned.substations())
 
   // Each gateway has one task, with the address, the limit and the substations from the plan.
@@ -104,8 +114,8 @@ pub fn run(planned: Plan, undone: History, waits: [Wait], end: Moment) -> List<C
 
   now = Clock.monotonic()
   regions = List.filled_by(
-    waits.size,
-    at => Region(planned.gateways[at], waits[at], planned.schedule, undone, now),
+    retry_afters.size,
+    at => Region(planned.gateways[at], retry_afters[at], planned.schedule, undone, now),
   )
   prove every at, region in regions {
     region.is_for(planned.gateways[at]) and are_new(region.controllers)
@@ -139,14 +149,19 @@ fn Region.run(self, end: Moment) -> List<Controller> {
   claim any drive(left, _, _) returned _ { left == result }
   claim are_same_substations(result, @controllers)
 
-  var controllers = copy @controllers, wait = copy @wait
-  with Gateway = copy @gateway { drive(edit controllers, edit wait, @limit, end) }
-  wait.save()
+  var controllers = copy @controllers, retry_after = copy @retry_after
+  with Gateway = copy @gateway { drive(edit controllers, edit retry_after, @limit, end) }
+  retry_after.save()
   controllers
 }
 
 // Makes all of one gateway's requests for a run, so its claims are about the whole run.
-fn drive(edit controllers: [Controller], edit wait: Wait, limit: WindowLimit, end: Moment) {
+fn drive(
+  edit controllers: [Controller],
+  edit retry_after: RetryAfter,
+  limit: WindowLimit,
+  end: Moment,
+) {
   proved require are_new(controllers)
 
   // Rules 1, 2, 3, 6, 9 and 14.
@@ -157,12 +172,17 @@ fn drive(edit controllers: [Controller], edit wait: Wait, limit: WindowLimit, en
   claim before Gateway.write(id, _) { rules.has_moved_within(id, 2) }
 
   // Rule 5, given `spacing_keeps_the_limit`.
-  claim before Gateway.read(_) { rules.is_quiet_for(spacing(limit)) }
-  claim before Gateway.write(_, _) { rules.is_quiet_for(spacing(limit)) }
+  claim before Gateway.read(_) { rules.is_spaced_by(spacing(limit)) }
+  claim before Gateway.write(_, _) { rules.is_spaced_by(spacing(limit)) }
 
   // Rule 10. It's kept for the wait that an earlier run left, and for each since.
-  claim before Gateway.read(_) { Wait.sit_out returned true and rules.has_had_its_quiet() }
-  claim before Gateway.write(_, _) { Wait.sit_out returned true and rules.has_had_its_quiet() }
+  claim before Gateway.read(_) {
+    RetryAfter.sit_out returned true and rules.has_obeyed_retry_after()
+  }
+
+  claim before Gateway.write(_, _) {
+    RetryAfter.sit_out returned true and rules.has_obeyed_retry_after()
+  }
 
   // Rule 11.
   claim before Gateway.write(id, setpoint) { rules.is_journaled(id, setpoint) }
@@ -180,7 +200,7 @@ fn drive(edit controllers: [Controller], edit wait: Wait, limit: WindowLimit, en
   claim every each in controllers { has_latest_reading(each) and holds_back_writes(each) }
 
   // A gateway with no controllers has nothing to wait for, and mustn't keep the run going.
-  if not controllers.is_empty() and not wait.sit_out() {
+  if not controllers.is_empty() and not retry_after.sit_out() {
     for edit each in controllers { each.record_gateway_wait() }
     return
   }
@@ -193,24 +213,24 @@ fn drive(edit controllers: [Controller], edit wait: Wait, limit: WindowLimit, en
       // Without this step, the proof of rule 1 needs the longer search.
       prove every each in controllers { each.confirmed is none or rules.was_read(each.id) }
 
-      if not take_turn(edit controllers, edit free_at, edit wait, limit, end) { break }
+      if not take_turn(edit controllers, edit free_at, edit retry_after, limit, end) { break }
     }
 
     // The last gateway to finish ends the run, and so does one whose line couldn't be saved. Until
     // then, the others watch for drift.
     if Ramping.count_down() == 0 or Journal.has_failed() { return tasks.cancel_siblings() }
-    while take_turn(edit controllers, edit free_at, edit wait, limit, end) {
+    while take_turn(edit controllers, edit free_at, edit retry_after, limit, end) {
       invariant holds_between_turns(controllers, old controllers, free_at, spacing(limit))
     }
   }
 }
 
-// Waits for the gateway's next turn, which is no sooner than `free_at`, and makes one request.
-// Returns false if there'll be no more.
+// Waits for the gateway's next turn, and makes one request. Returns false if there'll be no more.
+// `free_at` is when the spacing and any Retry-After of this run allow a request.
 fn take_turn(
   edit controllers: [Controller],
   edit free_at: MonotonicTime,
-  edit wait: Wait,
+  edit retry_after: RetryAfter,
   limit: WindowLimit,
   end: Moment,
 ) -> Bool {
@@ -232,7 +252,7 @@ fn take_turn(
   claim before Gateway.write(_, _) { is_only_request_after(old free_at) }
   claim delays_next_request(free_at, old free_at, spacing(limit))
   claim after serve(_, _) returned some(failure) {
-    failure.retry_after <= 0s or Wait.begin(period: failure.retry_after) called
+    failure.retry_after <= 0s or RetryAfter.begin(period: failure.retry_after) called
   }
 
   // A write is allowed by what's remembered of its controller, and that keeps up with the calls.
@@ -256,9 +276,9 @@ fn take_turn(
   }
 
   // The pause counts from the answer, so that delays in the network can't bunch requests together.
-  retry_after = failure?.retry_after else 0s
-  free_at = Clock.monotonic() + max(spacing(limit), retry_after)
-  if retry_after > 0s { wait.begin(retry_after) }
+  asked = failure?.retry_after else 0s
+  free_at = Clock.monotonic() + max(spacing(limit), asked)
+  if asked > 0s { retry_after.begin(asked) }
 
   progress = report.progress(chosen)
   if progress != earlier_progress { Log.line("{Clock.now()} {system.unquoted_line(progress)}") }
@@ -277,7 +297,7 @@ fn choose(controllers: [Controller], end: Moment) -> (Size, Instant)? {
     if ending.has_come(end) { return none }
 
     now = elapsed.now()
-    at = turns.pick(controllers, now) else panic("a controller was due before the wait")
+    at = turns.pick(controllers, now) else panic("a controller was due before the retry_after")
     entry = controllers[at].next_entry(now) else return (at, now)
     if saved == entry or not Journal.is_kept() { return (at, now) }
 

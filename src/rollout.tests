@@ -74,7 +74,7 @@ fn drive_all(ids: [Text], limit: WindowLimit, max_reading_age: Duration) -> List
   pace = Pace { step: 2, interval: 10m, max_reading_age }
   goal = ramp.Goal { min: 55, max: 85, target: 65 }
   var controllers = ids.map(id => Controller(id, goal, pace, Clock.monotonic()))
-  var wait = Wait(".", plan.Gateway {
+  var retry_after = RetryAfter(".", plan.Gateway {
     url: "http://north",
     max_requests: 1,
     substations: [],
@@ -83,7 +83,7 @@ fn drive_all(ids: [Text], limit: WindowLimit, max_reading_age: Duration) -> List
   }
 
   with Ramping = Countdown { left: 1 } {
-    drive(edit controllers, edit wait, limit, Clock.now() + forever)
+    drive(edit controllers, edit retry_after, limit, Clock.now() + forever)
   }
 
   controllers

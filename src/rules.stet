@@ -45,7 +45,7 @@ pub spec fn is_rested(id: Str) -> Bool {
 }
 
 // Rule 5. At least this long has passed since the answer to each request.
-pub spec fn is_quiet_for(gap: Duration) -> Bool {
+pub spec fn is_spaced_by(gap: Duration) -> Bool {
   (after Gateway.read(_) returned _ { elapsed.has_passed(gap) })
     and after Gateway.write(_, _) returned _ { elapsed.has_passed(gap) }
 }
@@ -75,8 +75,8 @@ pub spec fn count_writes(id: Str) -> Int {
   })
 }
 
-// Rule 10. The gateway has had all the quiet that it asked for in each answer.
-pub spec fn has_had_its_quiet() -> Bool {
+// Rule 10. The gateway has had the whole wait that it asked for in each answer.
+pub spec fn has_obeyed_retry_after() -> Bool {
   (after Gateway.read(_) returned :failed(failure) { elapsed.has_passed(failure.retry_after) })
     and after Gateway.write(_, _) returned :failed(failure) {
       elapsed.has_passed(failure.retry_after)

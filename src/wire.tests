@@ -10,8 +10,8 @@ import unix { FakeProcess, Process }
 import ./controller { Controller }
 import ./journal { Journal, Keeper }
 import ./plan { Plan }
-import ./quiet { Wait }
 import ./ramp { Celsius }
+import ./retry_after { RetryAfter }
 import ./rollout
 
 with fake_net, Http = client.new_pool(quiet: true), Process = FakeProcess.new()
@@ -54,7 +54,7 @@ fn run_against(
   script: fn(Arrival, [Arrival]) -> Reply,
 ) -> (List<Controller>, List<Arrival>) {
   planned = Plan { schedule: plan.Schedule { duration_minutes: 120 }, gateways }
-  waits = gateways.map(each => Wait(".", each)) catch e { panic("{e}") }
+  retry_afters = gateways.map(each => RetryAfter(".", each)) catch e { panic("{e}") }
   servers = [test_peers.Server { port: 80 }, test_peers.Server { port: 81 }]
   var arrivals = List<Arrival>(), setpoints = Map<Text, Celsius>()
   outcome = with_peers(
@@ -75,7 +75,7 @@ fn run_against(
       text = "HTTP/1.1 {reply.status} X\r\n{header}content-length: {body.size}\r\n\r\n{body}"
       [test_peers.send(reply.after_ms, text), test_peers.Step { action: :close }]
     },
-    () => rollout.run(planned, Map(), waits, Clock.now() + 2h) catch e { panic("{e}") },
+    () => rollout.run(planned, Map(), retry_afters, Clock.now() + 2h) catch e { panic("{e}") },
   )
 
   (outcome.result else panic("the rollout didn't end"), arrivals)

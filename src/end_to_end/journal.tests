@@ -5,7 +5,7 @@ import server/scenarios {
   CommandResult, HostProcess, Peers, checkpoint, main_host, move_clock, remove_file, run_command,
   set_disk_fault, start_command, wait, wait_for, write_file,
 }
-import /src/harness/gateways { Network, ask_for_quiet, install, methods_sent, sent_to }
+import /src/harness/gateways { Network, give_retry_after, install, methods_sent, sent_to }
 import /src/harness/journals { heading, journal_text, journaled, lines_of }
 import /src/harness/machine { expect_refusal, sleep_machine }
 import /src/harness/plans { Fields, gateway, schedule, two_gateways, two_hours, write_plan }
@@ -49,7 +49,7 @@ test "each attempt at a write has a line, even if it's throttled" {
     write_plan(two_hours, two_gateways(north: ["A"]))
     process = start_command(journaled)
     wait(200ms)
-    ask_for_quiet("north", 5s, 429)
+    give_retry_after("north", 5s, 429)
     expect process.wait_for_exit(1m) == 0 and lines_of("A") == ["76 74", "76 74"]
   })
 }

@@ -7,7 +7,7 @@ import server/scenarios {
   HostProcess, Peers, checkpoint, main_host, move_clock, peer_address, run_command, set_disk_fault,
   start_command, wait, wait_for, write_file,
 }
-import /src/harness/gateways { Network, ask_for_quiet, install, request_times, sent_to }
+import /src/harness/gateways { Network, give_retry_after, install, request_times, sent_to }
 import /src/harness/machine { run_note, sleep_machine, state_folder, stop, time_next_run }
 import /src/harness/plans {
   Listing, gateway, one_hour, schedule, two_gateways, two_hours, write_plan,
@@ -20,7 +20,7 @@ test "a Retry-After is obeyed in full, up to a day" {
   (asked, minutes) = each((7200s, 180), (86_400s, 1500), (172_800s, 1500))
   with_tool(() => {
     install("N1", 65)
-    ask_for_quiet("north", asked, 429)
+    give_retry_after("north", asked, 429)
     write_plan(schedule(minutes), two_gateways(north: ["N1"]))
     since = checkpoint()
     expect start_command("plan.json").wait_for_exit(25h) == 0
@@ -74,7 +74,7 @@ test "a Retry-After holds in later runs, for that gateway alone" {
     south = gateway("south", ["S1"])
     since = checkpoint()
 
-    ask_for_quiet("north", 1800s)
+    give_retry_after("north", 1800s)
     write_plan(one_hour, [north])
     killed = start_command("plan.json")
     wait(30s)
@@ -107,10 +107,10 @@ test "a Retry-After holds in later runs, for that gateway alone" {
   })
 }
 
-// Starts a run of N1 alone, whose gateway asks for half an hour of quiet.
+// Starts a run of N1 alone, whose gateway asks for half an hour.
 fn start_told_to_wait() -> HostProcess {
   install("N1", 65)
-  ask_for_quiet("north", 1800s)
+  give_retry_after("north", 1800s)
   write_plan(one_hour, [gateway("north", ["N1"])])
   start_command("plan.json")
 }
@@ -119,7 +119,7 @@ test "a signal that comes while a wait is being saved doesn't lose it" {
   with_tool(() => {
     set_disk_fault(:slow(300ms))
     process = start_told_to_wait()
-    wait_for(10s, () => Peers.quiet_until.has("north"))
+    wait_for(10s, () => Peers.retry_after_ends.has("north"))
     wait(100ms)
     stop(process, time_allowed: 5s)
     expect time_next_run() > 29m
@@ -133,7 +133,7 @@ test "a wait that couldn't be saved at once is saved when the run ends" {
     process = start_command("plan.json")
     wait(200ms)
     set_disk_fault(:full)
-    ask_for_quiet("north", 1800s)
+    give_retry_after("north", 1800s)
     wait(1m)
     expect process.stderr().contains("the next run won't know how long the gateway")
     set_disk_fault(:ok)
@@ -152,7 +152,7 @@ test "setting the clock during a run doesn't change the wait that it leaves, and
     stop(process)
 
     // The fake goes by the monotonic clock, which missed the sleep.
-    Peers.quiet_until["north"] -= asleep
+    Peers.retry_after_ends["north"] -= asleep
     expect 29m <= time_next_run() + asleep < 29m + 3s
   })
 }
@@ -198,14 +198,26 @@ test "a waiting gateway that has no substations doesn't keep the run going" {
   })
 }
 
+fn north_note() -> Text {
+  address = peer_address("north").trim_prefix("http://")
+  "{state_folder}/retry-after-{codec.hex(sha256.sha256("{address}/?"))}"
+}
+
+test "a gateway's note is read in the form that earlier releases saved" {
+  with_tool(() => {
+    install("N1", 65)
+    write_plan(one_hour, two_gateways(north: ["N1"]))
+    write_file(north_note(), `{"until":"2027-03-01T09:20:00.000Z","longest":1800}`)
+    expect 20m - 1s < time_next_run() < 20m + 1s
+  })
+}
+
 test "a gateway whose note can't be understood is left alone for a day, once" {
   with_tool(() => {
     process = start_told_to_wait()
     wait(1m)
     stop(process)
-    address = peer_address("north").trim_prefix("http://")
-    name = codec.hex(sha256.sha256("{address}/?"))
-    write_file("{state_folder}/retry-after-{name}", "")
+    write_file(north_note(), "")
 
     write_plan(schedule(720), two_gateways(north: ["N1"]))
     expect start_command("plan.json").wait_for_exit(13h) == 1
@@ -259,13 +271,13 @@ fn write_plan_listing(listed: Listed) {
 
 fn make_attempt(attempt: Attempt) {
   write_plan_listing(attempt.listed)
-  if attempt.north is some(ask) { ask_for_quiet("north", ask.period, ask.status) }
-  if attempt.south is some(ask) { ask_for_quiet("south", ask.period, ask.status) }
+  if attempt.north is some(ask) { give_retry_after("north", ask.period, ask.status) }
+  if attempt.south is some(ask) { give_retry_after("south", ask.period, ask.status) }
   process = start_command("plan.json")
   wait(if attempt.is_long { 17m } else { 20s }, jumps: 10)
 
   // A kill at the very moment of an answer is allowed to lose it.
-  Peers.next_waits.clear()
+  Peers.next_retry_after.clear()
   wait(1s)
   match attempt.ending {
     :interrupted => stop(process, :int)
@@ -299,7 +311,7 @@ test "a wait that's passed on by one run after another loses nothing" {
   })
 }
 
-test "whatever runs come between, a gateway gets the quiet that it asked for, and no more" (
+test "whatever runs come between, a gateway gets the wait that it asked for, and no more" (
   attempts: [Attempt; 3],
 ) {
   with_tool(() => {
@@ -311,7 +323,7 @@ test "whatever runs come between, a gateway gets the quiet that it asked for, an
     left = if attempts.any(each => each.then_sets_back) {
       min(asks.max() else 0s, 24h)
     } else {
-      Peers.quiet_until.values().map(until => until - Clock.monotonic()).max() else 0s
+      Peers.retry_after_ends.values().map(until => until - Clock.monotonic()).max() else 0s
     }
 
     write_plan_listing(:both)

@@ -3,7 +3,9 @@ import unix
 import server/scenarios {
   CommandResult, Peers, checkpoint, move_clock, run_command, start_command, wait, write_file,
 }
-import /src/harness/gateways { Network, ask_for_quiet, install, installed, methods_sent, sent_to }
+import /src/harness/gateways {
+  Network, give_retry_after, install, installed, methods_sent, sent_to,
+}
 import /src/harness/machine { run_note, set_clock_back, sleep_machine, stop }
 import /src/harness/plans { gateway, one_hour, schedule, two_gateways, two_hours, write_plan }
 import /src/main { with_tool }
@@ -181,7 +183,7 @@ test "however the clock is set back, a run lasts from its start to its end" (
     install("A", 900, max: 900)
     if follows_kill { write_file(run_note, `{"longest":930}`) }
 
-    if is_told_to_wait { ask_for_quiet("north", 24h) }
+    if is_told_to_wait { give_retry_after("north", 24h) }
     start = Clock.now() + 1m * (lead / 3) - 30s
     write_plan(schedule(25, start: "{start}"), two_gateways(north: ["A"]))
 

@@ -44,21 +44,21 @@ pub fn FakeController.reading(self) -> Text {
 
 pub shared data Network {
   controllers: Map<Text, FakeController> = Map(),
-  next_waits: Map<Text, (Duration, Int)> = Map(),  // a Retry-After and its status, by gateway
-  quiet_until: Map<Text, MonotonicTime> = Map(),
+  next_retry_after: Map<Text, (Duration, Int)> = Map(),  // with its status, by gateway
+  retry_after_ends: Map<Text, MonotonicTime> = Map(),
   set_back: Duration = 0s,  // how far the tool's clock is behind the gateways'
 }
 
 fn Network.ask_to_wait(edit self, gateway: Str, period: Duration, status: Int) -> FakeResponse {
-  @quiet_until[gateway] = Clock.monotonic() + min(period, 24h)
+  @retry_after_ends[gateway] = Clock.monotonic() + min(period, 24h)
   FakeResponse { status, headers: [("retry-after", "{period.seconds()}")] }
 }
 
 pub Network is Peers {
   fn respond(edit self, request: PeerRequest) -> FakeResponse {
     [method, "controllers", id, "setpoint"] = request.route else panic("unknown route")
-    if @quiet_until.get(request.peer) is some(until) { expect Clock.monotonic() >= until }
-    if @next_waits.swap_remove(request.peer) is some((period, status)) {
+    if @retry_after_ends.get(request.peer) is some(until) { expect Clock.monotonic() >= until }
+    if @next_retry_after.swap_remove(request.peer) is some((period, status)) {
       return @ask_to_wait(request.peer, period, status)
     }
 
@@ -138,8 +138,9 @@ pub fn installed(id: Str) -> FakeController {
   Peers.controllers.get(id) else panic("not installed")
 }
 
-pub fn ask_for_quiet(gateway: Str, period: Duration, status: Int = 503) {
-  Peers.next_waits[gateway] = (period, status)
+// Has a gateway answer its next request with this status and Retry-After.
+pub fn give_retry_after(gateway: Str, period: Duration, status: Int = 503) {
+  Peers.next_retry_after[gateway] = (period, status)
 }
 
 // ## What they were sent

@@ -17,27 +17,27 @@ const longest_retry_after = 24h
 const margin = 100ms
 
 // A wait of `longest` is always enough, even if the clock has been set back.
-data Note { until: Moment, longest: time.Seconds }
+data GatewayNote { until: Moment, longest: time.Seconds }
 
-Note is Json { is_saved = true }
+GatewayNote is Json { is_saved = true }
 
 data Asked { period: Duration, at: Instant }
 
 // How long one gateway is to be left alone.
-pub type Wait {
+pub type RetryAfter {
   url: system.Setting,
   path: Path,            // of the note
   asked: Asked? = none,  // none if there's no note
 }
 
-pub fn Wait.new(folder: Path, listed: plan.Gateway) -> Wait {
+pub fn RetryAfter.new(folder: Path, listed: plan.Gateway) -> RetryAfter {
   // An address can be too long for a file's name.
   name = codec.hex(sha256.sha256(plan.normalized_address(listed.site())))
-  Wait { url: listed.url, path: "{folder}/retry-after-{name}" }
+  RetryAfter { url: listed.url, path: "{folder}/retry-after-{name}" }
 }
 
 // Call this with the lock on `folder` held.
-pub fn Wait.load(folder: Path, listed: plan.Gateway) -> Wait {
+pub fn RetryAfter.load(folder: Path, listed: plan.Gateway) -> RetryAfter {
   // Only a note that's missing asks for no wait.
   claim if succeeds {
     io.read returned _ or io.read failed io.Error { reason: :missing, .. }
@@ -47,37 +47,37 @@ pub fn Wait.load(folder: Path, listed: plan.Gateway) -> Wait {
     after io.read(path, _) returned saved {
       path == result.path
         and result.asked is some(asked)
-        and asked.period == time_to_wait(saved, asked.at.wall)
+        and asked.period == wait_left_in(saved, asked.at.wall)
         and elapsed.now() returned asked.at
     }
   }
 
-  wait = Wait(folder, listed)
-  saved = io.read(wait.path) catch io.Error { reason: :missing, .. } { return wait }
+  blank = RetryAfter(folder, listed)
+  saved = io.read(blank.path) catch io.Error { reason: :missing, .. } { return blank }
   now = elapsed.now()
-  Wait { ..wait, asked: Asked { period: time_to_wait(saved, now.wall), at: now } }
+  RetryAfter { ..blank, asked: Asked { period: wait_left_in(saved, now.wall), at: now } }
 }
 
-fn time_to_wait(saved: [u8], now: Moment) -> Duration {
+fn wait_left_in(saved: [u8], now: Moment) -> Duration {
   // It lasts until the note's time, but never for longer than was asked.
-  claim every note: Note {
+  claim every note: GatewayNote {
     if json.spells(saved, note) {
       result <= note.longest and (result == note.longest or now + result >= note.until)
     }
   }
 
-  note = json.decode<Note>(saved) catch _ { return longest_retry_after }
+  note = json.decode<GatewayNote>(saved) catch _ { return longest_retry_after }
   min(note.until - now, note.longest)
 }
 
 // The wall clock plays no part, so setting it during a run doesn't change the wait.
-fn Wait.time_left(self, now: Instant) -> Duration {
+fn RetryAfter.time_left(self, now: Instant) -> Duration {
   asked = @asked else return 0s
   asked.period - now.since(asked.at)
 }
 
 // Waits for what's left. Returns false if the run ends first.
-pub fn Wait.sit_out(self) -> Bool {
+pub fn RetryAfter.sit_out(self) -> Bool {
   claim if result {
     any elapsed.now() returned now {
       @time_left(now) <= 0s or elapsed.has_reached(now.monotonic + @time_left(now))
@@ -93,10 +93,10 @@ pub fn Wait.sit_out(self) -> Bool {
 }
 
 // Call this as soon as the gateway has asked, since the run may be killed at any time.
-pub fn Wait.begin(edit self, period: Duration) {
+pub fn RetryAfter.begin(edit self, period: Duration) {
   claim @path == old @path
   claim @asked is some(asked) and asked.period == period and elapsed.now() returned asked.at
-  claim any Wait.save(saved) returned _ { saved.path == @path and saved.asked == @asked }
+  claim any RetryAfter.save(saved) returned _ { saved.path == @path and saved.asked == @asked }
 
   @asked = Asked { period, at: elapsed.now() }
   @save()
@@ -104,7 +104,7 @@ pub fn Wait.begin(edit self, period: Duration) {
 
 // Notes what's left of the wait. One that's over is removed, so that setting the clock back can't
 // revive it. This works even if the run is being stopped.
-pub fn Wait.save(self) {
+pub fn RetryAfter.save(self) {
   claim @asked is none or io.save called or io.remove called
   claim before io.remove(path, _) {
     path == @path and any elapsed.now() returned now { @time_left(now) <= 0s }
@@ -113,14 +113,14 @@ pub fn Wait.save(self) {
   claim before io.save(path, saved, is_durable) {
     path == @path and is_durable and any elapsed.now() returned now {
       left = @time_left(now)
-      json.spells(saved, Note { until: now.wall + left + margin, longest: left })
+      json.spells(saved, GatewayNote { until: now.wall + left + margin, longest: left })
     }
   }
 
   if @asked is none { return }
   now = elapsed.now()
   left = @time_left(now)
-  note = Note { until: now.wall + left + margin, longest: left }
+  note = GatewayNote { until: now.wall + left + margin, longest: left }
   as_cleanup(() => {
     if left > 0s { io.save(@path, json.encode(note)) } else { io.remove(@path) }
   }) catch e {

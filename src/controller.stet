@@ -36,8 +36,8 @@ pub type Controller {
   pub readonly unconfirmed: Celsius? = none,  // a write that no reading has shown yet
   pub readonly awaits_read_back: Bool = false,
   pub readonly writable_at: MonotonicTime,
-  pub readonly due: MonotonicTime,        // when it next wants a turn
-  pub readonly due_since: MonotonicTime,  // the same, but kept until it's been served or backs off
+  pub readonly due: MonotonicTime,            // when it next wants a turn
+  pub readonly in_line_since: MonotonicTime,  // when it fell due for this step
   pub readonly stop: Stop? = none,
   pub readonly last_failure: Text? = none,       // cleared once it's been put right
   pub readonly writes_since_movement: Size = 0,  // that may have reached it
@@ -54,7 +54,7 @@ pub fn Controller.new(
 ) -> Controller {
   claim not result.is_retrying()
 
-  Controller { id, goal, pace, last_entry, writable_at: now, due: now, due_since: now }
+  Controller { id, goal, pace, last_entry, writable_at: now, due: now, in_line_since: now }
 }
 
 pub spec fn Controller.was_read_at_target(self) -> Bool {
@@ -96,8 +96,9 @@ pub fn Controller.is_retrying(self) -> Bool {
 // Whether so many reads in a row have failed that it's now only tried once in a while.
 pub fn Controller.is_unresponsive(self) -> Bool { @failed_reads > quick_retries }
 
-// Whether its write has gone undelivered so many times in a row that it lets others go first.
-pub fn Controller.is_backing_off(self) -> Bool { @undelivered_writes > quick_retries }
+// Whether its write has used up its quick retries. If so, it lets those ahead of it in line go
+// first, even once its back-off is over.
+pub fn Controller.keeps_going_undelivered(self) -> Bool { @undelivered_writes > quick_retries }
 
 // A read-back is too soon to tell, since a write may take effect at any time until the next is due.
 fn Controller.has_had_last_chance(self, now: MonotonicTime) -> Bool {
@@ -118,6 +119,12 @@ fn Controller.drifted_from(self, setpoint: Celsius) -> Celsius? {
   } else {
     entry.to
   }
+}
+
+// Whether a reading can be explained by the last one, and by a write that may be partway done.
+fn is_between(setpoint: Celsius, last: Celsius, written: Celsius?) -> Bool {
+  end = written else last
+  min(last, end) <= setpoint <= max(last, end)
 }
 
 // ## Recording answers
@@ -149,9 +156,13 @@ pub fn Controller.record_reading(
   @failed_reads = 0
   if not @is_retrying() { @last_failure = none }
 
-  // One that has arrived is still read at each interval, to notice if it drifts.
-  @due = if setpoint == @goal.target { now + @pace.interval } else { max(now, @writable_at) }
-  if was_read_back or @due > now { @due_since = @due }
+  if setpoint == @goal.target {
+    @rejoin_line(now + @pace.interval)  // It's still read at each interval, to notice drift.
+  } else if was_read_back or now < @writable_at {
+    @rejoin_line(max(now, @writable_at))  // It has been served until its next step.
+  } else {
+    @keep_place(now)  // Its write comes next.
+  }
 }
 
 pub fn Controller.record_failed_read(edit self, failure: Failure, now: MonotonicTime) {
@@ -172,7 +183,7 @@ pub fn Controller.record_write(edit self, setpoint: Celsius, now: MonotonicTime)
   @undelivered_writes = 0
   @writes_since_movement += 1
   @writable_at = now + @pace.interval
-  @due = now
+  @keep_place(now)
 }
 
 pub fn Controller.record_failed_write(
@@ -210,22 +221,23 @@ pub fn Controller.record_failed_write(
   @last_failure = failure.reason
 }
 
-// A request that's tried again at once keeps its place.
-fn Controller.schedule_retry(edit self, failures: Size, now: MonotonicTime) {
-  @due = now + retry_delay(failures)
-  if @due > now { @due_since = @due }
-}
-
 // The run has ended during a wait that its gateway asked of an earlier run.
 pub fn Controller.record_gateway_wait(edit self) { @last_failure = "gateway asked to wait" }
 
-// Whether a reading can be explained by the last one, and by a write that may be partway done.
-fn is_between(setpoint: Celsius, last: Celsius, written: Celsius?) -> Bool {
-  end = written else last
-  min(last, end) <= setpoint <= max(last, end)
-}
+// ## Its place in line
+// A controller joins its gateway's line when it falls due. It keeps that place through its read,
+// its write, its read-back and any quick retries. Rule 4 uses the places to say who must give way.
 
-// Backs off, so that a controller which keeps failing can't use up its gateway's turns.
-fn retry_delay(failures: Size) -> Duration {
-  if failures <= quick_retries { 0s } else if failures <= 2 * quick_retries { 1m } else { 10m }
+// It has been served or is backing off, so it leaves the line, and joins the back at `due`.
+fn Controller.rejoin_line(edit self, due: MonotonicTime) { (@due, @in_line_since) = (due, due) }
+
+// It wants another turn at once, as part of the same step.
+fn Controller.keep_place(edit self, now: MonotonicTime) { @due = now }
+
+// Backs off after the quick retries, so that one which keeps failing can't use up the turns.
+fn Controller.schedule_retry(edit self, failures: Size, now: MonotonicTime) {
+  if failures <= quick_retries { return @keep_place(now) }
+
+  back_off = if failures <= 2 * quick_retries { 1m } else { 10m }
+  @rejoin_line(now + back_off)
 }

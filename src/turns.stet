@@ -25,7 +25,9 @@ fn is_waiting(controller: Controller, now: Instant) -> Bool {
 // to the same retries.
 spec fn must_give_way(controller: Controller, controllers: [Controller], now: Instant) -> Bool {
   controller.undelivered_writes >= 4 and any other in controllers {
-    other.stop is none and other.due <= now.monotonic and other.due_since < controller.due_since
+    other.stop is none
+      and other.due <= now.monotonic
+      and other.in_line_since < controller.in_line_since
   }
 }
 
@@ -45,7 +47,7 @@ pub spec fn may_go_next(chosen: Controller, controllers: [Controller], now: Inst
 }
 
 // Returns the position of the most urgent controller that's waiting and needn't give way. Of those
-// that are equally urgent, it's the one that has waited longest.
+// that are equally urgent, it's the one whose request has been due the longest.
 pub fn pick(controllers: [Controller], now: Instant) -> Size? {
   // A retry that's ready never waits for anything but another retry.
   claim if controllers.any(each => is_ready_to_retry(each, controllers, now)) {
@@ -63,49 +65,56 @@ pub fn pick(controllers: [Controller], now: Instant) -> Size? {
     == controllers.all(each => each.stop is not none or each.due > now.monotonic)
   claim if result is some(at) { at < controllers.size and controllers[at].stop is none }
 
-  var best: Size? = none
-  var first: Size? = none  // the longest unserved, which most turns needn't look for
+  // Finding the front of the line takes another pass, so that waits until somebody may have to give
+  // way.
+  var front: Size? = none
+  var most_urgent: Size? = none  // so far
   for at, controller in controllers {
-    invariant first is none or first == longest_unserved(controllers, now)
-    invariant if best is some(found) {
+    invariant front is none or front == front_of_line(controllers, now)
+    invariant if most_urgent is some(found) {
       found < at
         and is_waiting(controllers[found], now)
         and not must_give_way(controllers[found], controllers, now)
     }
 
-    invariant if longest_unserved(controllers, now) is some(found) and found < at {
-      best is not none
+    invariant if front_of_line(controllers, now) is some(found) and found < at {
+      most_urgent is not none
     }
 
-    // Once a retry is the best so far, only another retry can take its place.
+    // Once a retry is the most urgent so far, only another retry can take its place.
     invariant if controllers[..at].any(each => is_ready_to_retry(each, controllers, now)) {
-      best is some(found) and found < at and is_ready_to_retry(controllers[found], controllers, now)
+      most_urgent is some(found)
+        and found < at
+        and is_ready_to_retry(controllers[found], controllers, now)
     }
 
     if not is_waiting(controller, now) { continue }
-    if controller.is_backing_off() {
-      ahead = first else longest_unserved(controllers, now) else panic("this one is waiting")
-      first = ahead
-      if controllers[ahead].due_since < controller.due_since { continue }
+    if controller.keeps_going_undelivered() {
+      if front is none { front = front_of_line(controllers, now) }
+      first_in_line = controllers[front else panic("this one is waiting")]
+      if first_in_line.in_line_since < controller.in_line_since { continue }
     }
 
-    if best is some(other) and not goes_before(controller, controllers[other], now) { continue }
-    best = at
+    if most_urgent is some(other) and not goes_before(controller, controllers[other], now) {
+      continue
+    }
+
+    most_urgent = at
   }
 
-  best
+  most_urgent
 }
 
-// Returns the position of the waiting controller that fell due first.
-fn longest_unserved(controllers: [Controller], now: Instant) -> Size? {
+// Returns the position of the waiting controller that has been in line the longest.
+fn front_of_line(controllers: [Controller], now: Instant) -> Size? {
   claim (result is none) == controllers.all(each => not is_waiting(each, now))
   claim if result is some(at) {
     at < controllers.size and is_waiting(controllers[at], now) and every each in controllers {
-      if is_waiting(each, now) { controllers[at].due_since <= each.due_since }
+      if is_waiting(each, now) { controllers[at].in_line_since <= each.in_line_since }
     }
   }
 
-  at = try controllers.find_min_by(each => (not is_waiting(each, now), each.due_since))
+  at = try controllers.find_min_by(each => (not is_waiting(each, now), each.in_line_since))
   if is_waiting(controllers[at], now) { at } else { none }
 }
 

@@ -155,7 +155,7 @@ fn roll_out(planned: Plan, undone: History) -> List<Controller> {
   }
 
   held = handover.take_over(planned)
-  planned.log_rounded_targets()
+  report.log_rounded_targets(planned)
 
   // The whole run waits for the last run and for the schedule's start. A Retry-After holds back
   // only its own gateway, and runs down meanwhile.

@@ -1,11 +1,10 @@
 // The engineer's plan file: the schedule, the gateways, and the substations behind each.
-import addr
 import format
 import json { Json }
-import settings
 import system
 import time
 import web
+import ./address
 import ./ramp
 
 pub data Plan { schedule: Schedule, gateways: List<Gateway> }
@@ -53,29 +52,7 @@ pub fn Schedule.interval(self) -> Duration { 1m * @step_minutes }
 
 pub fn Schedule.duration(self) -> Duration { 1m * @duration_minutes }
 
-pub fn Gateway.site(self) -> web.Site {
-  if is_http_with_user(@url) {
-    fail Invalid { message: "a gateway's URL can't have a user or password" }
-  }
-
-  url = settings.parse_url(@url)
-    else fail Invalid { message: "{@refused_url()} isn't an http or https URL" }
-  web.site(url) catch e {
-    fail Invalid { message: "can't use the URL {@refused_url()}: {e}" }
-  }
-}
-
-fn is_http_with_user(url: Str) -> Bool {
-  (scheme, some(rest)) = url.cut_text("://") else return false
-  (user, some(_)) = rest.cut('@') else return false
-  scheme.lower_ascii() is "http" | "https" and not user.chars.any(c => c is '/' | '?' | '#')
-}
-
-// The URL as a refusal may show it. Whatever is before its last @ could be a password.
-fn Gateway.refused_url(self) -> Text {
-  rest = @url.cut_last('@').1 else return "{@url}"
-  "...@{rest}"
-}
+pub fn Gateway.site(self) -> web.Site { address.site(@url) }
 
 // Whether a substation behind this gateway has this id, and limits and a resolution that allow the
 // setpoint.
@@ -95,7 +72,7 @@ pub spec fn are_distinct(substations: [Substation]) -> Bool {
 }
 
 spec fn Gateway.address(self) -> Text? {
-  if @site() returns site { normalized_address(site) } else { none }
+  if @site() returns site { address.normalized(site) } else { none }
 }
 
 spec fn have_own_addresses(gateways: [Gateway]) -> Bool {
@@ -125,13 +102,13 @@ pub fn Plan.check(self) {
   for done, gateway in @gateways {
     invariant have_own_addresses(@gateways[..done])
     invariant every each in @gateways[..done] {
-      each.address() is some(address) and addresses.has(address)
+      each.address() is some(known) and addresses.has(known)
     }
 
     invariant seen == @gateways[..done].flat_map(each => each.substations)
 
-    if not addresses.add(normalized_address(gateway.site())) {
-      fail Invalid { message: "the gateway {gateway.refused_url()} is listed twice" }
+    if not addresses.add(address.normalized(gateway.site())) {
+      fail Invalid { message: "the gateway {address.redacted(gateway.url)} is listed twice" }
     }
 
     for substation in gateway.substations {
@@ -158,26 +135,4 @@ fn Substation.check_step(self, step: ramp.Step) {
 
   kelvin = ramp.show(resolution.kelvin)
   fail Invalid { message: "step_kelvin must be a multiple of {kelvin}, the resolution of {@id}" }
-}
-
-pub fn Plan.log_rounded_targets(self) {
-  for substation in @gateways.flat_map(each => each.substations) {
-    (given, rounded) = (substation.goal.value.target, substation.goal.value.rounded().target)
-    if rounded == given { continue }
-
-    change =
-      "{substation.id} has its target rounded from {ramp.show(given)} to {ramp.show(rounded)}"
-    Log.line(system.unquoted_line(change))
-  }
-}
-
-// Gives the same text for the spellings that a server usually takes for one address.
-pub fn normalized_address(site: web.Site) -> Text {
-  to = site.destination() else panic("a site that was made from a URL has a destination")
-  name = Str(to.host).trim_suffix(".").lower_ascii()
-  host = addr.parse(name).map(ip => "{ip.unmapped()}") else name
-  (path, query) = to.path_and_query.cut('?')
-  segments = path.split('/').filter(segment => not segment.is_empty())
-  decoded = segments.map(segment => segment.percent_decode() else segment)
-  "{host}:{to.port}/{decoded.join("/")}?{query else ""}"
 }

@@ -1,6 +1,8 @@
 // What the engineer is told about each controller.
+import system
 import unicode
 import ./controller { Controller }
+import ./plan { Plan }
 import ./ramp { show }
 
 table Status   | label: Str {
@@ -59,6 +61,16 @@ pub fn progress(controller: Controller) -> Text {
   if controller.is_settled() { line += ", {status(controller).label}" }
   detail = explanation(controller)
   if detail.is_empty() { line } else { "{line}: {detail}" }
+}
+
+pub fn log_rounded_targets(planned: Plan) {
+  for substation in planned.gateways.flat_map(each => each.substations) {
+    (given, rounded) = (substation.goal.value.target, substation.goal.value.rounded().target)
+    if rounded == given { continue }
+
+    change = "{substation.id} has its target rounded from {show(given)} to {show(rounded)}"
+    Log.line(system.unquoted_line(change))
+  }
 }
 
 // A table of the controllers that aren't on target, and then a count of each status.

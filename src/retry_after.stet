@@ -6,6 +6,7 @@ import json { Json }
 import sha256
 import system
 import time
+import ./address
 import ./elapsed { Instant }
 import ./plan
 
@@ -32,7 +33,7 @@ pub type RetryAfter {
 
 pub fn RetryAfter.new(folder: Path, listed: plan.Gateway) -> RetryAfter {
   // An address can be too long for a file's name.
-  name = codec.hex(sha256.sha256(plan.normalized_address(listed.site())))
+  name = codec.hex(sha256.sha256(address.normalized(listed.site())))
   RetryAfter { url: listed.url, path: "{folder}/retry-after-{name}" }
 }
 

@@ -86,8 +86,7 @@ pub proof fn distinct_behind_each(gateways: [Gateway], at: Int) {
   claim are_distinct(gateways[at].substations)
 }
 
-// Refuses a plan that names anything twice, since each mention would get its own rate limit or its
-// own ten minutes. Also refuses one whose step doesn't suit a substation's resolution.
+// Refuses a plan for the mistakes that no single field shows.
 pub fn Plan.check(self) {
   claim if succeeds { are_distinct(@substations()) }
   claim if succeeds { have_own_addresses(@gateways) }
@@ -95,6 +94,18 @@ pub fn Plan.check(self) {
     every gateway in @gateways {
       every each in gateway.substations { each.goal.value.resolution.takes(@schedule.step_kelvin) }
     }
+  }
+
+  @check_nothing_repeats()
+  @check_has_substations()
+  @check_step()
+}
+
+// Each mention of a gateway would get its own rate limit, and each of a substation its own ten
+// minutes. They're checked in one pass, so that the first mistake in the file is the one named.
+fn Plan.check_nothing_repeats(self) {
+  claim if succeeds {
+    are_distinct(@substations()) and have_own_addresses(@gateways)
   }
 
   var addresses = Set<Text>(), ids = Set<Text>()
@@ -107,23 +118,34 @@ pub fn Plan.check(self) {
 
     invariant seen == @gateways[..done].flat_map(each => each.substations)
 
-    if not addresses.add(address.normalized(gateway.site())) {
-      fail Invalid { message: "the gateway {address.redacted(gateway.url)} is listed twice" }
-    }
-
+    add_new_address(edit addresses, gateway)
     for substation in gateway.substations {
       invariant are_distinct(seen) and every each in seen { ids.has(each.id) }
 
-      if not ids.add(substation.id) {
-        fail Invalid { message: "the substation {substation.id} is listed twice" }
-      }
-
+      add_new_id(edit ids, substation.id)
       spec seen = seen + [substation]
     }
   }
+}
 
-  if ids.is_empty() { fail Invalid { message: "the plan has no substations" } }
+fn add_new_address(edit addresses: Set<Text>, gateway: Gateway) {
+  if addresses.add(address.normalized(gateway.site())) { return }
+  fail Invalid { message: "the gateway {address.redacted(gateway.url)} is listed twice" }
+}
 
+fn add_new_id(edit ids: Set<Text>, id: Id) {
+  if not ids.add(id) {
+    fail Invalid { message: "the substation {id} is listed twice" }
+  }
+}
+
+fn Plan.check_has_substations(self) {
+  if @gateways.all(each => each.substations.is_empty()) {
+    fail Invalid { message: "the plan has no substations" }
+  }
+}
+
+fn Plan.check_step(self) {
   for gateway in @gateways {
     for substation in gateway.substations { substation.check_step(@schedule.step_kelvin) }
   }

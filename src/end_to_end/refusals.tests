@@ -89,6 +89,19 @@ test "an id that's listed twice is refused ahead of a step that doesn't suit its
   })
 }
 
+test "of a repeated id and a bad URL, the one that comes first in the plan is named" {
+  with_tool(() => {
+    install("N1", 70)
+    (repeats_id, bad_url) = (gateway("north", ["N1", "N1"]), gateway("south", []).at("ftp://south"))
+    write_plan(one_hour, [repeats_id, bad_url])
+    expect_refusal("plan.json", "the substation N1 is listed twice")
+    write_plan(one_hour, [bad_url, repeats_id])
+    expect_refusal("plan.json", "isn't an http or https URL")
+    write_plan(one_hour, [repeats_id.at("ftp://north")])
+    expect_refusal("plan.json", "isn't an http or https URL")
+  })
+}
+
 test "a plan's numbers are never rounded" {
   (part, field, value): (Part, Str, Str) = each(
     (:north_substation, "target", "68.30000305"),

@@ -25,7 +25,7 @@ pub data Reading { setpoint: Celsius, asked_at: Instant }
 pub type Request = read | write(Celsius)
 
 // Why a controller gets no more requests.
-pub type Stop = refused(reason: Text) | drifted(from: Celsius) | out_of_range
+pub type Stop = refused(reason: Text) | drifted(from: Celsius) | out_of_range(ramp.OutOfRange)
 
 pub type Controller {
   pub readonly id: Text,
@@ -144,8 +144,8 @@ pub fn Controller.record_reading(
 
   if @drifted_from(setpoint) is some(expected) {
     @stop = :drifted(expected)
-  } else if setpoint != @goal.target and @goal.next_setpoint(setpoint, @pace.step) is none {
-    @stop = :out_of_range
+  } else if @goal.why_out_of_range(setpoint, @pace.step) is some(reason) {
+    @stop = :out_of_range(reason)
   } else if @unconfirmed is some(sent) and @has_had_last_chance(now) {
     @stop = :refused("{@writes_since_movement} writes of {ramp.show(sent)} had no effect")
   }

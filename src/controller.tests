@@ -97,7 +97,7 @@ test "an undo's first reading has to be its target, or lie within its last line"
 }
 
 test "a controller far outside its limits is left alone" {
-  expect read_as(each(87.01, 52.99)).stop == :out_of_range
+  expect read_as(each(87.01, 52.99)).stop == :out_of_range(:over_a_step_outside)
 }
 
 test "an undelivered write is retried at once three times, and then less often" {

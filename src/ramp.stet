@@ -36,7 +36,8 @@ pub fn Goal.rounded(self) -> Goal {
 }
 
 // Returns the setpoint to write to a controller that is at `current`. Returns none if it's at its
-// target, or so far outside its limits that one step wouldn't bring it inside.
+// target, if it's over a step outside its limits, or if no multiple of the resolution within them
+// is within 2 K. `why_out_of_range` tells those apart.
 pub fn Goal.next_setpoint(self, current: Celsius, step: Step) -> Celsius? {
   // Otherwise a rounded step could pass the target, or go nowhere.
   require @resolution.divides(@target) and @resolution.divides(step)
@@ -61,14 +62,27 @@ pub fn Goal.next_setpoint(self, current: Celsius, step: Step) -> Celsius? {
       and if result is some(next) { next == @target or (next - current).abs() == step }
   }
 
+  if current == @target or not @is_within_a_step(current, step) { return none }
   next = @target.clamp(current - step, current + step)
-  if next == current or not (@min <= next <= @max) { return none }
 
   // Choosing a turn works out many steps, so this skips rounding that would change nothing.
   if @resolution is :hundredth { return next }
 
   // The nearest multiple of all may be over 2 K away, or outside the limits.
   try @resolution.nearest(next, max(@min, current - 2), min(@max, current + 2))
+}
+
+fn Goal.is_within_a_step(self, current: Celsius, step: Step) -> Bool {
+  @min - step <= current <= @max + step
+}
+
+// Why no write would be allowed to a controller that isn't at its target.
+pub type OutOfRange = over_a_step_outside | no_multiple_within_reach
+
+// Returns none if a controller at `current` is at its target, or can take a step toward it.
+pub fn Goal.why_out_of_range(self, current: Celsius, step: Step) -> OutOfRange? {
+  if current == @target or @next_setpoint(current, step) is not none { return none }
+  if @is_within_a_step(current, step) { :no_multiple_within_reach } else { :over_a_step_outside }
 }
 
 // Reads a number of any length, to the nearest hundredth with halves away from zero. Returns none

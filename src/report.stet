@@ -20,7 +20,7 @@ fn status(controller: Controller) -> Status {
   match stop {
     :refused(_) => :refused
     :drifted(_) => :drifted
-    :out_of_range => :out_of_range
+    :out_of_range(_) => :out_of_range
   }
 }
 
@@ -30,7 +30,7 @@ fn explanation(controller: Controller) -> Text {
     return match stop {
       :refused(reason) => reason
       :drifted(expected) => "expected {show(expected)}"
-      :out_of_range => explain_range(controller)
+      :out_of_range(reason) => explain_range(reason, controller.goal)
     }
   }
 
@@ -40,14 +40,11 @@ fn explanation(controller: Controller) -> Text {
   parts.join("; ")
 }
 
-fn explain_range(controller: Controller) -> Text {
-  reading = controller.confirmed else panic("only a reading puts a controller out of range")
-  (goal, step) = (controller.goal, controller.pace.step)
-  limits = "{show(goal.min)} to {show(goal.max)}"
-  if goal.min - step <= reading.setpoint <= goal.max + step {
-    "over 2 K from any multiple of {show(goal.resolution.kelvin)} within {limits}"
-  } else {
-    "over a step outside {limits}"
+fn explain_range(reason: ramp.OutOfRange, goal: ramp.Goal) -> Text {
+  (unit, limits) = (show(goal.resolution.kelvin), "{show(goal.min)} to {show(goal.max)}")
+  match reason {
+    :over_a_step_outside => "over a step outside {limits}"
+    :no_multiple_within_reach => "over 2 K from any multiple of {unit} within {limits}"
   }
 }
 

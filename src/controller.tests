@@ -1,10 +1,9 @@
-import ./helpers { at, read_at }
+import ./helpers { at, failure, new_controller, read_at, usual_goal, usual_pace }
 
 const start = MonotonicTime.distant_past() + 1h
-const pace = Pace { step: 2, interval: 10m, max_reading_age: 1m }
 
 fn read_as(setpoint: Celsius) -> Controller {
-  var controller = Controller("N1", ramp.Goal { min: 55, max: 85, target: 65 }, pace, start)
+  var controller = new_controller("N1", start)
   expect controller.next_request(at(start)) == :read
   read_at(edit controller, setpoint, start)
   controller
@@ -17,8 +16,6 @@ fn written() -> Controller {
   controller.record_write(68, start)
   controller
 }
-
-fn failure(kind: gateway.FailureKind) -> Failure { Failure { kind, reason: "trouble" } }
 
 test "a write is read back, and the next one follows a new reading ten minutes later" {
   var controller = written()
@@ -87,8 +84,8 @@ test "an undo's first reading has to be its target, or lie within its last line"
     (76.01, false),
     (95, false),
   )
-  goal = ramp.Goal { min: 55, max: 85, target: 76 }
-  var controller = Controller("N1", goal, pace, start, Entry { id: "N1", from, to })
+  goal = ramp.Goal { ..usual_goal, target: 76 }
+  var controller = Controller("N1", goal, usual_pace, start, Entry { id: "N1", from, to })
 
   // A read that fails isn't a first reading.
   controller.record_failed_read(failure(:in_doubt), start)

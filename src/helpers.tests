@@ -1,6 +1,20 @@
-import ./controller { Controller }
+// What the modules' own tests share. harness/ has the helpers for tests that run the whole program.
+import ./controller { Controller, Pace }
 import ./elapsed { Instant }
-import ./ramp { Celsius }
+import ./gateway { Failure, FailureKind }
+import ./ramp { Celsius, Goal }
+
+pub const usual_goal = Goal { min: 55, max: 85, target: 65 }
+pub const usual_pace = Pace { step: 2, interval: 10m, max_reading_age: 1m }
+
+// A controller with the usual goal, which hasn't been read yet.
+pub fn new_controller(id: Str, due: MonotonicTime, pace: Pace = usual_pace) -> Controller {
+  Controller(id, usual_goal, pace, due)
+}
+
+pub fn failure(kind: FailureKind, retry_after: Duration = 0s) -> Failure {
+  Failure { kind, reason: "trouble", retry_after }
+}
 
 // The clocks of a machine that never sleeps, and whose date is never set.
 pub fn at(time: MonotonicTime) -> Instant {

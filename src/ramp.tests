@@ -1,17 +1,17 @@
-const goal = Goal { min: 55, max: 85, target: 65 }
+import ./helpers { usual_goal }
 
 test "a setpoint moves one step toward its target, and stops there" {
-  expect goal.next_setpoint(70, 2) == 68
-  expect goal.next_setpoint(60, 0.5) == 60.5
-  expect goal.next_setpoint(65.25, 2) == 65
-  expect goal.next_setpoint(65, 2) is none
+  expect usual_goal.next_setpoint(70, 2) == 68
+  expect usual_goal.next_setpoint(60, 0.5) == 60.5
+  expect usual_goal.next_setpoint(65.25, 2) == 65
+  expect usual_goal.next_setpoint(65, 2) is none
 }
 
 test "a setpoint outside its limits moves only if one step brings it inside" {
-  expect goal.next_setpoint(87, 2) == 85
-  expect goal.next_setpoint(87.01, 2) is none
-  expect goal.next_setpoint(53, 2) == 55
-  expect goal.next_setpoint(53, 1) is none
+  expect usual_goal.next_setpoint(87, 2) == 85
+  expect usual_goal.next_setpoint(87.01, 2) is none
+  expect usual_goal.next_setpoint(53, 2) == 55
+  expect usual_goal.next_setpoint(53, 1) is none
 }
 
 test "a target is rounded to the nearest multiple, with halves away from zero" {
@@ -47,7 +47,7 @@ test "a step is rounded to the nearest multiple, unless that's over 2 K away" {
     (60.5, 1, 62),
     (65.01, 2, 65),
   )
-  expect Goal { ..goal, resolution: :whole }.next_setpoint(current, step) == next
+  expect Goal { ..usual_goal, resolution: :whole }.next_setpoint(current, step) == next
 }
 
 test "a step isn't rounded to outside the limits, or taken from over a step outside them" {

@@ -1,5 +1,5 @@
 import ./controller { Pace }
-import ./helpers { read_at }
+import ./helpers { read_at, usual_pace }
 import ./ramp { Degrees, Goal }
 import ./resolution { Resolution }
 
@@ -16,7 +16,7 @@ test "what's said of a controller that's out of range is true" (
   (unit, high) = (resolution.kelvin.units, 200 + extra)
   step = least_step.round_up(unit)
   goal = Goal { min: Degrees.units(low), max: Degrees.units(high), target: 1, resolution }
-  pace = Pace { step: Degrees.units(step), interval: 10m, max_reading_age: 1m }
+  pace = Pace { ..usual_pace, step: Degrees.units(step) }
   limits = "{show(goal.min)} to {show(goal.max)}"
   now = MonotonicTime.distant_past()
 

@@ -4,6 +4,7 @@ import io
 import sim
 import system { FakeDisk }
 import unix { FakeProcess, Process }
+import ./helpers { failure, new_controller, usual_pace }
 
 // What the gateway does with one request.
 type Mood = normal | throttle | fail_before | fail_after | ignore_write | slow
@@ -20,14 +21,12 @@ shared type FakeGateway {
 // This counts the machine's sleep, and ignores what's done to its wall clock.
 fn real_time() -> Duration { 1us * (Process.read_clock(:since_boot) / 1000) }
 
-fn failed(kind: gateway.FailureKind) -> Failure { Failure { kind, reason: "scripted" } }
-
 FakeGateway is Gateway {
   fn read(edit self, id: Str) -> Gateway.read {
     asked_at = real_time()
     match @moods.pop_front() else :normal {
-      :throttle => return :failed(failed(:undelivered))
-      :fail_before | :fail_after => return :failed(failed(:in_doubt))
+      :throttle => return :failed(failure(:undelivered))
+      :fail_before | :fail_after => return :failed(failure(:in_doubt))
       :slow => Sim.delay(9000)
       :normal | :ignore_write => {}
     }
@@ -41,7 +40,7 @@ FakeGateway is Gateway {
     @oldest_basis = max(@oldest_basis, real_time() - read_at)
 
     mood = @moods.pop_front() else :normal
-    if mood is :throttle { return :failed(failed(:undelivered)) }
+    if mood is :throttle { return :failed(failure(:undelivered)) }
     if mood is :slow { Sim.delay(9000) }
 
     now = Clock.monotonic()
@@ -56,7 +55,7 @@ FakeGateway is Gateway {
       (@setpoints[id], @futile_writes[id]) = (setpoint, 0)
     }
 
-    if mood is :fail_before | :fail_after { :failed(failed(:in_doubt)) } else { :accepted }
+    if mood is :fail_before | :fail_after { :failed(failure(:in_doubt)) } else { :accepted }
   }
 }
 
@@ -71,9 +70,8 @@ fn drive_to_target(moods: [Mood]) -> List<Controller> {
 }
 
 fn drive_all(ids: [Text], limit: WindowLimit, max_reading_age: Duration) -> List<Controller> {
-  pace = Pace { step: 2, interval: 10m, max_reading_age }
-  goal = ramp.Goal { min: 55, max: 85, target: 65 }
-  var controllers = ids.map(id => Controller(id, goal, pace, Clock.monotonic()))
+  pace = Pace { ..usual_pace, max_reading_age }
+  var controllers = ids.map(id => new_controller(id, Clock.monotonic(), pace))
   var retry_after = RetryAfter(".", plan.Gateway {
     url: "http://north",
     max_requests: 1,
@@ -103,7 +101,7 @@ fn check_outcome(controllers: [Controller]) {
 // The positions, among all calls, of the writes to a controller that may have reached it.
 fn delivered_writes(id: Str) -> List<Int> {
   Gateway.write.calls
-    .filter(call => call.args.id == id and call.result != :failed(failed(:undelivered)))
+    .filter(call => call.args.id == id and call.result != :failed(failure(:undelivered)))
     .map(call => call.start_index)
 }
 
@@ -176,12 +174,10 @@ test "a retry that falls due while another write's line is being saved takes the
   journal.start("journal")
   (keeper, _) = journal.open("journal")
 
-  pace = Pace { step: 2, interval: 10m, max_reading_age: 1m }
-  goal = ramp.Goal { min: 55, max: 85, target: 65 }
   now = elapsed.now()
-  var controllers = ["first", "retry"].map(id => Controller(id, goal, pace, now.monotonic))
+  var controllers = ["first", "retry"].map(id => new_controller(id, now.monotonic))
   for edit each in controllers { each.record_reading(70, now, now.monotonic) }
-  controllers[1].record_failed_write(68, failed(:undelivered), now.monotonic + 1ms)
+  controllers[1].record_failed_write(68, failure(:undelivered), now.monotonic + 1ms)
 
   chosen = with Journal = keeper { choose(controllers, now.wall + 1h) }
   expect chosen is some((1, _))
@@ -216,14 +212,14 @@ FatedGateway is Gateway {
     fate = @fates.get(@sent.size) else :taken
     @sent.push(setpoint)
     match fate {
-      :throttled => return :failed(failed(:undelivered))
+      :throttled => return :failed(failure(:undelivered))
       :ignored | :lost => {}
       :taken => @setpoint = setpoint
       :creeps => @setpoint -= 0.01
       :late | :late_and_in_doubt => @pending = (setpoint, Clock.monotonic() + 4m)
     }
 
-    if fate is :lost | :late_and_in_doubt { :failed(failed(:in_doubt)) } else { :accepted }
+    if fate is :lost | :late_and_in_doubt { :failed(failure(:in_doubt)) } else { :accepted }
   }
 }
 
@@ -323,7 +319,7 @@ ThrottlingGateway is Gateway {
     if @reads_fail.pop() == true {
       seen.failed_reads += 1
       seen.back_off(seen.failed_reads)
-      return :failed(Failure { ..failed(:in_doubt), retry_after: @retry_after })
+      return :failed(failure(:in_doubt, @retry_after))
     }
 
     now = Clock.monotonic()
@@ -339,7 +335,7 @@ ThrottlingGateway is Gateway {
     if seen.undelivered < seen.throttling.attempts {
       seen.undelivered += 1
       seen.back_off(seen.undelivered)
-      return :failed(Failure { ..failed(:undelivered), retry_after: @retry_after })
+      return :failed(failure(:undelivered, @retry_after))
     }
 
     (seen.setpoint, seen.undelivered, seen.written_at) = (setpoint, 0, Clock.monotonic())

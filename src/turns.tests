@@ -1,7 +1,4 @@
-import ./controller { Pace }
-import ./gateway { Failure }
-import ./helpers { at, read_at }
-import ./ramp
+import ./helpers { at, failure, new_controller, read_at }
 
 const now = MonotonicTime.distant_past() + 24h
 
@@ -9,12 +6,11 @@ const now = MonotonicTime.distant_past() + 24h
 type Situation = throttled | lagging | ready_to_write | unread | silent | resting | refused
 
 fn controller_in(situation: Situation) -> Controller {
-  pace = Pace { step: 2, interval: 10m, max_reading_age: 1m }
-  var made = Controller("N1", ramp.Goal { min: 55, max: 85, target: 65 }, pace, now - 2h)
+  var made = new_controller("N1", now - 2h)
   match situation {
     :throttled => {
       read_at(edit made, 70, now)
-      made.record_failed_write(68, Failure { kind: :undelivered, reason: "" }, now)
+      made.record_failed_write(68, failure(:undelivered), now)
     }
     :lagging | :silent | :resting => {
       written_at = if situation is :resting { now } else { now - 1h }
@@ -22,14 +18,12 @@ fn controller_in(situation: Situation) -> Controller {
       made.record_write(68, written_at)
       read_at(edit made, 70, written_at)
       if situation is :silent {
-        for _ in 0..4 {
-          made.record_failed_read(Failure { kind: :in_doubt, reason: "" }, now - 1m)
-        }
+        for _ in 0..4 { made.record_failed_read(failure(:in_doubt), now - 1m) }
       }
     }
     :ready_to_write => read_at(edit made, 70, now)
     :unread => {}
-    :refused => made.record_failed_read(Failure { kind: :refused, reason: "" }, now)
+    :refused => made.record_failed_read(failure(:refused), now)
   }
 
   made

@@ -8,6 +8,7 @@ import system { FakeDisk }
 import test_peers { with_peers }
 import unix { FakeProcess, Process }
 import ./controller { Controller }
+import ./helpers { usual_goal }
 import ./journal { Journal, Keeper }
 import ./plan { Plan }
 import ./ramp { Celsius }
@@ -32,7 +33,7 @@ data Reply {
 
 // Each controller is named for its port and its position, and is to go from 70 to 66.
 fn planned_gateway(port: Int, count: Int, max_requests: Int, window: Duration) -> plan.Gateway {
-  goal = format.Flat(ramp.Goal { min: 55, max: 85, target: 66 })
+  goal = format.Flat(ramp.Goal { ..usual_goal, target: 66 })
   plan.Gateway {
     url: if port == 80 { "http://north:80" } else { "http://south:81" },
     max_requests,

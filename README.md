@@ -1,22 +1,30 @@
 # rollout
 
-Ramps the supply temperature setpoints of district heating substations to new targets, through
-rate-limited gateways, by at most 2 K every ten minutes. Each step reads the controller, writes the
-next setpoint and reads it back. At the end it reports the controllers that lag, refuse or drift.
+When the season turns, a district heating operator has to change the supply temperature at hundreds
+of substations. This command does that gradually. You give it a target for each substation, and it
+moves each controller's setpoint there by at most 2 K every ten minutes, without overloading the
+gateways that the controllers sit behind. For each step it reads the controller, writes the next
+setpoint and reads it back. At the end it reports the controllers that lag, refuse or drift.
 
-## Running it
+## Trying it
 
-Build it with `stet build`, which writes tmp/main. Put your gateways and substations in plan.json:
+From the top of this project, these commands build the program as tmp/main, and run a small plan
+against a pretend gateway. They need Stet and Python 3.
+
+    stet build
+    python3 example/with_gateway.py tmp/main example/plan.json
+
+The plan lists one gateway, and the three substations behind it:
 
 ```json
 {
-  "schedule": {"duration_minutes": 240},
+  "schedule": {"duration_minutes": 1},
   "gateways": [
     {
-      "url": "http://127.0.0.1:8081",
+      "url": "http://127.0.0.1:18081",
       "max_requests": 3,
       "substations": [
-        {"id": "N-001", "min": 55, "max": 90, "target": 68},
+        {"id": "N-001", "min": 55, "max": 90, "target": 70},
         {"id": "N-002", "min": 60, "max": 85, "target": 70.5},
         {"id": "N-003", "min": 55, "max": 90, "target": 70.5, "resolution": 1}
       ]
@@ -25,7 +33,28 @@ Build it with `stet build`, which writes tmp/main. Put your gateways and substat
 }
 ```
 
-    tmp/main plan.json
+The pretend controllers start at 72, so each needs just one step, and the run takes about three
+seconds. It prints this, with the time in front of each line about a reading or a write:
+
+    N-003 has its target rounded from 70.5 to 71
+    N-001 at 72
+    N-001 at 72: sent 70, not confirmed
+    N-001 at 70, on target
+    N-002 at 72
+    N-002 at 72: sent 70.5, not confirmed
+    N-002 at 70.5, on target
+    N-003 at 72
+    N-003 at 72: sent 71, not confirmed
+    N-003 at 71, on target
+    3 on target, 0 lagging, 0 refused, 0 drifted, 0 out of range
+
+The example keeps its state in a temporary folder, so it doesn't hold back a real rollout.
+
+## Running a rollout
+
+Write a plan.json like the one above, with your own gateways and substations. Give it a
+`duration_minutes` that allows ten minutes for each step, with time to spare for retries. Read
+[Limits](#limits), and then run `tmp/main plan.json`.
 
 | Field | Meaning | Default |
 |-|-|-|
@@ -33,9 +62,11 @@ Build it with `stet build`, which writes tmp/main. Put your gateways and substat
 | `schedule.duration_minutes` | How long after the start to stop trying, by the wall clock | required |
 | `schedule.step_kelvin` | The size of a step, at most 2, and a multiple of every `resolution` | 2 |
 | `schedule.step_minutes` | The time between steps, at least 10 | 10 |
+| `url` | A gateway's http or https address | required |
 | `max_requests` | The most reads and writes that the gateway takes in a window | required |
 | `window_seconds` | That gateway's window | 1 |
-| `min`, `max`, `target` | In °C, with up to two decimal places | required |
+| `id` | A substation's name at its gateway, which no other in the plan may have | required |
+| `min`, `max`, `target` | Its limits and the setpoint to end at, in °C, with up to two decimal places | required |
 | `resolution` | What a controller's setpoints have to be multiples of: 1, 0.5, 0.1 or 0.01 | 0.01 |
 
 A target is rounded to the nearest multiple of its `resolution`, with halves away from zero, so
@@ -47,7 +78,8 @@ reading. So with resolution 1, the step down from 75.4 is to 74, and not 73. A p
 substation's limits include no multiple.
 
 Progress goes to standard error. The run ends when there's nothing left to write, when the time is
-up, or at Ctrl-C. It then prints the controllers that aren't on target:
+up, or at Ctrl-C. It then prints the controllers that aren't on target. If N-002 had turned down
+its write, the example's report would have been this:
 
     SUBSTATION  STATUS   SETPOINT  TARGET  DETAIL
     N-002       refused  72        70.5    status 403 on writing 70.5

@@ -137,35 +137,65 @@ the journal, so it can be stopped and rerun. The two options can't be given toge
 
 ## Limits
 
-- **An undo can't notice a change within a controller's last line.** If that ends `72 70`, and the
-  site has since set 71 or 72, it's ramped back like the rest.
-- **Use a new journal for each new rollout.** An undo goes back to the first line, however old that
-  is, and even if its write never went.
-- An undo takes a controller's own rounding for drift, if that went past its last line. One that was
-  sent 70.5 from 69 before it had a `resolution`, and went to 71, is left alone.
+### Setpoints and the report
+
+- **On target can rest on an old reading.** A controller that was read at its target stays on target
+  while its later reads go unanswered, even for hours.
+- **The last step isn't watched for drift.** The run ends at the last read-back, so a controller
+  that goes back seconds later is still reported as on target.
+- **A write that lands very late can move a controller by over 2 K,** since later steps may have
+  been made by then. One with no clear answer that lands over five minutes late can also be under
+  ten minutes from the next.
+- **A cache that hides its age can't be noticed.** Its old reading is taken as fresh, so a change on
+  site can be overwritten, by over 2 K.
+- A write follows a reading that's at most a minute plus two of its gateway's turns old, counting
+  any time asleep. A turn is the gateway's window divided by `max_requests`. A change on site within
+  that time is overwritten, and so is one during a sleep that begins just as the write is being sent.
+- A controller that has drifted isn't pulled back in that run, since somebody may have changed it on
+  purpose. The next run ramps it from where it is, and also tries the refused ones again.
 - From a reading that isn't a multiple of the `resolution`, a rounded step can be larger than
   `step_kelvin`, by less than the resolution, though never larger than 2 K.
-- Lines are saved one at a time, with two syncs each. On a disk so slow that a write waits over a
-  minute for its line, its reading can grow too old, and it isn't sent.
+
+### Gateways
+
 - **List each gateway under just one address.** One that has two host names, ports or paths is taken
   for two gateways. It gets both limits, and a Retry-After holds for only one of them.
+- **A gateway that briefly answers 404 has its controllers refused for that run.** That goes for
+  each one that's called meanwhile, as when the gateway restarts. Run the plan again to carry on.
+- A Retry-After that's a date is read by this machine's clock. If the gateway's clock is behind
+  that, the gateway is called too soon.
+- A Retry-After is saved once its answer has ended. A kill or a power cut at that moment loses it.
+- A request that reaches its gateway over ten seconds late can put it one over its limit.
+- A write that's throttled or can't connect takes its gateway's next turn three times. It then waits
+  a minute, and later ten, and also until every controller that fell due before it has been served.
+  Its gateway still gets every wait that it asks for, so each such controller can hold up the others
+  for four of those waits at first, and then for one more at each further attempt.
+
+### Runs and reruns
+
+- **A rerun doesn't keep a `step_minutes` of over 15.** Its first write to a controller can come 15
+  minutes after the last run's, so wait out the rest yourself.
 - **Don't set the clock forward between runs.** That shortens the waits, so writes can be under ten
   minutes apart, and a gateway can get too many requests or be called early. Setting it back
   never shortens a wait.
-- A request that reaches its gateway over ten seconds late can put it one over its limit. A write
-  with no clear answer that lands over five minutes late can be under ten minutes from the next.
-- A write follows a reading that's at most a minute plus two of its gateway's turns old, counting
-  any time asleep. A change on site within that time is overwritten, and so is one during a sleep
-  that begins just as the write is being sent.
-- **A cache that hides its age can't be noticed.** Its old reading is taken as fresh, so a change on
-  site can be overwritten, by over 2 K.
-- A controller that has drifted isn't pulled back in that run. The next run ramps it from where it
-  is, and also tries the refused ones again.
-- A write that's throttled or can't connect takes its gateway's next turn three times. It then waits
-  a minute, and later ten, and also until every controller that fell due before it has been served.
-  Its gateway still gets all the quiet that it asks for, so each such controller can hold up the
-  others for four of those waits at first, and then for one more at each further attempt.
-- A Retry-After is saved once its answer has ended. A kill or a power cut at that moment loses it.
+- **A run stalls while nobody reads its progress,** as when standard error goes to a pager. Leave it
+  on the terminal, or send it to a file.
+- A run can linger if the machine wakes from sleep after the schedule's end. It sends nothing more,
+  but may not print its report for hours. Ctrl-C ends it.
+
+### Journals and undo
+
+- **Give each district its own journal if their ids can be the same.** A journal knows controllers
+  by id alone, so an undo mixes up two districts that share a journal and an id. It can ramp one's
+  controller to the other's original.
+- **Use a new journal for each new rollout.** An undo goes back to the first line, however old that
+  is, and even if its write never went.
+- **An undo can't notice a change within a controller's last line.** If that ends `72 70`, and the
+  site has since set 71 or 72, it's ramped back like the rest.
+- An undo takes a controller's own rounding for drift, if that went past its last line. One that was
+  sent 70.5 from 69 before it had a `resolution`, and went to 71, is left alone.
+- Lines are saved one at a time, with two syncs each. On a disk so slow that a write waits over a
+  minute for its line, its reading can grow too old, and it isn't sent.
 
 ## What a gateway has to answer
 

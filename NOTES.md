@@ -47,7 +47,7 @@ These are the ones that neither SPEC.md nor README.md gives.
 - In rule 4, an attempt falls due when its back-off ends, and any read that it needs waits with it. Once the earlier controllers have been served, it goes ahead of first attempts again. An earlier one whose request fails keeps its place while that's retried at once, and loses it when it backs off.
 
 ### Gateways
-- A gateway gets one request at a time. The next follows the answer by at least its window divided by `max_requests`, so a slow gateway's ramps take longer.
+- A gateway gets one request at a time, so one that's slow to answer has slower ramps.
 - If a connection breaks with no answer, its gateway gets nothing for ten seconds.
 - After any failure with Retry-After, a gateway gets nothing for that long, up to a day. After a 429 without one, it gets nothing for one window.
 - A gateway's wait holds in later runs of any plan, and runs down during their wait to begin. It doesn't move the schedule's end. Setting the clock back between runs can make it start again, but no run waits longer than was asked.
@@ -56,7 +56,7 @@ These are the ones that neither SPEC.md nor README.md gives.
 ### Beginning and ending
 - A `HOME` that isn't an absolute path counts as unset. If that leaves no state folder, the run is refused.
 - A run keeps other runs out while it waits for its schedule to start.
-- The wait between runs allows for the windows in the last run's plan as well as this one's. If the last run was killed, or its note can't be understood, the next waits the longest time.
+- The wait between runs covers the rest of each controller's interval, up to 15 minutes, and the last plan's longest window plus ten seconds. If the last run was killed, or its note can't be understood, the next waits 15 minutes, or for the longest window that it knows of plus ten seconds if that's longer.
 - A run with no `start`, such as an undo, begins as soon as it has waited out the last run, even if the clock is set back meanwhile. The time of its end is fixed before that wait.
 - A run that has begun carries on if the clock is set back, even to before its `start`, and its steps keep their full interval.
 - Time that the machine spends asleep counts toward the schedule's end, but not toward a step's interval or a wait that the run is sitting out. It does come off the wait that a gateway carries into the next run.

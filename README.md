@@ -140,7 +140,7 @@ the journal, so it can be stopped and rerun. The two options can't be given toge
 ### Setpoints and the report
 
 - **On target can rest on an old reading.** A controller that was read at its target stays on target
-  while its later reads go unanswered, even for hours.
+  while its later reads time out or get a server error, even for hours.
 - **The last step isn't watched for drift.** The run ends at the last read-back, so a controller
   that goes back seconds later is still reported as on target.
 - **A write that lands very late can move a controller by over 2 K,** since later steps may have
@@ -149,8 +149,8 @@ the journal, so it can be stopped and rerun. The two options can't be given toge
 - **A cache that hides its age can't be noticed.** Its old reading is taken as fresh, so a change on
   site can be overwritten, by over 2 K.
 - A write follows a reading that's at most a minute plus two of its gateway's turns old, counting
-  any time asleep. A turn is the gateway's window divided by `max_requests`. A change on site within
-  that time is overwritten, and so is one during a sleep that begins just as the write is being sent.
+  any time asleep. A change on site within that time is overwritten, and so is one during a sleep
+  that begins just as the write is being sent. A turn is the window divided by `max_requests`.
 - A controller that has drifted isn't pulled back in that run, since somebody may have changed it on
   purpose. The next run ramps it from where it is, and also tries the refused ones again.
 - From a reading that isn't a multiple of the `resolution`, a rounded step can be larger than
@@ -206,120 +206,79 @@ A 429 means that the request was throttled and not passed on. Any other 4xx but 
 After any other answer, such as a 202, or ten seconds without one, a write may have happened or may
 still happen, so the next waits five minutes more. A status counts even if the rest of the answer
 breaks off, and only the first 64 KiB of a body are read. A reading may have any number of
-decimal places, and is rounded to the nearest hundredth. There's no sign-in, and a plan is refused
-if a URL has a user or a password.
+decimal places, and is rounded to the nearest hundredth. Redirects aren't followed. There's no
+sign-in, and a plan is refused if a URL has a user or a password.
 
 Every read carries `Cache-Control: no-cache`. If a successful answer has any `Age` but 0, the read
 has failed, with the detail `cached answer`, and is retried like any other.
 
 ## What's proved and what's tested
 
-### Proved of a whole run, whatever the gateways answer
+In short, it's proved that a run keeps to the 2 K, the ten minutes, your `min` and `max`, and each
+gateway's rate. It's only tested that controllers do reach their targets, and that the waits hold
+from one run to the next.
 
-- Every setpoint sent is within 2 K of that controller's latest reading.
-- Every setpoint sent is within the minimum and maximum that the plan gives that substation, and
-  goes to the gateway that the plan lists it under.
-- Every setpoint sent is a multiple of that substation's resolution.
-- A controller's target is the multiple within its limits that's nearest to the plan's, with halves
-  away from zero. At a resolution of 0.01, it's just the plan's.
-- After a write, a controller gets no other until it has been read again, and ten minutes have
-  passed since the answer. That's 15 unless the answer was a 200, 201, 204 or a refusal. Only a
-  write that got a 429, or that the HTTP client says wasn't sent, doesn't count.
-- A gateway's next request follows its last answer by at least its window divided by `max_requests`.
-  So one request more than that takes at least a whole window.
-- A controller gets at most three writes in a row that may have reached it, unless a reading shows
-  that it has moved. That it's then reported as refused, and no sooner, is only tested.
-- After a failure that asks for a wait, the gateway gets nothing until all of it has passed. Reading
-  that wait from Retry-After, and the limit of a day, are only tested.
-- The report counts a controller as on target only if its latest reading was its target. Any whose
-  latest reading wasn't has a row in the table, with another status, and the exit code isn't 0.
-- With a journal, a write is only sent once its line has been written and synced. That the line's
-  text has the right substation and numbers is only tested.
-- An undo only writes to a controller whose first reading was its target, or lay within its last
-  line. That any other is reported as drifted is only tested.
-- An undo has the plan's gateways, limits, resolutions and steps, and just its substations that are
-  in the journal. Before it's rounded, each target is the FROM of the first line, or the nearer
-  limit. Reading the lines from the file is only tested.
-- A plan can't name a substation or an address twice. That two spellings are the same address is
-  only tested, and a gateway with two names isn't noticed.
+### Proved
 
-These rules rely on three things that are only tested: that a request's URL names the right
-controller, that a reading is rounded correctly, and that `--journal` and `--undo` give a run its
-journal or make it an undo. The claims are on `run` and `drive` in src/rollout.stet, in the terms of
-src/rules.stet, and on the plan, the undo and the report.
+These hold within one run, whatever the gateways answer. They're about what the program sends, by
+this machine's clocks. [Limits](#limits) says how a slow network or a cache can still defeat them.
 
-### Proved of each turn
+- **Steps are small.** Every setpoint sent is within 2 K of that controller's latest reading, and
+  moves toward its target without passing it.
+- **Limits are kept.** Every setpoint sent is within the substation's `min` and `max`, and is a
+  multiple of its `resolution`.
+- **Steps are slow.** After a write that may have reached it, a controller gets no other until it
+  has been read again and ten minutes have passed. It gets at most three such writes in a row unless
+  a reading shows that it has moved.
+- **Gateways aren't overloaded.** Each request follows the gateway's last answer by at least its
+  window divided by `max_requests`, and by any wait that it asked for. Reading that wait from
+  Retry-After is only tested.
+- **Retries go first.** If a retried write is ready when a gateway's turn comes, the turn goes to a
+  retried write. When one becomes ready, and that nobody is shut out, are only tested.
+- **The schedule is kept.** A run doesn't begin until it has seen the clock reach its `start`, and
+  makes no request whose turn comes after its end.
+- **The report doesn't flatter.** A controller only counts as on target if its latest reading was
+  its target, and the exit code is only 0 if that's true of them all.
+- **A journal misses no write.** If the run keeps one, a write is only sent once its line is on the
+  disk. That the line has the right text is only tested.
+- **An undo leaves other changes alone.** It only writes to a controller whose first reading was its
+  target, or lay within its last line.
 
-A turn is a gateway's chance to be sent one request. With a journal, the schedule's end, a reading's
-age and which write goes first are all judged after the turn's line has been saved.
-
-- With a journal, each attempt at a write gets its own line in that turn, made from the reading that
-  it's based on.
-- No request is made if the wall clock has reached the schedule's end when its turn comes.
-- When a write's turn comes, its reading is within the age limit by the monotonic clock, the time
-  since boot and the wall clock. That the limit is a minute plus two turns is only tested.
-- If a retried write is ready when a gateway's turn comes, the turn goes to a retried write.
-- One that has gone undelivered four times in a row isn't ready, and gets no turn, while a
-  controller that fell due before it is waiting. When each counts as having fallen due is only
-  tested, and so is that nobody is shut out.
-- A write counts as a retry if the last wasn't delivered, or its read-back didn't show it. When a
-  retry becomes ready is only tested. So is the rule that one which wasn't delivered takes the very
-  next turn, the first three times.
-- A write moves toward the target and never past it. Unless it reaches the target, it moves by a
-  whole step, give or take less than the resolution, so at 0.01 by exactly that. Which way a step is
-  rounded is only tested.
-- A read or a write is one call of the HTTP client at most, with no redirects. A write's body has
-  the setpoint, and a reading comes from the number in a 2xx answer. That the client doesn't repeat
-  a request is only tested.
-- A read asks caches not to answer it, and an answer that's found to be an old copy gives no
-  reading. Telling that from its `Age` is only tested.
-- The HTTP client is called nowhere else. Its timeout is ten seconds, and a call whose connection
-  breaks with no answer lasts another ten, unless the run ends first.
-
-### Proved of the handover between runs
-
-Each run holds a lock in the state folder, and leaves a note there of how long the next has to wait.
-
-- The folder's path is absolute. Which folder is chosen is only tested.
-- A run sends nothing until it has taken the lock, waited out the last run's note and saved its own.
-- Once that wait is over, it only begins when it has seen the wall clock at its `start` or later.
-- While it lasts, its note asks the next run to wait 15 minutes, and for every gateway's window plus
-  the timeout.
-- When it ends, its note asks for those windows, and for the rest of every controller's 10 or 15
-  minutes.
-- A note is read back as it was saved, and only the time that has passed by the wall clock is taken
-  off the wait.
-- When a gateway asks for a wait, the run tries to save what's left of it in that same turn. A later
-  run sits out what's left before it calls that gateway. Working out how much is left, and giving
-  each gateway its own wait, are only tested.
-
-Each of those is about one run. That together they keep the ten minutes, the rate limits and a
-Retry-After from one run to the next is only tested: with interrupts, kills, changed plans and a
-clock that's set back, and for the ten minutes and Retry-After with power cuts too. So is the lock,
-and what happens if a note is damaged.
+`stet prove --list-claims` lists these claims in full, along with finer ones.
 
 ### Only tested
 
-The tests use simulated gateways, and the built program against 600 controllers (test/network.py,
-and slow/two_steps.sh in real time), the same with a journal and its undo (test/undo.py), 100
-gateways that ask to wait (test/rerun.py), and two runs at once (test/two_folders.py). A machine's
-sleep, setting its clock and power cuts are only simulated.
-- Controllers reach their targets, and gateways are kept busy. A run that sent nothing would meet
-  the proofs.
-- The plan file's text is read correctly, with 0.01 for a resolution that's left out, and its step
-  size and interval are the ones used. A refusal of a URL repeats nothing before its last `@`.
-- A journal's lines are spelled and read as above, and a damaged one is refused and left as it was.
-- After a kill, a power cut or a full disk, the journal still opens, with its finished lines as they
-  were. A line that can't be saved stops the whole run, with exit code 3.
-- A run doesn't run out of time before its end, however the clock is set back. A schedule with no
-  `start` lasts as long as it should.
-- Which of lagging, refused, drifted and out of range a controller is, the table's layout and
-  details, the progress lines, and how the program exits.
+- Controllers reach their targets, and a run doesn't give up early. A run that sent nothing would
+  meet the proofs.
+- Only one run goes at a time, and the ten minutes, the rate limits and a Retry-After hold from one
+  run to the next. It's proved that a run waits out the last one's note and saves its own, but the
+  runs are only tested together, with interrupts, kills and a clock that's set back.
+- The plan, the options, the journal and the gateways' answers are read correctly, including that
+  an answer is cached. Each request names the right controller, and is sent just once. The proofs
+  rely on all of these.
+- The plan's step size and interval are the ones used, and a reading is no older than Limits says.
+- A journal still opens after a kill, a power cut or a full disk, and a line that can't be saved
+  stops the run.
+- Each controller that isn't on target gets the right status and detail, and a refusal doesn't
+  repeat a URL's password.
 
-### Checked at run time, or assumed
+Most tests run the program against simulated gateways. The scripts in test/ run the built program
+against up to 600 controllers on this machine. Sleep, power cuts and setting the clock are only
+simulated.
 
-The plan's ranges, such as a target between its minimum and maximum, are checked when it's read. A
-plan that passes is proved to have a step that's a multiple of every resolution, and that's checked
-again whenever a step is worked out. The proofs measure time by this machine's clocks, from a
-request's answer, or for a reading's age from its request. Limits, above, has what the rules assume
-of the network and the wall clock.
+## Working on it
+
+`stet prove --thorough` and then `stet test --thorough --scripts` check everything but
+slow/two_steps.sh, which takes the built program, `$PROGRAM`, through two steps in real time.
+SPEC.md is the owner's brief, and NOTES.md has the numbered rules and the finer points.
+
+| Where | What's there |
+|-|-|
+| src/main.stet | The command, and the wait to begin |
+| src/rollout.stet, requests.stet, ending.stet | Each gateway's turns, their requests and the schedule's end |
+| src/controller.stet, turns.stet, ramp.stet | What a controller needs next, who goes first, and how far a step goes |
+| src/gateway.stet | The HTTP calls, and what each answer means |
+| src/handover.stet, retry_after.stet | The waits that carry over to the next run |
+| src/journal.stet, history.stet, undo.stet | The journal's file, its text, and the undo |
+| src/rules.stet, src/proofs/ | The terms that the claims are written in |
+| src/main.tests, src/end_to_end/, src/harness/ | The tests of the whole program, and their fakes and helpers |

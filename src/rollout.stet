@@ -255,7 +255,9 @@ fn take_turn(
     failure.retry_after <= 0s or RetryAfter.begin(period: failure.retry_after) called
   }
 
-  // A write is allowed by what's remembered of its controller, and that keeps up with the calls.
+  // The request is for one of these controllers. A write is allowed by what's remembered of it, and
+  // that keeps up with the calls.
+  claim before Gateway.read(id) { (old controllers).any(each => each.id == id) }
   claim before Gateway.write(id, setpoint) { may_be_written(old controllers, id, setpoint) }
   claim records_turn(controllers, old controllers)
 

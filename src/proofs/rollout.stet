@@ -205,8 +205,7 @@ spec fn holds_between_turns(
 
 // ## One turn
 
-// The turn is still unused, and `now` was read after it came, so a sleep during the wait is
-// noticed.
+// The turn is unused, and `now` was read after it came, so a sleep during the wait is noticed.
 spec fn has_turn_come(now: Instant) -> Bool {
   Clock.monotonic() returned now.monotonic
     and rate_limit.wait_for_turn returned _

@@ -299,7 +299,7 @@ fn choose(controllers: [Controller], end: Moment) -> (Size, Instant)? {
     if ending.has_come(end) { return none }
 
     now = elapsed.now()
-    at = turns.pick(controllers, now) else panic("a controller was due before the retry_after")
+    at = turns.pick(controllers, now) else panic("a controller was due before the wait")
     entry = controllers[at].next_entry(now) else return (at, now)
     if saved == entry or not Journal.is_kept() { return (at, now) }
 
